@@ -1,0 +1,109 @@
+// A match, and the position of the sample that settled it. A flush counts as one more sample.
+data Report { stretch: Stretch, at: Int }
+
+fn reports(shape: [F64], limit: F64, stream: [F64]) -> List<Report> {
+  var matcher = Matcher.new(shape, limit, 0), found = List<Report>()
+  for at, sample in stream {
+    for stretch in matcher.step(sample) { found.push(Report { stretch, at }) }
+  }
+
+  if matcher.flush() is some(stretch) { found.push(Report { stretch, at: stream.size }) }
+  found
+}
+
+fn report(start: Int, end: Int, distance: F64, at: Int) -> Report {
+  Report { stretch: Stretch { start, end, distance }, at }
+}
+
+// A candidate of cost 14 ends at the third sample, and gives way to a better one.
+test "the paper's worked example" {
+  stream = [5.0, 12.0, 6.0, 10.0, 6.0, 5.0, 13.0]
+  expect reports([11.0, 6.0, 9.0, 4.0], 15.0, stream) == [report(1, 5, 6.0, 6)]
+}
+
+test "a stretched copy and a compressed one are found, each as soon as it ends" {
+  stream = [9.0, 1.0, 2.0, 2.0, 2.0, 2.0, 3.0, 9.0, 1.0, 2.0, 3.0]
+  expect reports([1.0, 2.0, 2.0, 3.0], 0.0, stream)
+    == [report(1, 7, 0.0, 6), report(8, 11, 0.0, 10)]
+}
+
+test "a distance that equals the limit is a match" {
+  expect reports([0.0, 10.0], 4.0, [0.0, 12.0]) == [report(0, 2, 4.0, 1)]
+  expect reports([0.0, 10.0], 3.99, [0.0, 12.0]).is_empty()
+}
+
+test "a flat lead-in and a flat tail are left out" {
+  stream = [0.0, 0.0, 0.0, 0.0, 5.0, 0.0, 0.0, 0.0]
+  expect reports([0.0, 0.0, 5.0, 0.0], 1.0, stream) == [report(3, 6, 0.0, 5)]
+}
+
+test "one sample can settle two matches" {
+  expect reports([2.0, 2.0, 2.0], 6.0, [1.0, 2.0]) == [report(0, 1, 3.0, 1), report(1, 2, 0.0, 1)]
+}
+
+test "a difference too large to square is no match, and does no harm" {
+  huge = F64.max_value()
+  expect reports([-huge, 1.0], 1e300, [huge, huge, -huge, 1.0]) == [report(2, 4, 0.0, 3)]
+}
+
+// With so few levels, ties and near misses are common.
+type Level = Int where 0 <= it <= 4
+type Shape = List<Level> where 1 <= it.size <= 5
+type Stream = List<Level> where it.size <= 24
+type Limit = Int where 0 <= it <= 12
+
+fn floats(levels: [Level]) -> List<F64> { levels.map(level => F64(level)) }
+
+// The textbook time-warping distance between two whole sequences.
+fn warping_distance(xs: [F64], ys: [F64]) -> F64 {
+  var costs = List.filled(xs.size + 1, List.filled(ys.size + 1, F64.infinity()))
+  costs[0][0] = 0.0
+  for i, x in xs {
+    for j, y in ys {
+      costs[i + 1][j + 1] =
+        (x - y) * (x - y) + min(costs[i][j], min(costs[i][j + 1], costs[i + 1][j]))
+    }
+  }
+
+  costs[xs.size][ys.size]
+}
+
+fn check_against_every_stretch(shape: [F64], limit: F64, stream: [F64]) {
+  found = reports(shape, limit, stream)
+  for index, Report { stretch, at } in found {
+    exact = warping_distance(stream[stretch.start..stretch.end], shape)
+    expect exact <= stretch.distance <= limit and stretch.end <= at + 1
+    if index > 0 { expect found[index - 1].stretch.end <= stretch.start }
+
+    // Unless it began while the match before it was held, nothing can have hidden a better one.
+    clear_from = if index == 0 { 0 } else { found[index - 1].at + 1 }
+    if stretch.start >= clear_from { expect stretch.distance == exact }
+    for end in clear_from + 1..=stretch.end {
+      for start in clear_from..end {
+        expect warping_distance(stream[start..end], shape) >= stretch.distance
+      }
+    }
+  }
+
+  // No stretch within the limit passes without a match that's at least as close.
+  for start in 0..stream.size {
+    for end in start + 1..=stream.size {
+      distance = warping_distance(stream[start..end], shape)
+      if distance <= limit {
+        expect found.any(other => other.at >= start and other.stretch.distance <= distance)
+      }
+    }
+  }
+}
+
+test "it agrees with the distance of every stretch" (shape: Shape, limit: Limit, stream: Stream) {
+  check_against_every_stretch(floats(shape), F64(limit), floats(stream))
+}
+
+test "it does so for every stream of six samples at three levels" {
+  shape = each([0.0, 2.0, 1.0], [1.0, 1.0, 0.0], [0.0, 2.0, 0.0])
+  limit = each(0.0, 2.0, 5.0)
+  for number in 0..3.pow(6) {
+    check_against_every_stretch(shape, limit, List.filled_by(6, at => F64(number / 3.pow(at) % 3)))
+  }
+}
