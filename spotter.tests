@@ -1,0 +1,79 @@
+const nan = 0.0 / 0.0
+
+fn watching(templates: [Template]) -> Spotter {
+  var spotter = Spotter.new()
+  for template in templates { _ = spotter.register(template) }
+  spotter
+}
+
+fn exactly(shape: [F64]) -> Template { Template { shape, limit: 0.0 } }
+
+fn exact_match(template: Int, start: Int, end: Int) -> Match {
+  Match { template, start, end, distance: 0.0 }
+}
+
+fn Spotter.feed_singly(edit self, samples: [F64]) -> List<Match> {
+  var announced = List<Match>()
+  for sample in samples { announced.append(@feed(sample)) }
+  announced
+}
+
+test "each match has its template's number" {
+  var spotter = Spotter.new()
+  rise = spotter.register(exactly([1.0, 2.0, 3.0]))
+  fall = spotter.register(exactly([3.0, 2.0, 1.0]))
+  expect rise == 0 and fall == 1
+
+  found = spotter.feed_singly([1.0, 2.0, 2.0, 3.0, 2.0, 1.0])
+  expect found == [exact_match(rise, 0, 4), exact_match(fall, 3, 6)]
+  expect spotter.position == 6
+}
+
+test "a template that's registered late sees only what follows" {
+  var spotter = Spotter.new()
+  expect spotter.feed_singly([1.0, 2.0, 1.0]).is_empty()
+  rise = spotter.register(exactly([1.0, 2.0]))
+  expect spotter.feed_singly([2.0, 1.0, 2.0]) == [exact_match(rise, 4, 6)]
+}
+
+test "a flush announces what was held, once" {
+  var spotter = watching([Template { shape: [0.0, 2.0], limit: 4.0 }])
+  expect spotter.feed(0.0).is_empty()
+  expect spotter.flush() == [Match { template: 0, start: 0, end: 1, distance: 4.0 }]
+  expect spotter.flush().is_empty()
+}
+
+test "no match spans a flush" {
+  var spotter = watching([exactly([1.0, 2.0])])
+  expect spotter.feed(1.0).is_empty() and spotter.flush().is_empty()
+  expect spotter.feed_singly([2.0, 1.0, 2.0]) == [exact_match(0, 2, 4)]
+}
+
+test "a bad template is refused, and uses up no number" {
+  var spotter = Spotter.new()
+  expect spotter.register(exactly([])) fails :empty_shape
+  expect spotter.register(exactly([1.0, each(nan, F64.infinity())])) fails :point_not_finite(1)
+  expect spotter.register(Template { shape: [1.0], limit: each(nan, -0.5) }) fails :bad_limit
+  expect spotter.register(exactly([1.0])) == 0
+}
+
+test "an infinite limit finds the closest stretches, however far off" {
+  var spotter = watching([Template { shape: [0.0], limit: F64.infinity() }])
+  expect spotter.feed(1000.0) == [Match { template: 0, start: 0, end: 1, distance: 1e6 }]
+  expect spotter.feed(F64.max_value()).map(found => found.distance) == [F64.infinity()]
+}
+
+test "a bad sample is refused, and doesn't disturb a match in progress" {
+  var spotter = watching([exactly([1.0, 2.0])])
+  expect spotter.feed(1.0).is_empty()
+  expect spotter.feed(each(nan, F64.infinity(), -F64.infinity())) fails BadSample { position: 1 }
+  expect spotter.feed(2.0) == [exact_match(0, 0, 2)]
+}
+
+test "a refusal says what was wrong" {
+  expect "{BadTemplate.empty_shape}" == "a template's shape needs at least one point"
+  expect "{BadTemplate.point_not_finite(3)}"
+    == "point 3 of the template's shape isn't a finite number"
+  expect "{BadTemplate.bad_limit}" == "a template's limit has to be a number that's at least 0"
+  expect "{BadSample { position: 7 }}" == "the sample at position 7 isn't a finite number"
+}
