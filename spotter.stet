@@ -64,12 +64,16 @@ pub fn Spotter.register(edit self, take template: Template) -> Int fails BadTemp
 pub fn Spotter.feed(edit self, sample: F64) -> List<Match> fails BadSample {
   if not sample.is_finite() { fail BadSample { position: @position } }
 
-  var announced = List<Match>()
-  for template, edit matcher in @matchers {
-    for stretch in matcher.step(sample) { announced.push(match_of(template, stretch)) }
-  }
+  @step(sample)
+}
 
-  @position += 1
+// Takes several samples, and returns just what feeding them one at a time would. If any of them is
+// bad, it takes none.
+pub fn Spotter.feed_all(edit self, samples: [F64]) -> List<Match> fails BadSample {
+  if first_not_finite(samples) is some(index) { fail BadSample { position: @position + index } }
+
+  var announced = List<Match>()
+  for sample in samples { announced.append(@step(sample)) }
   announced
 }
 
@@ -81,6 +85,16 @@ pub fn Spotter.flush(edit self) -> List<Match> {
     if matcher.flush() is some(stretch) { announced.push(match_of(template, stretch)) }
   }
 
+  announced
+}
+
+fn Spotter.step(edit self, sample: F64) -> List<Match> {
+  var announced = List<Match>()
+  for template, edit matcher in @matchers {
+    for stretch in matcher.step(sample) { announced.push(match_of(template, stretch)) }
+  }
+
+  @position += 1
   announced
 }
 

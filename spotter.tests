@@ -77,3 +77,39 @@ test "a refusal says what was wrong" {
   expect "{BadTemplate.bad_limit}" == "a template's limit has to be a number that's at least 0"
   expect "{BadSample { position: 7 }}" == "the sample at position 7 isn't a finite number"
 }
+
+test "a batch with a bad sample is refused whole" {
+  var spotter = watching([exactly([1.0, 2.0])])
+  expect spotter.feed_all([1.0]).is_empty()
+  expect spotter.feed_all([2.0, 1.0, nan, nan]) fails BadSample { position: 3 }
+  expect spotter.feed_all([2.0]) == [exact_match(0, 0, 2)]
+}
+
+// With so few levels, matches are common and often overlap.
+type Level = Int where 0 <= it <= 3
+type Shape = List<Level> where 1 <= it.size <= 4
+type Limit = Int where 0 <= it <= 5
+
+data Sketch { shape: Shape, limit: Limit }
+
+type Sketches = List<Sketch> where it.size <= 5
+type Batch = List<Level> where it.size <= 12
+type Batches = List<Batch> where it.size <= 12
+
+fn floats(levels: [Level]) -> List<F64> { levels.map(level => F64(level)) }
+
+fn Sketch.template(self) -> Template { Template { shape: floats(@shape), limit: F64(@limit) } }
+
+test "batches give the same announcements as single samples" (
+  sketches: Sketches,
+  batches: Batches,
+) {
+  templates = sketches.map(sketch => sketch.template())
+  var batched = watching(templates), single = watching(templates)
+  for batch in batches {
+    expect batched.feed_all(floats(batch)) == single.feed_singly(floats(batch))
+    expect batched.position == single.position
+  }
+
+  expect batched.flush() == single.flush()
+}
