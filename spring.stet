@@ -48,6 +48,12 @@ pub fn Matcher.flush(edit self) -> Stretch? {
   @take_settled()
 }
 
+// No match that's returned from now on starts before this position.
+pub fn Matcher.undecided_from(self) -> Int {
+  live = @earliest_live_start()
+  if @candidate is some(held) { min(held.start, live) } else { live }
+}
+
 // Replaces the column with the one for the next sample.
 fn Matcher.advance(edit self, sample: F64) {
   // An alignment may begin at any sample, at no cost.
