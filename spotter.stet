@@ -3,23 +3,23 @@
 
 pub module
 
-import ./spring { Matcher, Stretch }
+import ./lane { Lane }
+import ./spring { Matcher }
 
 pub data Template {
   shape: List<F64>,
   // The greatest distance that counts as a match. A distance is the sum of the squared differences
   // between samples and the points of the shape that they're aligned with.
   limit: F64,
+  // A match is dropped if it overlaps an announced match of higher priority. Templates of equal
+  // priority don't compete.
+  priority: Int = 0,
+  // How many settled matches may wait for a template of higher priority to make up its mind. One
+  // more pushes the oldest out, marked is_early. Without such a bound, memory could grow for ever.
+  backlog: Size = 64,
 }
 
-// The samples from start up to but not including end. The stream's first sample is at 0.
-pub data Match {
-  // The number that `register` returned.
-  template: Int,
-  start: Int,
-  end: Int,
-  distance: F64,
-}
+pub type Match = lane.Match
 
 pub type BadTemplate = empty_shape | point_not_finite(Int) | bad_limit
 
@@ -41,12 +41,13 @@ BadSample is Shown {
 }
 
 pub type Spotter {
-  matchers: List<Matcher>,
+  // Highest priority first, and otherwise in the order that they were registered.
+  lanes: List<Lane>,
   // The position of the next sample, which is also how many have been taken.
   pub readonly position: Int,
 }
 
-pub fn Spotter.new() -> Spotter { Spotter { matchers: [], position: 0 } }
+pub fn Spotter.new() -> Spotter { Spotter { lanes: [], position: 0 } }
 
 // Starts watching for a template, from the next sample on. Returns the number that its matches will
 // have, which counts up from 0.
@@ -55,8 +56,10 @@ pub fn Spotter.register(edit self, take template: Template) -> Int fails BadTemp
   if first_not_finite(template.shape) is some(index) { fail :point_not_finite(index) }
   if template.limit.is_nan() or template.limit < 0.0 { fail :bad_limit }
 
-  number = @matchers.size
-  @matchers.push(Matcher.new(template.shape, template.limit, @position))
+  Template { shape, limit, priority, backlog } = take template
+  number = @lanes.size
+  place = @lanes.find_where(other => other.priority < priority) else @lanes.size
+  @lanes.insert(place, Lane.new(number, priority, backlog, Matcher.new(shape, limit, @position)))
   number
 }
 
@@ -80,26 +83,34 @@ pub fn Spotter.feed_all(edit self, samples: [F64]) -> List<Match> fails BadSampl
 // Settles everything that's being held, for when the stream ends or has a gap. More samples may
 // follow, and their positions carry on, but no match spans the break.
 pub fn Spotter.flush(edit self) -> List<Match> {
-  var announced = List<Match>()
-  for template, edit matcher in @matchers {
-    if matcher.flush() is some(stretch) { announced.push(match_of(template, stretch)) }
-  }
-
-  announced
+  for edit each_lane in @lanes { each_lane.flush() }
+  resolve(edit @lanes, @position)
 }
 
 fn Spotter.step(edit self, sample: F64) -> List<Match> {
-  var announced = List<Match>()
-  for template, edit matcher in @matchers {
-    for stretch in matcher.step(sample) { announced.push(match_of(template, stretch)) }
-  }
-
+  for edit each_lane in @lanes { each_lane.step(sample) }
   @position += 1
-  announced
+  resolve(edit @lanes, @position)
 }
 
-fn match_of(template: Int, stretch: Stretch) -> Match {
-  Match { template, start: stretch.start, end: stretch.end, distance: stretch.distance }
+// Goes down the priorities, and returns the matches that no higher one has overlapped or still can.
+fn resolve(edit lanes: [Lane], position: Int) -> List<Match> {
+  var announced = List<Match>(), undecided_from = position
+
+  // What those two were after the last lane of a higher priority than the current one.
+  var rival_matches = 0, contested_from = position
+  for index in 0..lanes.size {
+    if index > 0 and lanes[index].priority < lanes[index - 1].priority {
+      (rival_matches, contested_from) = (announced.size, undecided_from)
+    }
+
+    edit current = lanes[index]
+    for rival in announced[..rival_matches] { current.yield_to(rival) }
+    announced.append(current.release(contested_from))
+    undecided_from = min(undecided_from, current.undecided_from())
+  }
+
+  announced
 }
 
 fn first_not_finite(numbers: [F64]) -> Int? { numbers.find_where(number => not number.is_finite()) }

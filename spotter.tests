@@ -6,7 +6,7 @@ fn watching(templates: [Template]) -> Spotter {
   spotter
 }
 
-fn exactly(shape: [F64]) -> Template { Template { shape, limit: 0.0 } }
+fn exactly(shape: [F64], priority: Int = 0) -> Template { Template { shape, limit: 0.0, priority } }
 
 fn exact_match(template: Int, start: Int, end: Int) -> Match {
   Match { template, start, end, distance: 0.0 }
@@ -85,12 +85,57 @@ test "a batch with a bad sample is refused whole" {
   expect spotter.feed_all([2.0]) == [exact_match(0, 0, 2)]
 }
 
+const pulse = [1.0, 2.0]
+const cycle = [0.0, 1.0, 2.0, 1.0, 2.0, 3.0]
+
+test "a match of higher priority silences those inside it, though they settle first" {
+  var spotter = watching([exactly(pulse), exactly(cycle, priority: 1)])
+  expect spotter.feed_all(cycle) == [exact_match(1, 0, 6)]
+  expect spotter.feed_all(pulse) == [exact_match(0, 6, 8)]
+}
+
+test "a match of higher priority silences one around it" {
+  var spotter = watching([exactly(pulse, priority: 1), exactly(cycle)])
+  expect spotter.feed_all(cycle) == [exact_match(0, 1, 3), exact_match(0, 3, 5)]
+  expect spotter.flush().is_empty()
+}
+
+test "templates of equal priority don't compete" {
+  var spotter = watching([exactly(pulse), exactly(cycle)])
+  expect spotter.feed_all(cycle)
+    == [exact_match(0, 1, 3), exact_match(0, 3, 5), exact_match(1, 0, 6)]
+}
+
+test "waiting matches are announced as soon as their rival falls through" {
+  var spotter = watching([exactly(pulse, Int.min_value()), exactly(cycle, Int.max_value())])
+  expect spotter.feed_all(cycle[..5]).is_empty()
+  found = if each(true, false) { spotter.feed(9.0) } else { spotter.flush() }
+  expect found == [exact_match(0, 1, 3), exact_match(0, 3, 5)]
+}
+
+test "a match that was dropped silences nothing" {
+  var spotter = watching([exactly([1.0, 2.0], 1), exactly([2.0, 3.0], 2), exactly([3.0, 4.0], 3)])
+  expect spotter.feed_all([1.0, 2.0, 3.0, 4.0]) == [exact_match(2, 2, 4), exact_match(0, 0, 2)]
+}
+
+test "a rival that stalls for a long time costs no memory, and no match is lost" {
+  var spotter = watching([exactly([0.0, 5.0, 9.0], priority: 1), exactly([5.0])])
+  expect spotter.feed(0.0).is_empty()
+  early = spotter.feed_all(List.filled(1000, 5.0))
+  expect early
+    == List.filled_by(1000 - 64, i => Match { ..exact_match(1, i + 1, i + 2), is_early: true })
+  expect spotter.feed(9.0) == [exact_match(0, 0, 1002)]
+  expect spotter.flush().is_empty()
+}
+
 // With so few levels, matches are common and often overlap.
 type Level = Int where 0 <= it <= 3
 type Shape = List<Level> where 1 <= it.size <= 4
 type Limit = Int where 0 <= it <= 5
+type Priority = Int where -1 <= it <= 1
+type Backlog = Int where 0 <= it <= 3
 
-data Sketch { shape: Shape, limit: Limit }
+data Sketch { shape: Shape, limit: Limit, priority: Priority, backlog: Backlog }
 
 type Sketches = List<Sketch> where it.size <= 5
 type Batch = List<Level> where it.size <= 12
@@ -98,7 +143,9 @@ type Batches = List<Batch> where it.size <= 12
 
 fn floats(levels: [Level]) -> List<F64> { levels.map(level => F64(level)) }
 
-fn Sketch.template(self) -> Template { Template { shape: floats(@shape), limit: F64(@limit) } }
+fn Sketch.template(self) -> Template {
+  Template { shape: floats(@shape), limit: F64(@limit), priority: @priority, backlog: @backlog }
+}
 
 test "batches give the same announcements as single samples" (
   sketches: Sketches,
