@@ -1,0 +1,41 @@
+// Streams like a real sensor's: 200 turns of a wave, each at its own speed, with noise.
+
+import math { tau }
+import random
+import spotter { Match, Spotter, Template }
+
+fn turn(size: Size) -> List<F64> {
+  List.filled_by(size, at => (tau * F64(at) / F64(size)).sin())
+}
+
+// Returns the matches, and the position of the middle of each turn.
+fn watch(shape: [F64], pause: Size) -> (List<Match>, List<Int>) {
+  var rng = random.new(1), stream = List<F64>(), middles = List<Int>()
+  for _ in 0..200 {
+    size = 15 + rng.below(46)
+    middles.push(stream.size + size / 2)
+    for value in turn(size) + List.filled(pause, 0.0) {
+      stream.push(value + (rng.float() - 0.5) * 0.2)
+    }
+  }
+
+  var watcher = Spotter.new()
+  _ = watcher.register(Template { shape, limit: 1.0 })
+  (watcher.feed_all(stream) + watcher.flush(), middles)
+}
+
+fn finds_each_turn_once(shape: [F64], pause: Size) -> Bool {
+  (found, middles) = watch(shape, pause)
+  found.map(one => middles.filter(middle => one.start <= middle < one.end))
+    == middles.map(middle => List.filled(1, middle))
+}
+
+test "turns with pauses between them are all found" {
+  expect finds_each_turn_once(turn(30), pause: 10)
+}
+
+// README.md gives this advice. With their shared ends, neighboring turns overlap and compete.
+test "back-to-back turns are all found once the template's ends are trimmed" {
+  expect not finds_each_turn_once(turn(30) + [0.0], pause: 0)
+  expect finds_each_turn_once(turn(30)[3..28], pause: 0)
+}
