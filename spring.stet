@@ -23,9 +23,25 @@ pub type Matcher {
   // The best match so far, which is held while an alignment that overlaps it is still cheaper.
   pub readonly candidate: Stretch?,
 }
+  claim 0 < @shape.size and @column.size <= @shape.size and @position >= 0
+  claim is_trimmed(@column) and never_cross(@column)
+  claim every slot in @column {
+    if slot is some(cell) { cell.start < @position and cell.cost <= @limit }
+  }
+
+  claim every slot in @column {
+    if slot is some(cell) and @candidate is some(held) { not loses_to(cell, held) }
+  }
+
+  claim if @candidate is some(held) {
+    held.start < held.end <= @position and held.distance <= @limit
+  }
 
 pub fn Matcher.new(take shape: List<F64>, limit: F64, position: Int) -> Matcher {
-  require not shape.is_empty()
+  require not shape.is_empty(), position >= 0
+
+  claim result.position == position and result.undecided_from() == position
+  claim identical(result.limit, limit) and result.candidate is none
 
   Matcher { shape, limit, position, column: [], candidate: none }
 }
@@ -33,6 +49,24 @@ pub fn Matcher.new(take shape: List<F64>, limit: F64, position: Int) -> Matcher 
 // Takes the next sample, and returns the matches that it settles, in order. There can be two: the
 // one that was being held, and one that ends with this sample.
 pub fn Matcher.step(edit self, sample: F64) -> List<Stretch> {
+  claim @position == old @position + 1 and identical(@limit, old @limit)
+  claim are_in_order(result, (old self).undecided_from(), @undecided_from())
+  claim every stretch in result { stretch.distance <= @limit }
+
+  // A candidate is held only while an alignment that overlaps it is still cheaper.
+  claim if @candidate is some(held) {
+    @column.last() is some(some(cell)) and cell.start < held.end and cell.cost < held.distance
+  }
+
+  // Whatever it holds or returns is the old candidate, or else ends with this sample.
+  claim every stretch in result {
+    stretch.end == @position or identical(some(stretch), old @candidate)
+  }
+
+  claim if @candidate is some(held) {
+    held.end == @position or identical(@candidate, old @candidate)
+  }
+
   @advance(sample)
 
   var settled = List<Stretch>()
@@ -44,21 +78,57 @@ pub fn Matcher.step(edit self, sample: F64) -> List<Stretch> {
 
 // Gives up on every unfinished alignment, which settles the candidate.
 pub fn Matcher.flush(edit self) -> Stretch? {
+  claim identical(result, old @candidate) and @candidate is none
+  claim @position == old @position and identical(@limit, old @limit)
+  claim @undecided_from() == @position
+
   @column.clear()
   @take_settled()
 }
 
 // No match that's returned from now on starts before this position.
 pub fn Matcher.undecided_from(self) -> Int {
+  claim result <= @position
+
   live = @earliest_live_start()
   if @candidate is some(held) { min(held.start, live) } else { live }
 }
 
 // Replaces the column with the one for the next sample.
 fn Matcher.advance(edit self, sample: F64) {
+  claim identical(self, Matcher { ..old self, column: @column, position: old @position + 1 })
+  claim @earliest_live_start() >= (old self).earliest_live_start()
+
   // An alignment may begin at any sample, at no cost.
   var below: Cell? = Cell { start: @position, cost: 0.0 }, diagonal: Cell? = none
+  spec before = @column
+  spec earliest = @earliest_live_start()
   for row, point in @shape {
+    invariant @column.size == max(row, before.size)
+    invariant every i in row..before.size { identical(@column[i], before[i]) }
+    invariant identical(diagonal, if 0 < row <= before.size { before[row - 1] } else { none })
+    invariant if row > 0 {
+      identical(below, @column[row - 1])
+    } else {
+      below is some(fresh) and fresh.start == @position
+    }
+
+    invariant every i in 0..row {
+      if @column[i] is some(cell) and @candidate is some(held) { not loses_to(cell, held) }
+    }
+
+    invariant every i in 0..row {
+      if @column[i] is some(cell) { earliest <= cell.start <= @position and cell.cost <= @limit }
+    }
+
+    invariant every i in 0..row {
+      every j in 0..i { starts_no_later(@column[i], @column[j]) }
+    }
+
+    invariant every i in 0..row {
+      every j in max(row - 1, 0)..before.size { starts_no_later(before[j], @column[i]) }
+    }
+
     if row == @column.size {
       if below is none and diagonal is none { break }
       @column.push(none)
@@ -79,6 +149,11 @@ fn Matcher.advance(edit self, sample: F64) {
 // Makes the alignment that has reached the shape's last point the candidate, if there is one. It
 // would have been dropped by now if it weren't better than the candidate that it replaces.
 fn Matcher.capture(edit self) {
+  claim @position == old @position and identical(@limit, old @limit)
+  claim @undecided_from() >= (old self).undecided_from()
+  claim identical(@candidate, old @candidate)
+    or (@candidate is some(held) and held.end == @position)
+
   if @column.size < @shape.size { return }
   whole = @column[@shape.size - 1] else return
   candidate = Stretch { start: whole.start, end: @position, distance: whole.cost }
@@ -123,5 +198,33 @@ fn loses_to(cell: Cell, candidate: Stretch) -> Bool {
 }
 
 fn trim(edit column: List<Cell?>) {
+  claim is_trimmed(column) and column.size <= old column.size
+  claim every i in 0..column.size { identical(column[i], (old column)[i]) }
+
   while column.last() is some(none) { _ = column.pop() }
+}
+
+// The rest of this file defines the terms that the claims use.
+
+// The stretches lie between two positions, and each ends before the next begins.
+pub spec fn are_in_order(stretches: [Stretch], from: Int, to: Int) -> Bool {
+  from <= to
+    and (every stretch in stretches { from <= stretch.start < stretch.end <= to })
+    and every i in 0..stretches.size {
+      every j in 0..i { stretches[j].end <= stretches[i].start }
+    }
+}
+
+spec fn is_trimmed(column: [Cell?]) -> Bool {
+  column.size == 0 or column[column.size - 1] is not none
+}
+
+spec fn never_cross(column: [Cell?]) -> Bool {
+  every i in 0..column.size {
+    every j in 0..i { starts_no_later(column[i], column[j]) }
+  }
+}
+
+spec fn starts_no_later(first: Cell?, second: Cell?) -> Bool {
+  if first is some(a) and second is some(b) { a.start <= b.start } else { true }
 }
