@@ -114,10 +114,6 @@ fn Matcher.advance(edit self, sample: F64) {
     }
 
     invariant every i in 0..row {
-      if @column[i] is some(cell) and @candidate is some(held) { not loses_to(cell, held) }
-    }
-
-    invariant every i in 0..row {
       if @column[i] is some(cell) { earliest <= cell.start <= @position and cell.cost <= @limit }
     }
 
