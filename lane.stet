@@ -1,7 +1,7 @@
 // Keeps one template's settled matches until it's known whether a rival, which is a template of
 // higher priority, wants the same samples.
 
-import ./spring { Matcher, Stretch }
+import ./spring { Matcher, Stretch, are_in_order }
 
 // The samples from start up to but not including end. The stream's first sample is at 0.
 pub data Match {
@@ -18,28 +18,45 @@ pub data Match {
 pub type Lane {
   pub readonly template: Int,
   pub readonly priority: Int,
-  backlog: Size,
-  matcher: Matcher,
+  pub readonly backlog: Size,
+  pub readonly matcher: Matcher,
   // Settled matches that no rival has overlapped yet, oldest first.
-  waiting: Deque<Stretch> = Deque(),
+  pub readonly waiting: Deque<Stretch> = Deque(),
   // These two stand in for the list of the rivals' matches, which would grow with the stream. A
   // match that ends later than all of those overlaps one just if it starts before rivals_end. Only
   // a candidate that was already being held can end sooner, and it's spared if it overlaps none.
   rivals_end: Int = 0,
   spared: Stretch? = none,
 }
+  claim are_in_order(@waiting.items(), 0, @matcher.undecided_from())
+  claim every stretch in @waiting { stretch.distance <= @matcher.limit }
 
 pub fn Lane.new(template: Int, priority: Int, backlog: Size, take matcher: Matcher) -> Lane {
+  claim result.template == template and result.priority == priority and result.backlog == backlog
+  claim identical(result.matcher, old matcher) and result.waiting.is_empty()
+
   Lane { template, priority, backlog, matcher }
 }
 
 pub fn Lane.step(edit self, sample: F64) {
-  for stretch in @matcher.step(sample) {
+  claim @continues(old self) and @matcher.position == old @matcher.position + 1
+
+  settled = @matcher.step(sample)
+  for index, stretch in settled {
+    // The queue stays in order, and ends before the matches that are still to be added.
+    invariant are_in_order(@waiting.items(), (old self).undecided_from(), @matcher.undecided_from())
+    invariant every queued in @waiting {
+      every i in index..settled.size { queued.end <= settled[i].start }
+    }
+
     if not @is_outranked(stretch) { @waiting.push_back(stretch) }
   }
 }
 
 pub fn Lane.flush(edit self) {
+  claim @continues(old self) and @matcher.position == old @matcher.position
+  claim @matcher.undecided_from() == @matcher.position
+
   if @matcher.flush() is some(stretch) and not @is_outranked(stretch) {
     @waiting.push_back(stretch)
   }
@@ -47,6 +64,9 @@ pub fn Lane.flush(edit self) {
 
 // Gives up every match, settled or still to come, that overlaps one which a rival has announced.
 pub fn Lane.yield_to(edit self, rival: Match) {
+  claim @continues(old self) and identical(@matcher, old @matcher)
+  claim @avoids(rival)
+
   @waiting.retain(stretch => not overlaps(stretch, rival))
   @spared = match @matcher.candidate {
     some(held) if not @is_outranked(held) and not overlaps(held, rival) => held
@@ -59,8 +79,39 @@ pub fn Lane.yield_to(edit self, rival: Match) {
 // Returns the waiting matches that can no longer be overlapped, given that the rivals will announce
 // nothing that starts before contested_from. Any that don't fit in the backlog come out too.
 pub fn Lane.release(edit self, contested_from: Int) -> List<Match> {
+  claim @continues(old self) and identical(@matcher, old @matcher)
+  claim @waiting.size <= @backlog
+  claim if @waiting.first() is some(oldest) { oldest.end > contested_from }
+  claim every found in result {
+    found.template == @template
+      and found.distance <= @matcher.limit
+      and (old self).undecided_from() <= found.start < found.end <= @undecided_from()
+      and found.is_early == (found.end > contested_from)
+  }
+
+  claim every i in 0..result.size {
+    every j in 0..i { result[j].end <= result[i].start }
+  }
+
+  claim every found in result {
+    every rival: Match {
+      if (old self).avoids(rival) { found.end <= rival.start or rival.end <= found.start }
+    }
+  }
+
   var released = List<Match>()
   while @waiting.first() is some(Stretch { start, end, distance }) {
+    invariant released.size + @waiting.size == old @waiting.size
+    invariant identical(@waiting.items(), (old @waiting).items()[released.size..])
+    invariant every i, found in released {
+      stretch = (old @waiting).items()[i]
+      found.template == @template
+        and found.start == stretch.start
+        and found.end == stretch.end
+        and identical(found.distance, stretch.distance)
+        and found.is_early == (found.end > contested_from)
+    }
+
     is_early = end > contested_from
     if is_early and @waiting.size <= @backlog { break }
     released.push(Match { template: @template, start, end, distance, is_early })
@@ -83,4 +134,24 @@ fn Lane.is_outranked(self, stretch: Stretch) -> Bool {
 
 fn overlaps(stretch: Stretch, rival: Match) -> Bool {
   stretch.start < rival.end and rival.start < stretch.end
+}
+
+// Whether the lane is sure never to release a match that overlaps this one.
+pub spec fn Lane.avoids(self, rival: Match) -> Bool {
+  is_remembered =
+    rival.end <= @rivals_end and not (@spared is some(spared) and overlaps(spared, rival))
+  (is_remembered or rival.end <= @matcher.undecided_from())
+    and every stretch in @waiting { not overlaps(stretch, rival) }
+}
+
+// Whether this is a later state of the same lane, which keeps all that the earlier one promised.
+pub spec fn Lane.continues(self, earlier: Lane) -> Bool {
+  @template == earlier.template
+    and @priority == earlier.priority
+    and @backlog == earlier.backlog
+    and identical(@matcher.limit, earlier.matcher.limit)
+    and @undecided_from() >= earlier.undecided_from()
+    and every rival: Match {
+      if earlier.avoids(rival) { @avoids(rival) }
+    }
 }

@@ -26,7 +26,7 @@ pub type Matcher {
   claim 0 < @shape.size and @column.size <= @shape.size and @position >= 0
   claim is_trimmed(@column) and never_cross(@column)
   claim every slot in @column {
-    if slot is some(cell) { cell.start < @position and cell.cost <= @limit }
+    if slot is some(cell) { 0 <= cell.start < @position and cell.cost <= @limit }
   }
 
   claim every slot in @column {
@@ -34,7 +34,7 @@ pub type Matcher {
   }
 
   claim if @candidate is some(held) {
-    held.start < held.end <= @position and held.distance <= @limit
+    0 <= held.start < held.end <= @position and held.distance <= @limit
   }
 
 pub fn Matcher.new(take shape: List<F64>, limit: F64, position: Int) -> Matcher {
@@ -88,7 +88,7 @@ pub fn Matcher.flush(edit self) -> Stretch? {
 
 // No match that's returned from now on starts before this position.
 pub fn Matcher.undecided_from(self) -> Int {
-  claim result <= @position
+  claim 0 <= result <= @position
 
   live = @earliest_live_start()
   if @candidate is some(held) { min(held.start, live) } else { live }
