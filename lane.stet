@@ -149,7 +149,7 @@ pub spec fn Lane.continues(self, earlier: Lane) -> Bool {
   @template == earlier.template
     and @priority == earlier.priority
     and @backlog == earlier.backlog
-    and identical(@matcher.limit, earlier.matcher.limit)
+    and @matcher.seeks_same_as(earlier.matcher)
     and @undecided_from() >= earlier.undecided_from()
     and every rival: Match {
       if earlier.avoids(rival) { @avoids(rival) }

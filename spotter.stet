@@ -45,17 +45,48 @@ pub type Spotter {
   lanes: List<Lane>,
   // The position of the next sample, which is also how many have been taken.
   pub readonly position: Int,
+  // Every template that was registered, and every match that was returned. These exist only in
+  // proofs, and take no memory.
+  templates: ProofOnly<List<Template>> = proof_only([]),
+  history: ProofOnly<List<Match>> = proof_only([]),
 }
+  claim @position >= 0 and @lanes.size == @templates.size
+  claim every lane in @lanes {
+    serves(lane, @templates) and lane.matcher.position == @position
+  }
+  claim are_ranked(@lanes)
+  claim every pub method {
+    if (old self).is_within_backlogs() { @is_within_backlogs() }
+  }
+  claim every found in @history { is_sound(found, @templates, @position) }
+  claim are_compatible(@history, @templates)
+  claim every lane in @lanes {
+    every found in @history { honors(lane, found, @templates) }
+  }
 
-pub fn Spotter.new() -> Spotter { Spotter { lanes: [], position: 0 } }
+pub fn Spotter.new() -> Spotter {
+  claim result.position == 0 and result.templates.size == 0 and result.history.size == 0
+  claim result.is_within_backlogs()
+
+  Spotter { lanes: [], position: 0 }
+}
 
 // Starts watching for a template, from the next sample on. Returns the number that its matches will
 // have, which counts up from 0.
 pub fn Spotter.register(edit self, take template: Template) -> Int fails BadTemplate {
+  claim fails == not is_usable(old template)
+  claim if fails { identical(self, old self) }
+  claim if succeeds {
+    result == old @templates.size and identical(@templates, old @templates + [old template])
+  }
+
+  claim identical(@history, old @history) and @position == old @position
+
   if template.shape.is_empty() { fail :empty_shape }
   if first_not_finite(template.shape) is some(index) { fail :point_not_finite(index) }
   if template.limit.is_nan() or template.limit < 0.0 { fail :bad_limit }
 
+  @templates = proof_only(@templates + [template])
   Template { shape, limit, priority, backlog } = take template
   number = @lanes.size
   place = @lanes.find_where(other => other.priority < priority) else @lanes.size
@@ -65,6 +96,9 @@ pub fn Spotter.register(edit self, take template: Template) -> Int fails BadTemp
 
 // Takes the next sample, and returns the matches that are now settled.
 pub fn Spotter.feed(edit self, sample: F64) -> List<Match> fails BadSample {
+  claim fails == not sample.is_finite()
+  claim if fails { identical(self, old self) } else { @has_announced(result, old self, 1) }
+
   if not sample.is_finite() { fail BadSample { position: @position } }
 
   @step(sample)
@@ -73,44 +107,186 @@ pub fn Spotter.feed(edit self, sample: F64) -> List<Match> fails BadSample {
 // Takes several samples, and returns just what feeding them one at a time would. If any of them is
 // bad, it takes none.
 pub fn Spotter.feed_all(edit self, samples: [F64]) -> List<Match> fails BadSample {
+  claim fails == samples.any(sample => not sample.is_finite())
+  claim if fails {
+    identical(self, old self)
+  } else {
+    @has_announced(result, old self, samples.size)
+  }
+
   if first_not_finite(samples) is some(index) { fail BadSample { position: @position + index } }
 
   var announced = List<Match>()
-  for sample in samples { announced.append(@step(sample)) }
+  for index, sample in samples {
+    invariant @has_announced(announced, old self, index)
+    invariant if (old self).is_within_backlogs() { @is_within_backlogs() }
+
+    announced.append(@step(sample))
+  }
+
   announced
 }
 
 // Settles everything that's being held, for when the stream ends or has a gap. More samples may
 // follow, and their positions carry on, but no match spans the break.
 pub fn Spotter.flush(edit self) -> List<Match> {
-  for edit each_lane in @lanes { each_lane.flush() }
-  resolve(edit @lanes, @position)
+  claim @has_announced(result, old self, 0)
+
+  for index, edit lane in @lanes {
+    invariant every i in 0..index {
+      @lanes[i].continues((old @lanes)[i]) and @lanes[i].matcher.position == @position
+    }
+
+    lane.flush()
+  }
+
+  @resolve()
 }
 
 fn Spotter.step(edit self, sample: F64) -> List<Match> {
-  for edit each_lane in @lanes { each_lane.step(sample) }
+  claim @has_announced(result, old self, 1) and @is_within_backlogs()
+
+  for index, edit lane in @lanes {
+    invariant every i in 0..index {
+      @lanes[i].continues((old @lanes)[i]) and @lanes[i].matcher.position == @position + 1
+    }
+
+    lane.step(sample)
+  }
+
   @position += 1
-  resolve(edit @lanes, @position)
+  @resolve()
 }
 
 // Goes down the priorities, and returns the matches that no higher one has overlapped or still can.
-fn resolve(edit lanes: [Lane], position: Int) -> List<Match> {
-  var announced = List<Match>(), undecided_from = position
+fn Spotter.resolve(edit self) -> List<Match> {
+  claim @has_announced(result, old self, 0) and @is_within_backlogs()
+
+  var announced = List<Match>(), undecided_from = @position
 
   // What those two were after the last lane of a higher priority than the current one.
-  var rival_matches = 0, contested_from = position
-  for index in 0..lanes.size {
-    if index > 0 and lanes[index].priority < lanes[index - 1].priority {
+  var rival_matches = 0, contested_from = @position
+  for index in 0..@lanes.size {
+    invariant @lanes.size == old @lanes.size and 0 <= rival_matches <= announced.size
+    invariant every i in index..@lanes.size { identical(@lanes[i], (old @lanes)[i]) }
+    invariant every i in 0..index {
+      @lanes[i].continues((old @lanes)[i])
+        and @lanes[i].matcher.position == @position
+        and @lanes[i].waiting.size <= @lanes[i].backlog
+        and undecided_from <= @lanes[i].undecided_from()
+        and if @lanes[i].priority > @lanes[index - 1].priority {
+          contested_from <= @lanes[i].undecided_from()
+        }
+    }
+
+    invariant every found in announced { is_sound(found, @templates, @position) }
+    invariant every found in announced {
+      any i in 0..index { (old @lanes)[i].template == found.template }
+    }
+
+    invariant every at, found in announced {
+      index > 0
+        and priority_of(found, @templates) >= @lanes[index - 1].priority
+        and (at < rival_matches) == (priority_of(found, @templates) > @lanes[index - 1].priority)
+    }
+
+    invariant every i in 0..index {
+      every found in announced { honors(@lanes[i], found, @templates) }
+    }
+
+    invariant are_compatible(announced, @templates)
+    invariant every earlier in @history {
+      every found in announced { may_follow(found, earlier, @templates) }
+    }
+
+    if index > 0 and @lanes[index].priority < @lanes[index - 1].priority {
       (rival_matches, contested_from) = (announced.size, undecided_from)
     }
 
-    edit current = lanes[index]
-    for rival in announced[..rival_matches] { current.yield_to(rival) }
+    edit current = @lanes[index]
+    for at, rival in announced[..rival_matches] {
+      invariant current.continues((old @lanes)[index]) and current.matcher.position == @position
+      invariant every i in 0..at { current.avoids(announced[i]) }
+
+      current.yield_to(rival)
+    }
+
     announced.append(current.release(contested_from))
     undecided_from = min(undecided_from, current.undecided_from())
   }
 
+  @history = proof_only(@history + announced)
   announced
 }
 
 fn first_not_finite(numbers: [F64]) -> Int? { numbers.find_where(number => not number.is_finite()) }
+
+// The rest of this file defines the terms that the claims use.
+
+spec fn is_usable(template: Template) -> Bool {
+  template.shape.size > 0
+    and template.limit >= 0.0
+    and every point in template.shape { point.is_finite() }
+}
+
+// Whether a call took this many samples, and added just its result to the history.
+spec fn Spotter.has_announced(self, matches: [Match], before: Spotter, samples: Int) -> Bool {
+  identical(@history, before.history + matches)
+    and identical(@templates, before.templates)
+    and @position == before.position + samples
+}
+
+spec fn Spotter.is_within_backlogs(self) -> Bool {
+  every lane in @lanes { lane.waiting.size <= lane.backlog }
+}
+
+// The match covers some samples that were fed, and is within its template's limit.
+spec fn is_sound(found: Match, templates: [Template], position: Int) -> Bool {
+  0 <= found.template < templates.size
+    and 0 <= found.start < found.end <= position
+    and found.distance <= templates[found.template].limit
+}
+
+spec fn are_compatible(matches: [Match], templates: [Template]) -> Bool {
+  every i in 0..matches.size {
+    every j in 0..i { may_follow(matches[i], matches[j], templates) }
+  }
+}
+
+// One template's matches come in order. Those of different priorities don't overlap, unless the
+// lower one came first and was marked as early.
+spec fn may_follow(later: Match, earlier: Match, templates: [Template]) -> Bool {
+  if later.template == earlier.template { return earlier.end <= later.start }
+  if earlier.end <= later.start or later.end <= earlier.start { return true }
+  priority_of(later, templates) == priority_of(earlier, templates)
+    or (priority_of(later, templates) > priority_of(earlier, templates) and earlier.is_early)
+}
+
+spec fn priority_of(found: Match, templates: [Template]) -> Int {
+  if templates.get(found.template) is some(template) { template.priority } else { 0 }
+}
+
+// Whatever the lane releases from now on may follow this match.
+spec fn honors(lane: Lane, found: Match, templates: [Template]) -> Bool {
+  priority = priority_of(found, templates)
+  (if priority > lane.priority { lane.avoids(found) })
+    and if found.template == lane.template or (priority < lane.priority and not found.is_early) {
+      found.end <= lane.undecided_from()
+    }
+}
+
+spec fn serves(lane: Lane, templates: [Template]) -> Bool {
+  templates.get(lane.template) is some(template)
+    and lane.priority == template.priority
+    and lane.backlog == template.backlog
+    and identical(lane.matcher.limit, template.limit)
+    and identical(lane.matcher.shape, template.shape)
+}
+
+spec fn are_ranked(lanes: [Lane]) -> Bool {
+  every i in 0..lanes.size {
+    every j in 0..i {
+      lanes[j].priority >= lanes[i].priority and lanes[j].template != lanes[i].template
+    }
+  }
+}

@@ -12,7 +12,7 @@ pub data Stretch { start: Int, end: Int, distance: F64 }
 data Cell { start: Int, cost: F64 }
 
 pub type Matcher {
-  shape: List<F64>,
+  pub readonly shape: List<F64>,
   pub readonly limit: F64,
   // The position of the next sample.
   pub readonly position: Int,
@@ -41,7 +41,7 @@ pub fn Matcher.new(take shape: List<F64>, limit: F64, position: Int) -> Matcher 
   require not shape.is_empty(), position >= 0
 
   claim result.position == position and result.undecided_from() == position
-  claim identical(result.limit, limit) and result.candidate is none
+  claim identical(result.shape, old shape) and identical(result.limit, limit)
 
   Matcher { shape, limit, position, column: [], candidate: none }
 }
@@ -49,7 +49,7 @@ pub fn Matcher.new(take shape: List<F64>, limit: F64, position: Int) -> Matcher 
 // Takes the next sample, and returns the matches that it settles, in order. There can be two: the
 // one that was being held, and one that ends with this sample.
 pub fn Matcher.step(edit self, sample: F64) -> List<Stretch> {
-  claim @position == old @position + 1 and identical(@limit, old @limit)
+  claim @position == old @position + 1 and @seeks_same_as(old self)
   claim are_in_order(result, (old self).undecided_from(), @undecided_from())
   claim every stretch in result { stretch.distance <= @limit }
 
@@ -79,7 +79,7 @@ pub fn Matcher.step(edit self, sample: F64) -> List<Stretch> {
 // Gives up on every unfinished alignment, which settles the candidate.
 pub fn Matcher.flush(edit self) -> Stretch? {
   claim identical(result, old @candidate) and @candidate is none
-  claim @position == old @position and identical(@limit, old @limit)
+  claim @position == old @position and @seeks_same_as(old self)
   claim @undecided_from() == @position
 
   @column.clear()
@@ -145,7 +145,7 @@ fn Matcher.advance(edit self, sample: F64) {
 // Makes the alignment that has reached the shape's last point the candidate, if there is one. It
 // would have been dropped by now if it weren't better than the candidate that it replaces.
 fn Matcher.capture(edit self) {
-  claim @position == old @position and identical(@limit, old @limit)
+  claim @position == old @position and @seeks_same_as(old self)
   claim @undecided_from() >= (old self).undecided_from()
   claim identical(@candidate, old @candidate)
     or (@candidate is some(held) and held.end == @position)
@@ -209,6 +209,10 @@ pub spec fn are_in_order(stretches: [Stretch], from: Int, to: Int) -> Bool {
     and every i in 0..stretches.size {
       every j in 0..i { stretches[j].end <= stretches[i].start }
     }
+}
+
+pub spec fn Matcher.seeks_same_as(self, other: Matcher) -> Bool {
+  identical(@shape, other.shape) and identical(@limit, other.limit)
 }
 
 spec fn is_trimmed(column: [Cell?]) -> Bool {
