@@ -3,6 +3,8 @@
 
 pub module
 
+must only panic explicitly
+
 import ./lane { Lane }
 import ./spring { Matcher }
 
@@ -114,7 +116,10 @@ pub fn Spotter.feed_all(edit self, samples: [F64]) -> List<Match> fails BadSampl
     @has_announced(result, old self, samples.size)
   }
 
-  if first_not_finite(samples) is some(index) { fail BadSample { position: @position + index } }
+  if first_not_finite(samples) is some(index) {
+    position = @position.checked_add(index) else panic("a stream has fewer than 2^63 samples")
+    fail BadSample { position }
+  }
 
   var announced = List<Match>()
   for index, sample in samples {
