@@ -136,10 +136,13 @@ pub fn Spotter.feed_all(edit self, samples: [F64]) -> List<Match> fails BadSampl
 // follow, and their positions carry on, but no match spans the break.
 pub fn Spotter.flush(edit self) -> List<Match> {
   claim @has_announced(result, old self, 0)
+  claim every lane in @lanes { lane.undecided_from() == @position }
 
   for index, edit lane in @lanes {
     invariant every i in 0..index {
-      @lanes[i].continues((old @lanes)[i]) and @lanes[i].matcher.position == @position
+      @lanes[i].continues((old @lanes)[i])
+        and @lanes[i].matcher.position == @position
+        and @lanes[i].matcher.undecided_from() == @position
     }
 
     lane.flush()
@@ -165,7 +168,12 @@ fn Spotter.step(edit self, sample: F64) -> List<Match> {
 
 // Goes down the priorities, and returns the matches that no higher one has overlapped or still can.
 fn Spotter.resolve(edit self) -> List<Match> {
+  spec is_flushed = every lane in old @lanes { lane.matcher.undecided_from() == old @position }
+
   claim @has_announced(result, old self, 0) and @is_within_backlogs()
+  claim if is_flushed {
+    every lane in @lanes { lane.undecided_from() == @position }
+  }
 
   var announced = List<Match>(), undecided_from = @position
 
@@ -199,6 +207,7 @@ fn Spotter.resolve(edit self) -> List<Match> {
       every found in announced { honors(@lanes[i], found, @templates) }
     }
 
+    invariant if is_flushed { undecided_from == @position and contested_from == @position }
     invariant are_compatible(announced, @templates)
     invariant every earlier in @history {
       every found in announced { may_follow(found, earlier, @templates) }
@@ -210,7 +219,8 @@ fn Spotter.resolve(edit self) -> List<Match> {
 
     edit current = @lanes[index]
     for at, rival in announced[..rival_matches] {
-      invariant current.continues((old @lanes)[index]) and current.matcher.position == @position
+      invariant current.continues((old @lanes)[index])
+        and identical(current.matcher, (old @lanes)[index].matcher)
       invariant every i in 0..at { current.avoids(announced[i]) }
 
       current.yield_to(rival)

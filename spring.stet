@@ -89,6 +89,7 @@ pub fn Matcher.flush(edit self) -> Stretch? {
 // No match that's returned from now on starts before this position.
 pub fn Matcher.undecided_from(self) -> Int {
   claim 0 <= result <= @position
+  claim (result == @position) == (@column.is_empty() and @candidate is none)
 
   live = @earliest_live_start()
   if @candidate is some(held) { min(held.start, live) } else { live }
