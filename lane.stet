@@ -101,16 +101,7 @@ pub fn Lane.release(edit self, contested_from: Int) -> List<Match> {
 
   var released = List<Match>()
   while @waiting.first() is some(Stretch { start, end, distance }) {
-    invariant released.size + @waiting.size == old @waiting.size
     invariant identical(@waiting.items(), (old @waiting).items()[released.size..])
-    invariant every i, found in released {
-      stretch = (old @waiting).items()[i]
-      found.template == @template
-        and found.start == stretch.start
-        and found.end == stretch.end
-        and identical(found.distance, stretch.distance)
-        and found.is_early == (found.end > contested_from)
-    }
 
     is_early = end > contested_from
     if is_early and @waiting.size <= @backlog { break }

@@ -122,13 +122,7 @@ pub fn Spotter.feed_all(edit self, samples: [F64]) -> List<Match> fails BadSampl
   }
 
   var announced = List<Match>()
-  for index, sample in samples {
-    invariant @has_announced(announced, old self, index)
-    invariant if (old self).is_within_backlogs() { @is_within_backlogs() }
-
-    announced.append(@step(sample))
-  }
-
+  for sample in samples { announced.append(@step(sample)) }
   announced
 }
 
@@ -154,14 +148,7 @@ pub fn Spotter.flush(edit self) -> List<Match> {
 fn Spotter.step(edit self, sample: F64) -> List<Match> {
   claim @has_announced(result, old self, 1) and @is_within_backlogs()
 
-  for index, edit lane in @lanes {
-    invariant every i in 0..index {
-      @lanes[i].continues((old @lanes)[i]) and @lanes[i].matcher.position == @position + 1
-    }
-
-    lane.step(sample)
-  }
-
+  for edit lane in @lanes { lane.step(sample) }
   @position += 1
   @resolve()
 }
@@ -180,7 +167,7 @@ fn Spotter.resolve(edit self) -> List<Match> {
   // What those two were after the last lane of a higher priority than the current one.
   var rival_matches = 0, contested_from = @position
   for index in 0..@lanes.size {
-    invariant @lanes.size == old @lanes.size and 0 <= rival_matches <= announced.size
+    // Each lane that's done is within its backlog, and has lowered the two bounds.
     invariant every i in index..@lanes.size { identical(@lanes[i], (old @lanes)[i]) }
     invariant every i in 0..index {
       @lanes[i].continues((old @lanes)[i])
@@ -192,6 +179,7 @@ fn Spotter.resolve(edit self) -> List<Match> {
         }
     }
 
+    // The new matches come from those lanes, with the rivals' first.
     invariant every found in announced { is_sound(found, @templates, @position) }
     invariant every found in announced {
       any i in 0..index { (old @lanes)[i].template == found.template }
@@ -203,15 +191,13 @@ fn Spotter.resolve(edit self) -> List<Match> {
         and (at < rival_matches) == (priority_of(found, @templates) > @lanes[index - 1].priority)
     }
 
+    // They don't clash with each other, or with anything that those lanes release later.
+    invariant are_compatible(announced, @templates)
     invariant every i in 0..index {
       every found in announced { honors(@lanes[i], found, @templates) }
     }
 
     invariant if is_flushed { undecided_from == @position and contested_from == @position }
-    invariant are_compatible(announced, @templates)
-    invariant every earlier in @history {
-      every found in announced { may_follow(found, earlier, @templates) }
-    }
 
     if index > 0 and @lanes[index].priority < @lanes[index - 1].priority {
       (rival_matches, contested_from) = (announced.size, undecided_from)
