@@ -3,6 +3,7 @@
 ## Open questions about the spec
 1. **What does "competition between templates" mean?** Here, two matches compete if they share a sample and their templates' priorities differ. The higher priority wins, and the other match is never announced. Templates of equal priority don't compete.
 2. **What gives way when priority and bounded memory conflict?** A match has to wait while a template of higher priority is partway through a possible match over the same samples. That can last for ever, and any number of matches can settle meanwhile. So each template has a `backlog` of matches that may wait. When it overflows, the oldest is announced with `is_early` set, and a match of higher priority may later overlap it. The other choices were to lose a match or to limit how far a template can stretch.
+3. **Is one column enough for cycles that come back to back?** The spec asks for one, and it keeps only the cheapest alignment for each point. While a candidate is held, an alignment that overlaps it can hide a dearer one that doesn't. If the first then loses, the second has been lost too, so the next match can be missed, or be reported with more than its best distance. That's so of SPRING itself, and README.md says how to avoid it. Ruling it out would take more columns.
 
 ## Rules that must always hold
 1. Two matches for one template never overlap.
@@ -12,3 +13,11 @@
 5. A match really is within my template's limit, and isn't announced while an overlapping candidate could still beat it.
 6. A match is dropped for another template only if I'm told of an overlapping one of higher priority.
 7. A sample or a template that's refused changes nothing.
+
+## Other rules
+- If two overlapping stretches are equally close, the one that ends first wins. Of those that end together, the one that starts last wins.
+- A match is announced by the very sample that settles it, which may be its own last sample. The paper waits for at least one more.
+- Matches that one sample or flush releases come highest priority first, then in the order that their templates were registered. So across templates they needn't be in stream order.
+- A match that was dropped doesn't silence any other. An early one does.
+- A refused sample uses up no position, and a refused template no number.
+- A limit may be infinite.
