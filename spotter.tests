@@ -106,6 +106,11 @@ test "templates of equal priority don't compete" {
     == [exact_match(0, 1, 3), exact_match(0, 3, 5), exact_match(1, 0, 6)]
 }
 
+test "one sample's matches of equal priority come in the order of registration" {
+  var spotter = watching([exactly([2.0]), exactly([9.0], priority: 1), exactly(pulse)])
+  expect spotter.feed_all(pulse) == [exact_match(0, 1, 2), exact_match(2, 0, 2)]
+}
+
 test "waiting matches are announced as soon as their rival falls through" {
   var spotter = watching([exactly(pulse, Int.min_value()), exactly(cycle, Int.max_value())])
   expect spotter.feed_all(cycle[..5]).is_empty()

@@ -80,7 +80,11 @@ fn check_against_every_stretch(shape: [F64], limit: F64, stream: [F64]) {
     if stretch.start >= clear_from { expect stretch.distance == exact }
     for end in clear_from + 1..=stretch.end {
       for start in clear_from..end {
-        expect warping_distance(stream[start..end], shape) >= stretch.distance
+        distance = warping_distance(stream[start..end], shape)
+        expect distance >= stretch.distance
+
+        // A tie goes to the earliest end, and then to the latest start.
+        if end < stretch.end or start > stretch.start { expect distance > stretch.distance }
       }
     }
   }
