@@ -41,6 +41,16 @@ test "one sample can settle two matches" {
   expect reports([2.0, 2.0, 2.0], 6.0, [1.0, 2.0]) == [report(0, 1, 3.0, 1), report(1, 2, 0.0, 1)]
 }
 
+// 0..3 has distance 0 too, but loses nothing by starting at 1, so it doesn't hold 0..1 back.
+test "a match is settled if a closer stretch can do as well without its samples" {
+  expect reports([4.0, 3.0], 4.0, [4.0, 4.0, 3.0]) == [report(0, 1, 1.0, 1), report(1, 3, 0.0, 2)]
+}
+
+// Here 0..3 is closer than 1..3, so the first sample is needed.
+test "but it's held if the closer stretch needs them" {
+  expect reports([4.0, 5.0, 3.0], 4.0, [4.0, 5.0, 3.0]) == [report(0, 3, 0.0, 2)]
+}
+
 test "a difference too large to square is no match, and does no harm" {
   huge = F64.max_value()
   expect reports([-huge, 1.0], 1e300, [huge, huge, -huge, 1.0]) == [report(2, 4, 0.0, 3)]
@@ -68,10 +78,20 @@ fn warping_distance(xs: [F64], ys: [F64]) -> F64 {
   costs[xs.size][ys.size]
 }
 
+// The distance of each stretch, by its start and then its end. An empty one is infinitely far.
+type Distances = List<List<F64>>
+
+fn distances_of(shape: [F64], stream: [F64]) -> Distances {
+  List.filled_by(stream.size, start => List.filled_by(stream.size + 1, end => {
+    if start < end { warping_distance(stream[start..end], shape) } else { F64.infinity() }
+  }))
+}
+
 fn check_against_every_stretch(shape: [F64], limit: F64, stream: [F64]) {
   found = reports(shape, limit, stream)
+  distances = distances_of(shape, stream)
   for index, Report { stretch, at } in found {
-    exact = warping_distance(stream[stretch.start..stretch.end], shape)
+    exact = distances[stretch.start][stretch.end]
     expect exact <= stretch.distance <= limit and stretch.end <= at + 1
     if index > 0 { expect found[index - 1].stretch.end <= stretch.start }
 
@@ -80,21 +100,42 @@ fn check_against_every_stretch(shape: [F64], limit: F64, stream: [F64]) {
     if stretch.start >= clear_from { expect stretch.distance == exact }
     for end in clear_from + 1..=stretch.end {
       for start in clear_from..end {
-        distance = warping_distance(stream[start..end], shape)
+        distance = distances[start][end]
         expect distance >= stretch.distance
 
         // A tie goes to the earliest end, and then to the latest start.
         if end < stretch.end or start > stretch.start { expect distance > stretch.distance }
       }
     }
+
+    check_settled(found[index], clear_from, distances)
   }
 
-  // No stretch within the limit passes without a match that's at least as close.
-  for start in 0..stream.size {
-    for end in start + 1..=stream.size {
-      distance = warping_distance(stream[start..end], shape)
+  check_none_passes(found, limit, distances)
+}
+
+// Rule 5 in NOTES.md. A closer stretch was still unfinished when the match was settled, and loses
+// nothing by starting after the match.
+fn check_settled(found: Report, clear_from: Int, distances: Distances) {
+  for start in clear_from..distances.size {
+    for end, distance in distances[start] {
+      if distance < found.stretch.distance {
+        expect end > found.at
+        expect distances[found.stretch.end..].any(later => later[end] <= distance)
+      }
+    }
+  }
+}
+
+// Rule 8. For each stretch within the limit, a match that's at least as close is settled by one of
+// its samples, or else is the very next to be settled.
+fn check_none_passes(found: [Report], limit: F64, distances: Distances) {
+  for start, by_end in distances {
+    for end, distance in by_end {
       if distance <= limit {
-        expect found.any(other => other.at >= start and other.stretch.distance <= distance)
+        nearby = found[found.count(other => other.at < start)..]
+        during = nearby.count(other => other.at < end)
+        expect nearby.first_items(during + 1).any(other => other.stretch.distance <= distance)
       }
     }
   }
