@@ -14,10 +14,11 @@
    - If the stretch ended before the sample or flush that settled this match, it isn't closer than this match.
    - If it ends later, overlaps this match and is closer, then it doesn't need this match's samples: a stretch with the same end starts after this match and is at least as close. That's so whatever I feed next, unless it was a flush that settled the match.
 
-   So a closer stretch *can* overlap a match. With the shape [4, 3], limit 4 and the samples 4, 4, 3, I'm told of 0..1 at distance 1 and then 1..3 at 0, though 0..3 is at 0 too. For a stretch that starts sooner, see rule 8 and question 3.
+   So a closer stretch *can* overlap a match. With the shape [4, 3], limit 4 and the samples 4, 4, 3, I'm told of 0..1 at distance 1 and then 1..3 at 0, though 0..3 is at 0 too. For a stretch that starts sooner, see rules 8 and 9.
 6. A match is dropped for another template only if I'm told of an overlapping one of higher priority.
 7. A sample or a template that's refused changes nothing.
 8. No stretch within the limit passes unnoticed, unless it spans a flush or starts before its template was registered. A match that's at least as close is settled by one of its samples, or is the template's very next one. That match needn't overlap it.
+9. A candidate doesn't hurt a stretch that starts after its end, except by hiding it (question 3). If the stretch is within the limit, and closer than every stretch with the same end that starts before the latest candidate's end, then its last sample makes a new candidate that's at least as close.
 
 ## Other rules
 - If two overlapping stretches are equally close, the one that ends first wins. Of those that end together, the one that starts last wins.

@@ -1,3 +1,5 @@
+import random
+
 // A match, and the position of the sample that settled it. A flush counts as one more sample.
 data Report { stretch: Stretch, at: Int }
 
@@ -151,4 +153,36 @@ test "it does so for every stream of six samples at three levels" {
   for number in 0..3.pow(6) {
     check_against_every_stretch(shape, limit, List.filled_by(6, at => F64(number / 3.pow(at) % 3)))
   }
+}
+
+// Rule 9 in NOTES.md, which is about the alignments that start after a candidate's end.
+fn check_later_stretches(shape: [F64], limit: F64, stream: [F64]) {
+  distances = distances_of(shape, stream)
+  var matcher = Matcher.new(shape, limit, 0), latest: Stretch? = none
+  for at, sample in stream {
+    fence = latest?.end else 0
+    if matcher.step(sample).last() is some(settled) { latest = settled }
+    if matcher.candidate is some(held) { latest = held }
+
+    ending_here = distances.map(by_end => by_end[at + 1])
+    closest = ending_here[fence..].min() else panic("a stretch starts at this sample")
+    if closest <= limit and ending_here[..fence].all(distance => closest < distance) {
+      expect latest is some(newest) and newest.end == at + 1 and newest.distance == closest
+    }
+  }
+}
+
+test "a stretch after a candidate is found, unless one that starts sooner is as close" (seed: u32) {
+  // With limits this generous, later alignments are often far dearer than the candidate.
+  var rng = random.new(seed)
+  for _ in 0..20 {
+    shape = List.filled_by(2 + rng.below(4), _ => F64(rng.below(5)))
+    stream = List.filled_by(20, _ => F64(rng.below(5)))
+    check_later_stretches(shape, F64(rng.below(30)), stream)
+  }
+}
+
+// The alignment from 1 costs 4 while the first sample is still held at 1.
+test "an alignment that starts behind a held candidate keeps its own cost" {
+  expect reports([0.0, 1.0], 9.0, [0.0, 2.0, 3.0]) == [report(0, 1, 1.0, 1), report(1, 3, 8.0, 2)]
 }
