@@ -165,3 +165,14 @@ test "batches give the same announcements as single samples" (
 
   expect batched.flush() == single.flush()
 }
+
+test "at any rank, a match waits only for a rival that's partway through its own samples" {
+  // The first rival stalls from the 0 on, and the bystanders never match.
+  var spotter = watching([exactly([0.0, 5.0, 9.0], priority: 100)])
+  for priority in 1..=each(0, 3, 40) { _ = spotter.register(exactly([77.0], priority)) }
+
+  // This is only settled by the 0, which is just past its end.
+  low = spotter.register(Template { shape: [3.0, 2.0], limit: 1.0, backlog: each(0, 64) })
+  expect spotter.feed(3.0).is_empty()
+  expect spotter.feed(0.0) == [Match { template: low, start: 0, end: 1, distance: 1.0 }]
+}

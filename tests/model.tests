@@ -1,0 +1,163 @@
+// Compares each call's answer with a plain spotter's, so it checks when a match is announced as
+// well as which. The plain one keeps whole columns and everything that it has announced, and shares
+// no code with the package.
+
+import random
+import spotter { Match, Spotter, Template }
+
+data Alignment { start: Int, cost: F64 }
+
+type Watch {
+  number: Int,
+  template: Template,
+  column: List<Alignment?>,
+  candidate: Match? = none,
+  waiting: List<Match> = [],
+}
+
+fn Watch.step(edit self, position: Int, sample: F64) {
+  var next = List<Alignment?>()
+  for row, point in @template.shape {
+    sources: List<Alignment?> = if row == 0 {
+      [Alignment { start: position, cost: 0.0 }, @column[0]]
+    } else {
+      [next[row - 1], @column[row - 1], @column[row]]
+    }
+
+    best = sources.filter_map(source => source).min_by(source => (source.cost, -source.start))
+    square = (sample - point) * (sample - point)
+    next.push(@if_hopeful(best.map(source => Alignment { ..source, cost: source.cost + square })))
+  }
+
+  @column = next
+  @settle_if_unbeatable()
+  if @column.last() is some(some(Alignment { start, cost })) {
+    @candidate = Match { template: @number, start, end: position + 1, distance: cost }
+    @column = @column.map(slot => @if_hopeful(slot))
+    @settle_if_unbeatable()
+  }
+}
+
+fn Watch.if_hopeful(self, slot: Alignment?) -> Alignment? {
+  Alignment { start, cost } = try slot
+  has_lost = @candidate is some(held) and start < held.end and cost >= held.distance
+  if has_lost or cost > @template.limit { none } else { slot }
+}
+
+fn Watch.is_partway_through(self, found: Match) -> Bool {
+  @column.any(slot => slot is some(alignment) and alignment.start < found.end)
+}
+
+fn Watch.settle_if_unbeatable(edit self) {
+  if @candidate is some(held) and not @is_partway_through(held) {
+    @waiting.push(held)
+    @candidate = none
+  }
+}
+
+// Whether it might yet announce a match that shares a sample with this one.
+fn Watch.contests(self, found: Match) -> Bool {
+  @is_partway_through(found)
+    or (@candidate is some(held) and overlap(held, found))
+    or @waiting.any(other => overlap(other, found))
+}
+
+fn overlap(a: Match, b: Match) -> Bool { max(a.start, b.start) < min(a.end, b.end) }
+
+type PlainSpotter { watches: List<Watch> = [], position: Int = 0, announced: List<Match> = [] }
+
+fn PlainSpotter.register(edit self, template: Template) {
+  column = template.shape.map(_ => no_alignment)
+  @watches.push(Watch { number: @watches.size, template, column })
+}
+
+const no_alignment: Alignment? = none
+
+fn PlainSpotter.feed(edit self, sample: F64) -> List<Match> {
+  for edit watch in @watches { watch.step(@position, sample) }
+  @position += 1
+  @announce()
+}
+
+fn PlainSpotter.flush(edit self) -> List<Match> {
+  for edit watch in @watches {
+    watch.column = watch.column.map(_ => no_alignment)
+    watch.settle_if_unbeatable()
+  }
+
+  @announce()
+}
+
+fn PlainSpotter.announce(edit self) -> List<Match> {
+  before = @announced.size
+  priorities = @watches.map(watch => watch.template.priority)
+  for number in @watches.map(watch => watch.number).sorted_by(number => -priorities[number]) {
+    var waiting = @watches[number].waiting.filter(found => not @announced.any(other => {
+      priorities[other.template] > priorities[number] and overlap(other, found)
+    }))
+
+    while waiting.first() is some(oldest) {
+      is_early = @watches.any(other => {
+        other.template.priority > priorities[number] and other.contests(oldest)
+      })
+
+      if is_early and waiting.size <= @watches[number].template.backlog { break }
+      @announced.push(Match { ..oldest, is_early })
+      _ = waiting.remove(0)
+    }
+
+    @watches[number].waiting = waiting
+  }
+
+  copy @announced[before..]
+}
+
+// Makes each call on both spotters, and expects the same answer.
+type Both { real: Spotter, plain: PlainSpotter }
+
+fn Both.new() -> Both { Both { real: Spotter.new(), plain: PlainSpotter {} } }
+
+fn Both.register(edit self, template: Template) {
+  expect @real.register(template) == @plain.watches.size
+  @plain.register(template)
+}
+
+fn Both.feed(edit self, sample: F64) { expect @real.feed(sample) == @plain.feed(sample) }
+
+fn Both.flush(edit self) { expect @real.flush() == @plain.flush() }
+
+// Up to a dozen templates, at any mix of priorities and backlogs, with samples at a few levels.
+fn run_a_crowd(seed: u32) -> List<Match> {
+  var rng = random.new(seed), both = Both.new()
+  at_first = 1 + rng.below(12)
+  priorities = 1 + rng.below(12)
+  levels = 3 + rng.below(6)
+  for index in 0..120 {
+    if index < at_first or rng.below(50) == 0 {
+      both.register(Template {
+        shape: List.filled_by(1 + rng.below(5), _ => F64(rng.below(levels))),
+        limit: F64(rng.below(if rng.below(4) == 0 { 30 } else { 3 })),
+        priority: rng.below(priorities) - 2,
+        backlog: if rng.below(3) == 0 { 64 } else { rng.below(3) },
+      })
+    } else if rng.below(60) == 0 {
+      both.flush()
+    } else {
+      level = F64(rng.below(levels))
+      for _ in 0..=rng.below(3) { both.feed(level) }
+    }
+  }
+
+  both.flush()
+  both.plain.announced
+}
+
+test "every call announces just what the plain spotter does" (seed: u32) { _ = run_a_crowd(seed) }
+
+test "the crowds have plenty of matches, early and not, far down the list of templates" {
+  far_down = List
+    .filled_by(30, seed => run_a_crowd(u32(seed)))
+    .flat_map(announced => announced.filter(found => found.template >= 6))
+  expect far_down.count(found => found.is_early) > 20
+  expect far_down.count(found => not found.is_early) > 200
+}
