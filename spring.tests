@@ -186,3 +186,29 @@ test "a stretch after a candidate is found, unless one that starts sooner is as 
 test "an alignment that starts behind a held candidate keeps its own cost" {
   expect reports([0.0, 1.0], 9.0, [0.0, 2.0, 3.0]) == [report(0, 1, 1.0, 1), report(1, 3, 8.0, 2)]
 }
+
+// Each point is at a level of its own, so an exact copy has just one alignment.
+fn stairs(size: Size) -> List<F64> { List.filled_by(size, at => F64(at)) }
+
+test "every point of a long template can stretch" {
+  size = each(41, 300, 2000)
+  stream = stairs(size).flat_map(point => [point, point, point])
+  end = stream.size - 2
+  expect reports(stairs(size), 0.0, stream) == [report(2, end, 0.0, end - 1)]
+}
+
+test "every point of a long template can share a sample" {
+  size = each(41, 300, 2000)
+  shape = stairs(size).flat_map(point => [point, point, point])
+  expect reports(shape, 0.0, stairs(size)) == [report(0, size, 0.0, size - 1)]
+}
+
+test "a noisy copy of a long template has the textbook distance" (seed: u32) {
+  var rng = random.new(seed)
+  shape = stairs(41 + rng.below(60))
+  stream = shape.flat_map(point => List.filled_by(rng.below(4), _ => point + rng.float() - 0.5))
+  whole = warping_distance(stream, shape)
+  found = reports(shape, whole, stream)
+  expect found is [Report { stretch, .. }]
+    and stretch.distance == warping_distance(stream[stretch.start..stretch.end], shape)
+}

@@ -161,3 +161,28 @@ test "the crowds have plenty of matches, early and not, far down the list of tem
   expect far_down.count(found => found.is_early) > 20
   expect far_down.count(found => not found.is_early) > 200
 }
+
+// Copies of a few long shapes, each at a speed that wanders, with noise and scraps between them.
+test "and so it does for long templates on a noisy stream" (seed: u32) {
+  var rng = random.new(seed), both = Both.new(), shapes = List<List<F64>>()
+  for _ in 0..2 {
+    var level = 0.0
+    shape = List.filled_by(20 + rng.below(130), _ => {
+      level += rng.float() - 0.5
+      level
+    })
+
+    limit = F64(shape.size) * (0.1 + rng.float())
+    both.register(Template { shape, limit, priority: rng.below(2), backlog: rng.below(3) })
+    shapes.push(shape)
+  }
+
+  for shape in shapes {
+    for point in shape[rng.below(shape.size)..] + shape {
+      for _ in 0..rng.below(4) { both.feed(point + (rng.float() - 0.5) * 0.2) }
+    }
+  }
+
+  both.flush()
+  expect not both.plain.announced.is_empty()
+}
