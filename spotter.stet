@@ -47,9 +47,11 @@ pub type Spotter {
   lanes: List<Lane>,
   // The position of the next sample, which is also how many have been taken.
   pub readonly position: Int,
-  // Every template that was registered, and every match that was returned. These exist only in
-  // proofs, and take no memory.
+  // Every template that was registered and the position at which it was, the position of every
+  // flush, and every match that was returned. These exist only in proofs, and take no memory.
   templates: ProofOnly<List<Template>> = proof_only([]),
+  registered_at: ProofOnly<List<Int>> = proof_only([]),
+  flushed_at: ProofOnly<List<Int>> = proof_only([]),
   history: ProofOnly<List<Match>> = proof_only([]),
 }
   claim @position >= 0 and @lanes.size == @templates.size
@@ -66,9 +68,25 @@ pub type Spotter {
     every found in @history { honors(lane, found, @templates) }
   }
 
+  // No match starts before its template was registered, or spans a flush.
+  claim @registered_at.size == @templates.size
+  claim every found in @history {
+    @registered_at.get(found.template) is some(since) and since <= found.start
+  }
+  claim every found in @history {
+    every gap in @flushed_at { found.end <= gap or gap <= found.start }
+  }
+  claim every gap in @flushed_at { gap <= @position }
+  claim every lane in @lanes {
+    @registered_at.get(lane.template) is some(since) and since <= lane.undecided_from()
+  }
+  claim every lane in @lanes {
+    every gap in @flushed_at { gap <= lane.undecided_from() }
+  }
+
 pub fn Spotter.new() -> Spotter {
   claim result.position == 0 and result.templates.size == 0 and result.history.size == 0
-  claim result.is_within_backlogs()
+  claim result.flushed_at.size == 0 and result.is_within_backlogs()
 
   Spotter { lanes: [], position: 0 }
 }
@@ -82,13 +100,16 @@ pub fn Spotter.register(edit self, take template: Template) -> Int fails BadTemp
     result == old @templates.size and identical(@templates, old @templates + [old template])
   }
 
+  claim if succeeds { @registered_at == old @registered_at + [@position] }
   claim identical(@history, old @history) and @position == old @position
+  claim @flushed_at == old @flushed_at
 
   if template.shape.is_empty() { fail :empty_shape }
   if first_not_finite(template.shape) is some(index) { fail :point_not_finite(index) }
   if template.limit.is_nan() or template.limit < 0.0 { fail :bad_limit }
 
   @templates = proof_only(@templates + [template])
+  @registered_at = proof_only(@registered_at + [@position])
   Template { shape, limit, priority, backlog } = take template
   number = @lanes.size
   place = @lanes.find_where(other => other.priority < priority) else @lanes.size
@@ -100,6 +121,7 @@ pub fn Spotter.register(edit self, take template: Template) -> Int fails BadTemp
 pub fn Spotter.feed(edit self, sample: F64) -> List<Match> fails BadSample {
   claim fails == not sample.is_finite()
   claim if fails { identical(self, old self) } else { @has_announced(result, old self, 1) }
+  claim @flushed_at == old @flushed_at
 
   if not sample.is_finite() { fail BadSample { position: @position } }
 
@@ -116,6 +138,8 @@ pub fn Spotter.feed_all(edit self, samples: [F64]) -> List<Match> fails BadSampl
     @has_announced(result, old self, samples.size)
   }
 
+  claim @flushed_at == old @flushed_at
+
   if first_not_finite(samples) is some(index) {
     position = @position.checked_add(index) else panic("a stream has fewer than 2^63 samples")
     fail BadSample { position }
@@ -129,7 +153,7 @@ pub fn Spotter.feed_all(edit self, samples: [F64]) -> List<Match> fails BadSampl
 // Settles everything that's being held, for when the stream ends or has a gap. More samples may
 // follow, and their positions carry on, but no match spans the break.
 pub fn Spotter.flush(edit self) -> List<Match> {
-  claim @has_announced(result, old self, 0)
+  claim @has_announced(result, old self, 0) and @flushed_at == old @flushed_at + [@position]
   claim every lane in @lanes { lane.undecided_from() == @position }
 
   for index, edit lane in @lanes {
@@ -142,11 +166,14 @@ pub fn Spotter.flush(edit self) -> List<Match> {
     lane.flush()
   }
 
-  @resolve()
+  announced = @resolve()
+  @flushed_at = proof_only(@flushed_at + [@position])
+  announced
 }
 
 fn Spotter.step(edit self, sample: F64) -> List<Match> {
   claim @has_announced(result, old self, 1) and @is_within_backlogs()
+  claim @flushed_at == old @flushed_at
 
   for edit lane in @lanes { lane.step(sample) }
   @position += 1
@@ -158,6 +185,7 @@ fn Spotter.resolve(edit self) -> List<Match> {
   spec is_flushed = every lane in old @lanes { lane.matcher.undecided_from() == old @position }
 
   claim @has_announced(result, old self, 0) and @is_within_backlogs()
+  claim @flushed_at == old @flushed_at
   claim if is_flushed {
     every lane in @lanes { lane.undecided_from() == @position }
   }
@@ -182,7 +210,10 @@ fn Spotter.resolve(edit self) -> List<Match> {
     // The new matches come from those lanes, with the rivals' first.
     invariant every found in announced { is_sound(found, @templates, @position) }
     invariant every found in announced {
-      any i in 0..index { (old @lanes)[i].template == found.template }
+      any i in 0..index {
+        (old @lanes)[i].template == found.template
+          and (old @lanes)[i].undecided_from() <= found.start
+      }
     }
 
     invariant every at, found in announced {
@@ -234,6 +265,7 @@ spec fn is_usable(template: Template) -> Bool {
 spec fn Spotter.has_announced(self, matches: [Match], before: Spotter, samples: Int) -> Bool {
   identical(@history, before.history + matches)
     and identical(@templates, before.templates)
+    and @registered_at == before.registered_at
     and @position == before.position + samples
 }
 
