@@ -87,6 +87,7 @@ pub fn Lane.release(edit self, contested_from: Int) -> List<Match> {
       and found.distance <= @matcher.limit
       and (old self).undecided_from() <= found.start < found.end <= @undecided_from()
       and found.is_early == (found.end > contested_from)
+      and if found.is_early { @waiting.size == @backlog }
   }
 
   claim every i in 0..result.size {
@@ -102,6 +103,15 @@ pub fn Lane.release(edit self, contested_from: Int) -> List<Match> {
   var released = List<Match>()
   while @waiting.first() is some(Stretch { start, end, distance }) {
     invariant identical(@waiting.items(), (old @waiting).items()[released.size..])
+    invariant every i, found in released {
+      found.template == @template
+        and identical(
+          Stretch { start: found.start, end: found.end, distance: found.distance },
+          (old @waiting)[i],
+        )
+        and found.is_early == (found.end > contested_from)
+        and if found.is_early { @waiting.size >= @backlog }
+    }
 
     is_early = end > contested_from
     if is_early and @waiting.size <= @backlog { break }
@@ -114,6 +124,9 @@ pub fn Lane.release(edit self, contested_from: Int) -> List<Match> {
 
 // No match that this lane releases from now on starts before this position.
 pub fn Lane.undecided_from(self) -> Int {
+  // And that's no sooner than it has to be.
+  claim result == @matcher.undecided_from() or any stretch in @waiting { stretch.start == result }
+
   if @waiting.first() is some(oldest) { oldest.start } else { @matcher.undecided_from() }
 }
 

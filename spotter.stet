@@ -62,6 +62,9 @@ pub type Spotter {
   claim every pub method {
     if (old self).is_within_backlogs() { @is_within_backlogs() }
   }
+  claim every pub method {
+    if (old self).is_prompt() { @is_prompt() }
+  }
   claim every found in @history { is_sound(found, @templates, @position) }
   claim are_compatible(@history, @templates)
   claim every lane in @lanes {
@@ -86,7 +89,7 @@ pub type Spotter {
 
 pub fn Spotter.new() -> Spotter {
   claim result.position == 0 and result.templates.size == 0 and result.history.size == 0
-  claim result.flushed_at.size == 0 and result.is_within_backlogs()
+  claim result.flushed_at.size == 0 and result.is_within_backlogs() and result.is_prompt()
 
   Spotter { lanes: [], position: 0 }
 }
@@ -121,6 +124,10 @@ pub fn Spotter.register(edit self, take template: Template) -> Int fails BadTemp
 pub fn Spotter.feed(edit self, sample: F64) -> List<Match> fails BadSample {
   claim fails == not sample.is_finite()
   claim if fails { identical(self, old self) } else { @has_announced(result, old self, 1) }
+  claim if succeeds {
+    every found in result { is_marked_rightly(found, @lanes) }
+  }
+
   claim @flushed_at == old @flushed_at
 
   if not sample.is_finite() { fail BadSample { position: @position } }
@@ -155,6 +162,7 @@ pub fn Spotter.feed_all(edit self, samples: [F64]) -> List<Match> fails BadSampl
 pub fn Spotter.flush(edit self) -> List<Match> {
   claim @has_announced(result, old self, 0) and @flushed_at == old @flushed_at + [@position]
   claim every lane in @lanes { lane.undecided_from() == @position }
+  claim every found in result { not found.is_early }
 
   for index, edit lane in @lanes {
     invariant every i in 0..index {
@@ -172,7 +180,8 @@ pub fn Spotter.flush(edit self) -> List<Match> {
 }
 
 fn Spotter.step(edit self, sample: F64) -> List<Match> {
-  claim @has_announced(result, old self, 1) and @is_within_backlogs()
+  claim @has_announced(result, old self, 1) and @is_within_backlogs() and @is_prompt()
+  claim every found in result { is_marked_rightly(found, @lanes) }
   claim @flushed_at == old @flushed_at
 
   for edit lane in @lanes { lane.step(sample) }
@@ -184,7 +193,8 @@ fn Spotter.step(edit self, sample: F64) -> List<Match> {
 fn Spotter.resolve(edit self) -> List<Match> {
   spec is_flushed = every lane in old @lanes { lane.matcher.undecided_from() == old @position }
 
-  claim @has_announced(result, old self, 0) and @is_within_backlogs()
+  claim @has_announced(result, old self, 0) and @is_within_backlogs() and @is_prompt()
+  claim every found in result { is_marked_rightly(found, @lanes) }
   claim @flushed_at == old @flushed_at
   claim if is_flushed {
     every lane in @lanes { lane.undecided_from() == @position }
@@ -205,6 +215,21 @@ fn Spotter.resolve(edit self) -> List<Match> {
         and if @lanes[i].priority > @lanes[index - 1].priority {
           contested_from <= @lanes[i].undecided_from()
         }
+    }
+
+    // Neither bound is lower than some lane needs, so nothing waits or is early without cause.
+    invariant undecided_from == @position
+      or any i in 0..index { @lanes[i].undecided_from() == undecided_from }
+    invariant contested_from == @position or any i in 0..index {
+      @lanes[i].priority > @lanes[index - 1].priority
+        and @lanes[i].undecided_from() == contested_from
+    }
+
+    invariant every i in 0..index { waits_with_cause(@lanes[i], @lanes[..i]) }
+    invariant every found in announced {
+      any i in 0..index {
+        @lanes[i].template == found.template and is_mark_right(found, @lanes[i], @lanes[..i])
+      }
     }
 
     // The new matches come from those lanes, with the rivals' first.
@@ -271,6 +296,32 @@ spec fn Spotter.has_announced(self, matches: [Match], before: Spotter, samples: 
 
 spec fn Spotter.is_within_backlogs(self) -> Bool {
   every lane in @lanes { lane.waiting.size <= lane.backlog }
+}
+
+// Whether a template of higher priority holds something that starts before this position.
+spec fn is_contested(end: Int, priority: Int, lanes: [Lane]) -> Bool {
+  any rival in lanes { rival.priority > priority and rival.undecided_from() < end }
+}
+
+// Every match that's free to be announced has been.
+spec fn Spotter.is_prompt(self) -> Bool {
+  every lane in @lanes { waits_with_cause(lane, @lanes) }
+}
+
+spec fn waits_with_cause(lane: Lane, lanes: [Lane]) -> Bool {
+  if lane.waiting.first() is some(oldest) { is_contested(oldest.end, lane.priority, lanes) }
+}
+
+// A match is early just if it's still contested, and then only because its backlog is full.
+spec fn is_marked_rightly(found: Match, lanes: [Lane]) -> Bool {
+  any lane in lanes {
+    lane.template == found.template and is_mark_right(found, lane, lanes)
+  }
+}
+
+spec fn is_mark_right(found: Match, lane: Lane, lanes: [Lane]) -> Bool {
+  found.is_early == is_contested(found.end, lane.priority, lanes)
+    and if found.is_early { lane.waiting.size == lane.backlog }
 }
 
 // The match covers some samples that were fed, and is within its template's limit.

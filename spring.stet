@@ -91,6 +91,11 @@ pub fn Matcher.undecided_from(self) -> Int {
   claim 0 <= result <= @position
   claim (result == @position) == (@column.is_empty() and @candidate is none)
 
+  // It's no sooner than it has to be.
+  claim result == @position
+    or (@candidate is some(held) and held.start == result)
+    or any slot in @column { slot is some(cell) and cell.start == result }
+
   live = @earliest_live_start()
   if @candidate is some(held) { min(held.start, live) } else { live }
 }
