@@ -104,6 +104,7 @@ pub fn Matcher.undecided_from(self) -> Int {
 fn Matcher.advance(edit self, sample: F64) {
   claim identical(self, Matcher { ..old self, column: @column, position: old @position + 1 })
   claim @earliest_live_start() >= (old self).earliest_live_start()
+  claim every row in 0..@shape.size { (old self).leads_to(@column, row, sample) }
 
   // An alignment may begin at any sample, at no cost.
   var below: Cell? = Cell { start: @position, cost: 0.0 }, diagonal: Cell? = none
@@ -116,7 +117,7 @@ fn Matcher.advance(edit self, sample: F64) {
     invariant if row > 0 {
       identical(below, @column[row - 1])
     } else {
-      below is some(fresh) and fresh.start == @position
+      identical(below, some(Cell { start: @position, cost: 0.0 }))
     }
 
     invariant every i in 0..row {
@@ -131,6 +132,8 @@ fn Matcher.advance(edit self, sample: F64) {
       every j in max(row - 1, 0)..before.size { starts_no_later(before[j], @column[i]) }
     }
 
+    invariant every i in 0..row { (old self).leads_to(@column, i, sample) }
+
     if row == @column.size {
       if below is none and diagonal is none { break }
       @column.push(none)
@@ -139,9 +142,21 @@ fn Matcher.advance(edit self, sample: F64) {
     // In this order, a tie goes to the latest start, which leaves out a flat lead-in.
     left = @column[row]
     best = cheaper(cheaper(below, diagonal), left)
+    prove starts_no_later(left, diagonal)
+      and starts_no_later(diagonal, below)
+      and starts_no_later(left, below)
+    prove identical(best, better(better(below, diagonal), left))
+    prove identical(left, cell_at(before, row)) and identical(diagonal, cell_at(before, row - 1))
+    spec so_far = @column
     below = extended(best, sample - point, @limit, @candidate)
+    prove identical(point, (old self).shape[row])
+    prove identical(below, (old self).grown(best, sample, point))
     diagonal = left
     @column[row] = below
+    prove identical(cell_at(@column, row), below)
+    prove identical(cell_at(@column, row - 1), cell_at(so_far, row - 1))
+    prove (old self).leads_to(@column, row, sample)
+    prove every i in 0..row { (old self).leads_to(@column, i, sample) }
   }
 
   trim(edit @column)
@@ -202,6 +217,7 @@ fn loses_to(cell: Cell, candidate: Stretch) -> Bool {
 fn trim(edit column: List<Cell?>) {
   claim is_trimmed(column) and column.size <= old column.size
   claim every i in 0..column.size { identical(column[i], (old column)[i]) }
+  claim every i in column.size..old column.size { (old column)[i] is none }
 
   while column.last() is some(none) { _ = column.pop() }
 }
@@ -219,6 +235,37 @@ pub spec fn are_in_order(stretches: [Stretch], from: Int, to: Int) -> Bool {
 
 pub spec fn Matcher.seeks_same_as(self, other: Matcher) -> Bool {
   identical(@shape, other.shape) and identical(@limit, other.limit)
+}
+
+// SPRING's rule for one row of the next column.
+spec fn Matcher.leads_to(self, next: [Cell?], row: Int, sample: F64) -> Bool {
+  fresh = Cell { start: @position, cost: 0.0 }
+  below = if row == 0 { some(fresh) } else { cell_at(next, row - 1) }
+  best = better(better(below, cell_at(@column, row - 1)), cell_at(@column, row))
+  0 <= row < @shape.size and identical(cell_at(next, row), @grown(best, sample, @shape[row]))
+}
+
+// An alignment is dropped only if it's over the limit, or overlaps the candidate and is no cheaper.
+spec fn Matcher.grown(self, slot: Cell?, sample: F64, point: F64) -> Cell? {
+  Cell { start, cost: before } = slot else return none
+  cost = before + (sample - point) * (sample - point)
+  has_lost = @candidate is some(held) and start < held.end and not (cost < held.distance)
+  if cost <= @limit and not has_lost { Cell { start, cost } } else { none }
+}
+
+// The cheaper one, or on a tie the one that starts later.
+spec fn better(first: Cell?, second: Cell?) -> Cell? {
+  if first is some(a) and second is some(b) {
+    if b.cost < a.cost or (b.cost == a.cost and b.start > a.start) { second } else { first }
+  } else if first is none {
+    second
+  } else {
+    first
+  }
+}
+
+spec fn cell_at(column: [Cell?], row: Int) -> Cell? {
+  if 0 <= row < column.size { column[row] } else { none }
 }
 
 spec fn is_trimmed(column: [Cell?]) -> Bool {
