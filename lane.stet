@@ -1,7 +1,7 @@
 // Keeps one template's settled matches until it's known whether a rival, which is a template of
 // higher priority, wants the same samples.
 
-import ./spring { Matcher, Stretch, are_in_order }
+import ./spring { Matcher, Stretch, are_in_order, is_real }
 
 // The samples from start up to but not including end. The stream's first sample is at 0.
 pub data Match {
@@ -30,6 +30,7 @@ pub type Lane {
 }
   claim are_in_order(@waiting.items(), 0, @matcher.undecided_from())
   claim every stretch in @waiting { stretch.distance <= @matcher.limit }
+  claim every stretch in @waiting { is_real(stretch, @matcher.stream, @matcher.shape) }
 
 pub fn Lane.new(template: Int, priority: Int, backlog: Size, take matcher: Matcher) -> Lane {
   claim result.template == template and result.priority == priority and result.backlog == backlog
@@ -40,6 +41,7 @@ pub fn Lane.new(template: Int, priority: Int, backlog: Size, take matcher: Match
 
 pub fn Lane.step(edit self, sample: F64) {
   claim @continues(old self) and @matcher.position == old @matcher.position + 1
+  claim identical(@matcher.stream, old @matcher.stream + [sample])
 
   settled = @matcher.step(sample)
   for index, stretch in settled {
@@ -56,6 +58,7 @@ pub fn Lane.step(edit self, sample: F64) {
 pub fn Lane.flush(edit self) {
   claim @continues(old self) and @matcher.position == old @matcher.position
   claim @matcher.undecided_from() == @matcher.position
+  claim identical(@matcher.stream, old @matcher.stream)
 
   if @matcher.flush() is some(stretch) and not @is_outranked(stretch) {
     @waiting.push_back(stretch)
@@ -85,6 +88,7 @@ pub fn Lane.release(edit self, contested_from: Int) -> List<Match> {
   claim every found in result {
     found.template == @template
       and found.distance <= @matcher.limit
+      and is_real(found.stretch(), @matcher.stream, @matcher.shape)
       and (old self).undecided_from() <= found.start < found.end <= @undecided_from()
       and found.is_early == (found.end > contested_from)
       and if found.is_early { @waiting.size == @backlog }
@@ -105,10 +109,7 @@ pub fn Lane.release(edit self, contested_from: Int) -> List<Match> {
     invariant identical(@waiting.items(), (old @waiting).items()[released.size..])
     invariant every i, found in released {
       found.template == @template
-        and identical(
-          Stretch { start: found.start, end: found.end, distance: found.distance },
-          (old @waiting)[i],
-        )
+        and identical(found.stretch(), (old @waiting)[i])
         and found.is_early == (found.end > contested_from)
         and if found.is_early { @waiting.size >= @backlog }
     }
@@ -138,6 +139,10 @@ fn Lane.is_outranked(self, stretch: Stretch) -> Bool {
 
 fn overlaps(stretch: Stretch, rival: Match) -> Bool {
   stretch.start < rival.end and rival.start < stretch.end
+}
+
+internal spec fn Match.stretch(self) -> Stretch {
+  Stretch { start: @start, end: @end, distance: @distance }
 }
 
 // Whether the lane is sure never to release a match that overlaps this one.

@@ -6,7 +6,7 @@ pub module
 must only panic explicitly
 
 import ./lane { Lane }
-import ./spring { Matcher }
+import ./spring { Matcher, is_real }
 
 pub data Template {
   shape: List<F64>,
@@ -47,8 +47,10 @@ pub type Spotter {
   lanes: List<Lane>,
   // The position of the next sample, which is also how many have been taken.
   pub readonly position: Int,
-  // Every template that was registered and the position at which it was, the position of every
-  // flush, and every match that was returned. These exist only in proofs, and take no memory.
+  // Every sample that was taken, every template that was registered and the position at which it
+  // was, the position of every flush, and every match that was returned. These exist only in
+  // proofs, and take no memory.
+  stream: ProofOnly<List<F64>> = proof_only([]),
   templates: ProofOnly<List<Template>> = proof_only([]),
   registered_at: ProofOnly<List<Int>> = proof_only([]),
   flushed_at: ProofOnly<List<Int>> = proof_only([]),
@@ -70,6 +72,12 @@ pub type Spotter {
   claim every lane in @lanes {
     every found in @history { honors(lane, found, @templates) }
   }
+
+  // Every template has seen the same stream, and a match's distance is the cost of aligning its
+  // part of that stream with the template's shape.
+  claim @stream.size == @position
+  claim every lane in @lanes { identical(lane.matcher.stream, @stream) }
+  claim every found in @history { has_real_distance(found, @templates, @stream) }
 
   // No match starts before its template was registered, or spans a flush.
   claim @registered_at.size == @templates.size
@@ -105,6 +113,7 @@ pub fn Spotter.register(edit self, take template: Template) -> Int fails BadTemp
 
   claim if succeeds { @registered_at == old @registered_at + [@position] }
   claim identical(@history, old @history) and @position == old @position
+  claim identical(@stream, old @stream)
   claim @flushed_at == old @flushed_at
 
   if template.shape.is_empty() { fail :empty_shape }
@@ -116,14 +125,17 @@ pub fn Spotter.register(edit self, take template: Template) -> Int fails BadTemp
   Template { shape, limit, priority, backlog } = take template
   number = @lanes.size
   place = @lanes.find_where(other => other.priority < priority) else @lanes.size
-  @lanes.insert(place, Lane.new(number, priority, backlog, Matcher.new(shape, limit, @position)))
+  @lanes.insert(
+    place,
+    Lane.new(number, priority, backlog, Matcher.new(shape, limit, @position, @stream)),
+  )
   number
 }
 
 // Takes the next sample, and returns the matches that are now settled.
 pub fn Spotter.feed(edit self, sample: F64) -> List<Match> fails BadSample {
   claim fails == not sample.is_finite()
-  claim if fails { identical(self, old self) } else { @has_announced(result, old self, 1) }
+  claim if fails { identical(self, old self) } else { @has_announced(result, old self, [sample]) }
   claim if succeeds {
     every found in result { is_marked_rightly(found, @lanes) }
   }
@@ -139,11 +151,7 @@ pub fn Spotter.feed(edit self, sample: F64) -> List<Match> fails BadSample {
 // bad, it takes none.
 pub fn Spotter.feed_all(edit self, samples: [F64]) -> List<Match> fails BadSample {
   claim fails == samples.any(sample => not sample.is_finite())
-  claim if fails {
-    identical(self, old self)
-  } else {
-    @has_announced(result, old self, samples.size)
-  }
+  claim if fails { identical(self, old self) } else { @has_announced(result, old self, samples) }
 
   claim @flushed_at == old @flushed_at
 
@@ -160,7 +168,7 @@ pub fn Spotter.feed_all(edit self, samples: [F64]) -> List<Match> fails BadSampl
 // Settles everything that's being held, for when the stream ends or has a gap. More samples may
 // follow, and their positions carry on, but no match spans the break.
 pub fn Spotter.flush(edit self) -> List<Match> {
-  claim @has_announced(result, old self, 0) and @flushed_at == old @flushed_at + [@position]
+  claim @has_announced(result, old self, []) and @flushed_at == old @flushed_at + [@position]
   claim every lane in @lanes { lane.undecided_from() == @position }
   claim every found in result { not found.is_early }
 
@@ -169,6 +177,7 @@ pub fn Spotter.flush(edit self) -> List<Match> {
       @lanes[i].continues((old @lanes)[i])
         and @lanes[i].matcher.position == @position
         and @lanes[i].matcher.undecided_from() == @position
+        and identical(@lanes[i].matcher.stream, @stream)
     }
 
     lane.flush()
@@ -180,12 +189,13 @@ pub fn Spotter.flush(edit self) -> List<Match> {
 }
 
 fn Spotter.step(edit self, sample: F64) -> List<Match> {
-  claim @has_announced(result, old self, 1) and @is_within_backlogs() and @is_prompt()
+  claim @has_announced(result, old self, [sample]) and @is_within_backlogs() and @is_prompt()
   claim every found in result { is_marked_rightly(found, @lanes) }
   claim @flushed_at == old @flushed_at
 
   for edit lane in @lanes { lane.step(sample) }
   @position += 1
+  @stream = proof_only(@stream + [sample])
   @resolve()
 }
 
@@ -193,7 +203,7 @@ fn Spotter.step(edit self, sample: F64) -> List<Match> {
 fn Spotter.resolve(edit self) -> List<Match> {
   spec is_flushed = every lane in old @lanes { lane.matcher.undecided_from() == old @position }
 
-  claim @has_announced(result, old self, 0) and @is_within_backlogs() and @is_prompt()
+  claim @has_announced(result, old self, []) and @is_within_backlogs() and @is_prompt()
   claim every found in result { is_marked_rightly(found, @lanes) }
   claim @flushed_at == old @flushed_at
   claim if is_flushed {
@@ -210,6 +220,7 @@ fn Spotter.resolve(edit self) -> List<Match> {
     invariant every i in 0..index {
       @lanes[i].continues((old @lanes)[i])
         and @lanes[i].matcher.position == @position
+        and identical(@lanes[i].matcher, (old @lanes)[i].matcher)
         and @lanes[i].waiting.size <= @lanes[i].backlog
         and undecided_from <= @lanes[i].undecided_from()
         and if @lanes[i].priority > @lanes[index - 1].priority {
@@ -234,6 +245,7 @@ fn Spotter.resolve(edit self) -> List<Match> {
 
     // The new matches come from those lanes, with the rivals' first.
     invariant every found in announced { is_sound(found, @templates, @position) }
+    invariant every found in announced { has_real_distance(found, @templates, @stream) }
     invariant every found in announced {
       any i in 0..index {
         (old @lanes)[i].template == found.template
@@ -286,12 +298,13 @@ spec fn is_usable(template: Template) -> Bool {
     and every point in template.shape { point.is_finite() }
 }
 
-// Whether a call took this many samples, and added just its result to the history.
-spec fn Spotter.has_announced(self, matches: [Match], before: Spotter, samples: Int) -> Bool {
+// Whether a call took these samples, and added just its result to the history.
+spec fn Spotter.has_announced(self, matches: [Match], before: Spotter, samples: [F64]) -> Bool {
   identical(@history, before.history + matches)
     and identical(@templates, before.templates)
     and @registered_at == before.registered_at
-    and @position == before.position + samples
+    and @position == before.position + samples.size
+    and identical(@stream, before.stream + samples)
 }
 
 spec fn Spotter.is_within_backlogs(self) -> Bool {
@@ -329,6 +342,11 @@ spec fn is_sound(found: Match, templates: [Template], position: Int) -> Bool {
   0 <= found.template < templates.size
     and 0 <= found.start < found.end <= position
     and found.distance <= templates[found.template].limit
+}
+
+spec fn has_real_distance(found: Match, templates: [Template], stream: [F64]) -> Bool {
+  templates.get(found.template) is some(template)
+    and is_real(found.stretch(), stream, template.shape)
 }
 
 spec fn are_compatible(matches: [Match], templates: [Template]) -> Bool {

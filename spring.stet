@@ -4,6 +4,10 @@
 // An alignment pairs samples with the template's points, in order, and may repeat either. Its cost
 // is the sum of the squared differences of its pairs.
 
+import ./warping { is_cost, square }
+
+part proofs/spring
+
 // The samples from start up to but not including end, and the cost of aligning them with a
 // template.
 pub data Stretch { start: Int, end: Int, distance: F64 }
@@ -22,6 +26,8 @@ pub type Matcher {
   column: List<Cell?>,
   // The best match so far, which is held while an alignment that overlaps it is still cheaper.
   pub readonly candidate: Stretch?,
+  // Every sample so far, which exists only in proofs.
+  pub readonly stream: ProofOnly<List<F64>>,
 }
   claim 0 < @shape.size and @column.size <= @shape.size and @position >= 0
   claim is_trimmed(@column) and never_cross(@column)
@@ -37,13 +43,25 @@ pub type Matcher {
     0 <= held.start < held.end <= @position and held.distance <= @limit
   }
 
-pub fn Matcher.new(take shape: List<F64>, limit: F64, position: Int) -> Matcher {
-  require not shape.is_empty(), position >= 0
+  // Each cost is that of a real alignment.
+  claim @stream.size == @position
+  claim are_real(@column, @stream, @shape)
+  claim if @candidate is some(held) { is_real(held, @stream, @shape) }
 
+pub fn Matcher.new(
+  take shape: List<F64>,
+  limit: F64,
+  position: Int,
+  stream: ProofOnly<List<F64>>,
+) -> Matcher {
+  require not shape.is_empty(), position >= 0
+  proved require stream.size == position
+
+  claim identical(result.stream, stream)
   claim result.position == position and result.undecided_from() == position
   claim identical(result.shape, old shape) and identical(result.limit, limit)
 
-  Matcher { shape, limit, position, column: [], candidate: none }
+  Matcher { shape, limit, position, column: [], candidate: none, stream }
 }
 
 // Takes the next sample, and returns the matches that it settles, in order. There can be two: the
@@ -51,7 +69,10 @@ pub fn Matcher.new(take shape: List<F64>, limit: F64, position: Int) -> Matcher 
 pub fn Matcher.step(edit self, sample: F64) -> List<Stretch> {
   claim @position == old @position + 1 and @seeks_same_as(old self)
   claim are_in_order(result, (old self).undecided_from(), @undecided_from())
-  claim every stretch in result { stretch.distance <= @limit }
+  claim identical(@stream, old @stream + [sample])
+  claim every stretch in result {
+    stretch.distance <= @limit and is_real(stretch, @stream, @shape)
+  }
 
   // A candidate is held only while an alignment that overlaps it is still cheaper.
   claim if @candidate is some(held) {
@@ -80,7 +101,7 @@ pub fn Matcher.step(edit self, sample: F64) -> List<Stretch> {
 pub fn Matcher.flush(edit self) -> Stretch? {
   claim identical(result, old @candidate) and @candidate is none
   claim @position == old @position and @seeks_same_as(old self)
-  claim @undecided_from() == @position
+  claim @undecided_from() == @position and identical(@stream, old @stream)
 
   @column.clear()
   @take_settled()
@@ -102,7 +123,14 @@ pub fn Matcher.undecided_from(self) -> Int {
 
 // Replaces the column with the one for the next sample.
 fn Matcher.advance(edit self, sample: F64) {
-  claim identical(self, Matcher { ..old self, column: @column, position: old @position + 1 })
+  claim identical(self, Matcher {
+    ..old self,
+    column: @column,
+    position: old @position + 1,
+    stream: @stream,
+  })
+
+  claim identical(@stream, old @stream + [sample])
   claim @earliest_live_start() >= (old self).earliest_live_start()
   claim every row in 0..@shape.size { (old self).leads_to(@column, row, sample) }
 
@@ -160,14 +188,16 @@ fn Matcher.advance(edit self, sample: F64) {
   }
 
   trim(edit @column)
+  proof next_column_is_real(old self, @column, sample, @shape.size)
   @position += 1
+  @stream = proof_only(@stream + [sample])
 }
 
 // Makes the alignment that has reached the shape's last point the candidate, if there is one. It
 // would have been dropped by now if it weren't better than the candidate that it replaces.
 fn Matcher.capture(edit self) {
   claim @position == old @position and @seeks_same_as(old self)
-  claim @undecided_from() >= (old self).undecided_from()
+  claim @undecided_from() >= (old self).undecided_from() and identical(@stream, old @stream)
   claim identical(@candidate, old @candidate)
     or (@candidate is some(held) and held.end == @position)
 
@@ -233,6 +263,24 @@ pub spec fn are_in_order(stretches: [Stretch], from: Int, to: Int) -> Bool {
     }
 }
 
+// The stretch's distance is the cost of an alignment of its samples with the whole shape.
+pub spec fn is_real(stretch: Stretch, stream: [F64], shape: [F64]) -> Bool {
+  0 <= stretch.start < stretch.end <= stream.size
+    and is_cost(stretch.distance, stream[stretch.start..stretch.end], shape)
+}
+
+spec fn are_real(column: [Cell?], stream: [F64], shape: [F64]) -> Bool {
+  every row in 0..column.size { is_real_cell(column[row], row, stream, shape) }
+}
+
+spec fn is_real_cell(slot: Cell?, row: Int, stream: [F64], shape: [F64]) -> Bool {
+  if slot is some(cell) {
+    0 <= cell.start < stream.size
+      and 0 <= row < shape.size
+      and is_cost(cell.cost, stream[cell.start..], shape[..row + 1])
+  }
+}
+
 pub spec fn Matcher.seeks_same_as(self, other: Matcher) -> Bool {
   identical(@shape, other.shape) and identical(@limit, other.limit)
 }
@@ -248,7 +296,7 @@ spec fn Matcher.leads_to(self, next: [Cell?], row: Int, sample: F64) -> Bool {
 // An alignment is dropped only if it's over the limit, or overlaps the candidate and is no cheaper.
 spec fn Matcher.grown(self, slot: Cell?, sample: F64, point: F64) -> Cell? {
   Cell { start, cost: before } = slot else return none
-  cost = before + (sample - point) * (sample - point)
+  cost = before + square(sample - point)
   has_lost = @candidate is some(held) and start < held.end and not (cost < held.distance)
   if cost <= @limit and not has_lost { Cell { start, cost } } else { none }
 }
