@@ -31,8 +31,11 @@ pub type Lane {
   claim are_in_order(@waiting.items(), 0, @matcher.undecided_from())
   claim every stretch in @waiting { stretch.distance <= @matcher.limit }
   claim every stretch in @waiting { is_real(stretch, @matcher.stream, @matcher.shape) }
+  claim @matcher.has_captured()
 
 pub fn Lane.new(template: Int, priority: Int, backlog: Size, take matcher: Matcher) -> Lane {
+  proved require matcher.has_captured()
+
   claim result.template == template and result.priority == priority and result.backlog == backlog
   claim identical(result.matcher, old matcher) and result.waiting.is_empty()
 
@@ -40,6 +43,8 @@ pub fn Lane.new(template: Int, priority: Int, backlog: Size, take matcher: Match
 }
 
 pub fn Lane.step(edit self, sample: F64) {
+  proved require sample.is_finite()
+
   claim @continues(old self) and @matcher.position == old @matcher.position + 1
   claim identical(@matcher.stream, old @matcher.stream + [sample])
 

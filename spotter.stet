@@ -7,6 +7,7 @@ must only panic explicitly
 
 import ./lane { Lane }
 import ./spring { Matcher, is_real }
+import ./warping { are_finite }
 
 pub data Template {
   shape: List<F64>,
@@ -75,7 +76,7 @@ pub type Spotter {
 
   // Every template has seen the same stream, and a match's distance is the cost of aligning its
   // part of that stream with the template's shape.
-  claim @stream.size == @position
+  claim @stream.size == @position and are_finite(@stream)
   claim every lane in @lanes { identical(lane.matcher.stream, @stream) }
   claim every found in @history { has_real_distance(found, @templates, @stream) }
 
@@ -189,6 +190,8 @@ pub fn Spotter.flush(edit self) -> List<Match> {
 }
 
 fn Spotter.step(edit self, sample: F64) -> List<Match> {
+  proved require sample.is_finite()
+
   claim @has_announced(result, old self, [sample]) and @is_within_backlogs() and @is_prompt()
   claim every found in result { is_marked_rightly(found, @lanes) }
   claim @flushed_at == old @flushed_at

@@ -4,7 +4,7 @@
 // An alignment pairs samples with the template's points, in order, and may repeat either. Its cost
 // is the sum of the squared differences of its pairs.
 
-import ./warping { is_cost, square }
+import ./warping { are_finite, can_cut, can_start_later, distance, is_cost, square }
 
 part proofs/spring
 
@@ -26,8 +26,11 @@ pub type Matcher {
   column: List<Cell?>,
   // The best match so far, which is held while an alignment that overlaps it is still cheaper.
   pub readonly candidate: Stretch?,
-  // Every sample so far, which exists only in proofs.
+  // These exist only in proofs: every sample so far, and the position that the matcher had when it
+  // was made, was flushed or settled a match, whichever came last. An alignment that started before
+  // that may have been hidden by one which then lost.
   pub readonly stream: ProofOnly<List<F64>>,
+  clear_from: ProofOnly<Int>,
 }
   claim 0 < @shape.size and @column.size <= @shape.size and @position >= 0
   claim is_trimmed(@column) and never_cross(@column)
@@ -48,6 +51,25 @@ pub type Matcher {
   claim are_real(@column, @stream, @shape)
   claim if @candidate is some(held) { is_real(held, @stream, @shape) }
 
+  // From clear_from on, nothing that could be the next match has been missed.
+  claim 0 <= @clear_from <= @position and are_finite(@stream) and are_finite(@shape)
+  claim every start in @clear_from..@position {
+    every row in 0..@shape.size {
+      covers(
+        cell_at(@column, row),
+        distance(@stream[start..], @shape[..row + 1]),
+        @limit,
+        @candidate,
+      )
+    }
+  }
+
+  claim every start in @clear_from..@position {
+    every end in start + 1..@position {
+      not is_wanted(distance(@stream[start..end], @shape), @limit, @candidate)
+    }
+  }
+
 pub fn Matcher.new(
   take shape: List<F64>,
   limit: F64,
@@ -55,23 +77,51 @@ pub fn Matcher.new(
   stream: ProofOnly<List<F64>>,
 ) -> Matcher {
   require not shape.is_empty(), position >= 0
-  proved require stream.size == position
+  proved require stream.size == position and are_finite(stream) and are_finite(shape)
 
-  claim identical(result.stream, stream)
+  claim identical(result.stream, stream) and result.clear_from == position and result.has_captured()
   claim result.position == position and result.undecided_from() == position
   claim identical(result.shape, old shape) and identical(result.limit, limit)
 
-  Matcher { shape, limit, position, column: [], candidate: none, stream }
+  Matcher {
+    shape,
+    limit,
+    position,
+    column: [],
+    candidate: none,
+    stream,
+    clear_from: proof_only(position),
+  }
 }
 
 // Takes the next sample, and returns the matches that it settles, in order. There can be two: the
 // one that was being held, and one that ends with this sample.
 pub fn Matcher.step(edit self, sample: F64) -> List<Stretch> {
-  claim @position == old @position + 1 and @seeks_same_as(old self)
+  proved require sample.is_finite() and @has_captured()
+
+  claim @position == old @position + 1 and @seeks_same_as(old self) and @has_captured()
   claim are_in_order(result, (old self).undecided_from(), @undecided_from())
   claim identical(@stream, old @stream + [sample])
   claim every stretch in result {
     stretch.distance <= @limit and is_real(stretch, @stream, @shape)
+  }
+
+  // Rule 5 in NOTES.md. By `warping.cut_is_final`, the last part holds whatever is fed next. A
+  // second match began before the first was settled, so it isn't covered.
+  claim @clear_from == if result.is_empty() { old @clear_from } else { @position }
+  claim if result.first() is some(first) {
+    is_closest(first, old @clear_from, old @stream, @shape)
+      and has_true_distance(first, old @clear_from, @stream, @shape)
+      and can_cut(@stream, @shape, old @clear_from, first.end, first.distance)
+  }
+
+  // For each stretch within the limit, one that's at least as close is returned or held.
+  claim every start in old @clear_from..@position {
+    every end in start + 1..=@position {
+      if is_wanted(distance(@stream[start..end], @shape), @limit, @candidate) {
+        any stretch in result { stretch.distance <= distance(@stream[start..end], @shape) }
+      }
+    }
   }
 
   // A candidate is held only while an alignment that overlaps it is still cheaper.
@@ -89,21 +139,48 @@ pub fn Matcher.step(edit self, sample: F64) -> List<Stretch> {
   }
 
   @advance(sample)
+  spec advanced = self
 
   var settled = List<Stretch>()
   if @take_settled() is some(held) { settled.push(held) }
   @capture()
+  spec captured = self
+  prove every start in old @clear_from..@position {
+    every end in start + 1..=@position {
+      not is_wanted(distance(@stream[start..end], @shape), @limit, advanced.candidate)
+        or not is_wanted(distance(@stream[start..end], @shape), @limit, captured.candidate)
+    }
+  } by {
+    prove identical(@shape[..@shape.size], @shape)
+    prove covers(
+      cell_at(advanced.column, @shape.size - 1),
+      distance(@stream[start..], @shape[..@shape.size]),
+      @limit,
+      advanced.candidate,
+    )
+  }
+
   if @take_settled() is some(newest) { settled.push(newest) }
   settled
 }
 
 // Gives up on every unfinished alignment, which settles the candidate.
 pub fn Matcher.flush(edit self) -> Stretch? {
+  proved require @has_captured()
+
   claim identical(result, old @candidate) and @candidate is none
+  claim @clear_from == @position and @has_captured()
+  claim if result is some(held) {
+    is_closest(held, old @clear_from, @stream, @shape)
+      and has_true_distance(held, old @clear_from, @stream, @shape)
+  }
+
   claim @position == old @position and @seeks_same_as(old self)
   claim @undecided_from() == @position and identical(@stream, old @stream)
 
+  proof candidate_is_closest(self)
   @column.clear()
+  @clear_from = proof_only(@position)
   @take_settled()
 }
 
@@ -123,6 +200,8 @@ pub fn Matcher.undecided_from(self) -> Int {
 
 // Replaces the column with the one for the next sample.
 fn Matcher.advance(edit self, sample: F64) {
+  proved require sample.is_finite() and @has_captured()
+
   claim identical(self, Matcher {
     ..old self,
     column: @column,
@@ -189,6 +268,26 @@ fn Matcher.advance(edit self, sample: F64) {
 
   trim(edit @column)
   proof next_column_is_real(old self, @column, sample, @shape.size)
+  prove every start in @clear_from..=@position {
+    every row in 0..@shape.size {
+      covers(
+        cell_at(@column, row),
+        distance((@stream + [sample])[start..], @shape[..row + 1]),
+        @limit,
+        @candidate,
+      )
+    }
+  } by {
+    next_column_covers(old self, @column, sample, start, @shape.size)
+  }
+
+  proof candidate_is_closest(old self)
+  prove every start in @clear_from..@position {
+    every end in start + 1..=@position {
+      identical((@stream + [sample])[start..end], @stream[start..end])
+    }
+  }
+
   @position += 1
   @stream = proof_only(@stream + [sample])
 }
@@ -196,6 +295,15 @@ fn Matcher.advance(edit self, sample: F64) {
 // Makes the alignment that has reached the shape's last point the candidate, if there is one. It
 // would have been dropped by now if it weren't better than the candidate that it replaces.
 fn Matcher.capture(edit self) {
+  proved require if @candidate is some(held) { @earliest_live_start() < held.end }
+
+  claim @has_captured() and @clear_from == old @clear_from
+  claim if cell_at(old @column, @shape.size - 1) is some(whole) {
+    @candidate is some(held) and identical(held.distance, whole.cost)
+  } else {
+    identical(@candidate, old @candidate)
+  }
+
   claim @position == old @position and @seeks_same_as(old self)
   claim @undecided_from() >= (old self).undecided_from() and identical(@stream, old @stream)
   claim identical(@candidate, old @candidate)
@@ -214,8 +322,16 @@ fn Matcher.capture(edit self) {
 
 // Removes the candidate and returns it, if no live alignment overlaps it.
 fn Matcher.take_settled(edit self) -> Stretch? {
+  claim if result is some(settled) {
+    is_closest(settled, old @clear_from, @stream[..@position - 1], @shape)
+      and has_true_distance(settled, old @clear_from, @stream, @shape)
+      and can_cut(@stream, @shape, old @clear_from, settled.end, settled.distance)
+  }
+
   candidate = try @candidate
   if @earliest_live_start() < candidate.end { return none }
+  proof candidate_is_settled(self, candidate)
+  @clear_from = proof_only(@position)
   @candidate.take()
 }
 
@@ -268,6 +384,35 @@ pub spec fn is_real(stretch: Stretch, stream: [F64], shape: [F64]) -> Bool {
   0 <= stretch.start < stretch.end <= stream.size
     and is_cost(stretch.distance, stream[stretch.start..stretch.end], shape)
 }
+
+// No stretch of the stream that starts at from or later is closer.
+spec fn is_closest(stretch: Stretch, from: Int, stream: [F64], shape: [F64]) -> Bool {
+  0 <= from and every start in from..stream.size {
+    every end in start + 1..=stream.size {
+      not (distance(stream[start..end], shape) < stretch.distance)
+    }
+  }
+}
+
+// It reports no less than its textbook distance, and just that if it starts at from or later.
+spec fn has_true_distance(stretch: Stretch, from: Int, stream: [F64], shape: [F64]) -> Bool {
+  if not (0 <= stretch.start <= stretch.end <= stream.size) { return false }
+  least = distance(stream[stretch.start..stretch.end], shape)
+  if stretch.start >= from { least == stretch.distance } else { least <= stretch.distance }
+}
+
+// Whether a cost is within the limit, and less than the candidate's.
+spec fn is_wanted(cost: F64, limit: F64, candidate: Stretch?) -> Bool {
+  cost <= limit and if candidate is some(held) { cost < held.distance }
+}
+
+// If an alignment of this cost is wanted, the slot holds one that's at least as cheap.
+spec fn covers(slot: Cell?, cost: F64, limit: F64, candidate: Stretch?) -> Bool {
+  if is_wanted(cost, limit, candidate) { slot is some(cell) and cell.cost <= cost }
+}
+
+// Between samples, no whole alignment is left in the column.
+pub spec fn Matcher.has_captured(self) -> Bool { @column.size < @shape.size }
 
 spec fn are_real(column: [Cell?], stream: [F64], shape: [F64]) -> Bool {
   every row in 0..column.size { is_real_cell(column[row], row, stream, shape) }

@@ -29,3 +29,154 @@ proof fn next_column_is_real(matcher: Matcher, next: [Cell?], sample: F64, rows:
     prove is_cost(cell.cost, samples, shape[..rows])
   }
 }
+
+// The first rows of the next column cover every alignment from this start.
+proof fn next_column_covers(matcher: Matcher, next: [Cell?], sample: F64, start: Int, rows: Int) {
+  require sample.is_finite(), matcher.clear_from <= start <= matcher.position
+  require 0 <= rows <= matcher.shape.size
+  require every row in 0..rows { matcher.leads_to(next, row, sample) }
+  decreases rows
+
+  spec stream = matcher.stream + [sample]
+  spec shape = matcher.shape
+
+  claim every row in 0..rows {
+    covers(
+      cell_at(next, row),
+      distance(stream[start..], shape[..row + 1]),
+      matcher.limit,
+      matcher.candidate,
+    )
+  }
+
+  if rows == 0 { return }
+  row = rows - 1
+  next_column_covers(matcher, next, sample, start, row)
+  next_column_is_real(matcher, next, sample, rows)
+  warping.last_pair(stream, shape, start, rows)
+  prove identical(stream[..stream.size - 1], matcher.stream)
+  prove matcher.leads_to(next, row, sample)
+  total = distance(stream[start..], shape[..rows])
+  if not is_wanted(total, matcher.limit, matcher.candidate) { return }
+
+  below = distance(stream[start..], shape[..row])
+  diagonal = distance(matcher.stream[start..], shape[..row])
+  left = distance(matcher.stream[start..], shape[..rows])
+  least = warping.lesser(warping.lesser(below, diagonal), left)
+  prove is_wanted(least, matcher.limit, matcher.candidate)
+  below_cell = if row == 0 {
+    some(Cell { start: matcher.position, cost: 0.0 })
+  } else {
+    cell_at(next, row - 1)
+  }
+
+  diagonal_cell = cell_at(matcher.column, row - 1)
+  left_cell = cell_at(matcher.column, row)
+  prove if row > 0 { covers(below_cell, below, matcher.limit, matcher.candidate) }
+  prove if row > 0 and start < matcher.position {
+    covers(diagonal_cell, diagonal, matcher.limit, matcher.candidate)
+  }
+
+  prove if start < matcher.position { covers(left_cell, left, matcher.limit, matcher.candidate) }
+  prove if row > 0 { matcher.leads_to(next, row - 1, sample) }
+  prove if below_cell is some(cell) { cell.cost >= 0.0 } by {
+    cell_is_no_cheaper(cell_at(next, row - 1), row - 1, stream, shape)
+  }
+
+  prove if diagonal_cell is some(cell) { cell.cost >= 0.0 } by {
+    cell_is_no_cheaper(diagonal_cell, row - 1, matcher.stream, shape)
+  }
+
+  prove if left_cell is some(cell) { cell.cost >= 0.0 } by {
+    cell_is_no_cheaper(left_cell, row, matcher.stream, shape)
+  }
+
+  best = better(better(below_cell, diagonal_cell), left_cell)
+  prove best is some(cell) and 0.0 <= cell.cost <= least
+  if best is some(cell) {
+    warping.sum_is_monotone(cell.cost, least, square(sample - shape[row]))
+    prove cell.cost + square(sample - shape[row]) <= total
+  }
+
+  prove covers(cell_at(next, row), total, matcher.limit, matcher.candidate)
+}
+
+proof fn cell_is_no_cheaper(slot: Cell?, row: Int, stream: [F64], shape: [F64]) {
+  require are_finite(stream), are_finite(shape), is_real_cell(slot, row, stream, shape)
+
+  claim if slot is some(cell) {
+    0.0 <= distance(stream[cell.start..], shape[..row + 1]) <= cell.cost
+  }
+
+  if slot is some(cell) {
+    warping.distance_is_least(cell.cost, stream[cell.start..], shape[..row + 1])
+    warping.last_pair(stream, shape, cell.start, row + 1)
+  }
+}
+
+// With no whole alignment in the column, no stretch so far is wanted, even one that ends now.
+proof fn candidate_is_closest(matcher: Matcher) {
+  require matcher.has_captured()
+
+  spec stream = matcher.stream
+  spec shape = matcher.shape
+
+  claim every start in matcher.clear_from..matcher.position {
+    every end in start + 1..=matcher.position {
+      not is_wanted(distance(stream[start..end], shape), matcher.limit, matcher.candidate)
+    }
+  } by {
+    prove identical(shape[..shape.size], shape)
+    prove covers(
+      cell_at(matcher.column, shape.size - 1),
+      distance(stream[start..], shape[..shape.size]),
+      matcher.limit,
+      matcher.candidate,
+    )
+  }
+
+  claim if matcher.candidate is some(held) {
+    is_closest(held, matcher.clear_from, stream, shape)
+      and has_true_distance(held, matcher.clear_from, stream, shape)
+  }
+
+  if matcher.candidate is some(held) {
+    warping.distance_is_least(held.distance, stream[held.start..held.end], shape)
+  }
+}
+
+// Each alignment that's cheaper than the candidate is covered by a cell. If no cell overlaps the
+// candidate, then, those are the later starts that `can_cut` asks for.
+proof fn candidate_is_settled(matcher: Matcher, held: Stretch) {
+  require identical(matcher.candidate, some(held)), matcher.earliest_live_start() >= held.end
+
+  spec stream = matcher.stream
+  spec shape = matcher.shape
+
+  claim can_cut(stream, shape, matcher.clear_from, held.end, held.distance)
+  claim is_closest(held, matcher.clear_from, stream[..matcher.position - 1], shape)
+  claim has_true_distance(held, matcher.clear_from, stream, shape)
+
+  prove every start in matcher.clear_from..held.end {
+    every points in 1..=shape.size {
+      can_start_later(stream, shape[..points], start, held.end, held.distance)
+    }
+  } by {
+    slot = cell_at(matcher.column, points - 1)
+    prove covers(slot, distance(stream[start..], shape[..points]), matcher.limit, matcher.candidate)
+    prove if slot is some(cell) { cell.start >= held.end }
+    cell_is_no_cheaper(slot, points - 1, stream, shape)
+  }
+
+  prove every start in matcher.clear_from..matcher.position {
+    every end in start + 1..matcher.position {
+      identical(stream[..matcher.position - 1][start..end], stream[start..end])
+    }
+  }
+
+  warping.distance_is_least(held.distance, stream[held.start..held.end], shape)
+  prove identical(shape[..shape.size], shape)
+  prove if held.start >= matcher.clear_from {
+    can_start_later(stream, shape[..shape.size], held.start, held.end, held.distance)
+  }
+}
