@@ -27,17 +27,33 @@ pub type Lane {
   // a candidate that was already being held can end sooner, and it's spared if it overlaps none.
   rivals_end: Int = 0,
   spared: Stretch? = none,
+  // That list, and the matches that this lane has released. These exist only in proofs.
+  pub readonly rivals: ProofOnly<List<Match>> = proof_only([]),
+  pub readonly released: ProofOnly<List<Match>> = proof_only([]),
 }
   claim are_in_order(@waiting.items(), 0, @matcher.undecided_from())
   claim every stretch in @waiting { stretch.distance <= @matcher.limit }
   claim every stretch in @waiting { is_real(stretch, @matcher.stream, @matcher.shape) }
   claim @matcher.has_captured()
 
+  // The stand-ins never blame a rival's match that doesn't exist.
+  claim @rivals_end <= @matcher.position
+  claim @rivals_end == 0 or any rival in @rivals { rival.start < rival.end == @rivals_end }
+  claim if @matcher.candidate is some(held)
+      and held.start < @rivals_end
+      and not is_spared(held, @spared) {
+        is_beaten(held, @rivals)
+      }
+  claim every pub method {
+    if (old self).loses_nothing() { @loses_nothing() }
+  }
+
 pub fn Lane.new(template: Int, priority: Int, backlog: Size, take matcher: Matcher) -> Lane {
   proved require matcher.has_captured()
 
   claim result.template == template and result.priority == priority and result.backlog == backlog
   claim identical(result.matcher, old matcher) and result.waiting.is_empty()
+  claim result.rivals.size == 0 and result.released.size == 0
 
   Lane { template, priority, backlog, matcher }
 }
@@ -47,6 +63,7 @@ pub fn Lane.step(edit self, sample: F64) {
 
   claim @continues(old self) and @matcher.position == old @matcher.position + 1
   claim identical(@matcher.stream, old @matcher.stream + [sample])
+  claim identical(@rivals, old @rivals) and identical(@released, old @released)
 
   settled = @matcher.step(sample)
   for index, stretch in settled {
@@ -54,6 +71,16 @@ pub fn Lane.step(edit self, sample: F64) {
     invariant are_in_order(@waiting.items(), (old self).undecided_from(), @matcher.undecided_from())
     invariant every queued in @waiting {
       every i in index..settled.size { queued.end <= settled[i].start }
+    }
+
+    // It gains just those that no rival has beaten.
+    invariant every queued in old @waiting { has_stretch(@waiting.items(), queued) }
+    invariant every i in 0..index {
+      has_stretch(@waiting.items(), settled[i]) or is_beaten(settled[i], @rivals)
+    }
+
+    invariant every queued in @waiting {
+      has_stretch((old @waiting).items(), queued) or has_stretch(settled, queued)
     }
 
     if not @is_outranked(stretch) { @waiting.push_back(stretch) }
@@ -64,6 +91,7 @@ pub fn Lane.flush(edit self) {
   claim @continues(old self) and @matcher.position == old @matcher.position
   claim @matcher.undecided_from() == @matcher.position
   claim identical(@matcher.stream, old @matcher.stream)
+  claim identical(@rivals, old @rivals) and identical(@released, old @released)
 
   if @matcher.flush() is some(stretch) and not @is_outranked(stretch) {
     @waiting.push_back(stretch)
@@ -72,9 +100,13 @@ pub fn Lane.flush(edit self) {
 
 // Gives up every match, settled or still to come, that overlaps one which a rival has announced.
 pub fn Lane.yield_to(edit self, rival: Match) {
+  proved require rival.start < rival.end <= @matcher.position
+
   claim @continues(old self) and identical(@matcher, old @matcher)
   claim @avoids(rival)
+  claim identical(@rivals, old @rivals + [rival]) and identical(@released, old @released)
 
+  @rivals = proof_only(@rivals + [rival])
   @waiting.retain(stretch => not overlaps(stretch, rival))
   @spared = match @matcher.candidate {
     some(held) if not @is_outranked(held) and not overlaps(held, rival) => held
@@ -88,6 +120,7 @@ pub fn Lane.yield_to(edit self, rival: Match) {
 // nothing that starts before contested_from. Any that don't fit in the backlog come out too.
 pub fn Lane.release(edit self, contested_from: Int) -> List<Match> {
   claim @continues(old self) and identical(@matcher, old @matcher)
+  claim identical(@rivals, old @rivals) and identical(@released, old @released + result)
   claim @waiting.size <= @backlog
   claim if @waiting.first() is some(oldest) { oldest.end > contested_from }
   claim every found in result {
@@ -125,6 +158,7 @@ pub fn Lane.release(edit self, contested_from: Int) -> List<Match> {
     _ = @waiting.pop_front()
   }
 
+  @released = proof_only(@released + released)
   released
 }
 
@@ -137,9 +171,11 @@ pub fn Lane.undecided_from(self) -> Int {
 }
 
 fn Lane.is_outranked(self, stretch: Stretch) -> Bool {
-  is_spared =
-    @spared is some(spared) and spared.start == stretch.start and spared.end == stretch.end
-  stretch.start < @rivals_end and not is_spared
+  stretch.start < @rivals_end and not is_spared(stretch, @spared)
+}
+
+fn is_spared(stretch: Stretch, spared: Stretch?) -> Bool {
+  spared is some(held) and held.start == stretch.start and held.end == stretch.end
 }
 
 fn overlaps(stretch: Stretch, rival: Match) -> Bool {
@@ -148,6 +184,28 @@ fn overlaps(stretch: Stretch, rival: Match) -> Bool {
 
 internal spec fn Match.stretch(self) -> Stretch {
   Stretch { start: @start, end: @end, distance: @distance }
+}
+
+// Each match that the matcher has settled is waiting, was released or was beaten by a rival's. And
+// nothing else is waiting or was released.
+pub spec fn Lane.loses_nothing(self) -> Bool {
+  (every stretch in @matcher.settled {
+    has_stretch(@waiting.items(), stretch)
+      or (any found in @released { identical(found.stretch(), stretch) })
+      or is_beaten(stretch, @rivals)
+  })
+    and (every stretch in @waiting { has_stretch(@matcher.settled, stretch) })
+    and every found in @released { has_stretch(@matcher.settled, found.stretch()) }
+}
+
+pub spec fn has_stretch(stretches: [Stretch], stretch: Stretch) -> Bool {
+  any other in stretches { identical(other, stretch) }
+}
+
+spec fn is_beaten(stretch: Stretch, rivals: [Match]) -> Bool {
+  any rival in rivals {
+    max(stretch.start, rival.start) < min(stretch.end, rival.end)
+  }
 }
 
 // Whether the lane is sure never to release a match that overlaps this one.

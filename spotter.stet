@@ -5,8 +5,8 @@ pub module
 
 must only panic explicitly
 
-import ./lane { Lane }
-import ./spring { Matcher, is_real }
+import ./lane { Lane, has_stretch }
+import ./spring { Matcher, Stretch, is_real }
 import ./warping { are_finite }
 
 pub data Template {
@@ -79,6 +79,20 @@ pub type Spotter {
   claim @stream.size == @position and are_finite(@stream)
   claim every lane in @lanes { identical(lane.matcher.stream, @stream) }
   claim every found in @history { has_real_distance(found, @templates, @stream) }
+
+  // What's announced for a template is just what its matcher has settled, less what's still waiting
+  // and what overlaps an announced match of higher priority.
+  claim every lane in @lanes {
+    lane.loses_nothing() and is_on_record(lane, @history, @templates)
+  }
+  claim every lane in @lanes {
+    every stretch in lane.matcher.settled { is_accounted_for(stretch, lane, @history, @templates) }
+  }
+  claim every lane in @lanes {
+    every found in @history {
+      if found.template == lane.template { has_stretch(lane.matcher.settled, found.stretch()) }
+    }
+  }
 
   // No match starts before its template was registered, or spans a flush.
   claim @registered_at.size == @templates.size
@@ -179,6 +193,8 @@ pub fn Spotter.flush(edit self) -> List<Match> {
         and @lanes[i].matcher.position == @position
         and @lanes[i].matcher.undecided_from() == @position
         and identical(@lanes[i].matcher.stream, @stream)
+        and @lanes[i].loses_nothing()
+        and is_on_record(@lanes[i], @history, @templates)
     }
 
     lane.flush()
@@ -268,6 +284,10 @@ fn Spotter.resolve(edit self) -> List<Match> {
       every found in announced { honors(@lanes[i], found, @templates) }
     }
 
+    invariant every i in 0..index {
+      @lanes[i].loses_nothing() and is_on_record(@lanes[i], @history + announced, @templates)
+    }
+
     invariant if is_flushed { undecided_from == @position and contested_from == @position }
 
     if index > 0 and @lanes[index].priority < @lanes[index - 1].priority {
@@ -279,6 +299,7 @@ fn Spotter.resolve(edit self) -> List<Match> {
       invariant current.continues((old @lanes)[index])
         and identical(current.matcher, (old @lanes)[index].matcher)
       invariant every i in 0..at { current.avoids(announced[i]) }
+      invariant current.loses_nothing() and is_on_record(current, @history + announced, @templates)
 
       current.yield_to(rival)
     }
@@ -378,6 +399,39 @@ spec fn honors(lane: Lane, found: Match, templates: [Template]) -> Bool {
     and if found.template == lane.template or (priority < lane.priority and not found.is_early) {
       found.end <= lane.undecided_from()
     }
+}
+
+spec fn is_accounted_for(
+  stretch: Stretch,
+  lane: Lane,
+  history: [Match],
+  templates: [Template],
+) -> Bool {
+  has_stretch(lane.waiting.items(), stretch) or any found in history {
+    if found.template == lane.template {
+      identical(found.stretch(), stretch)
+    } else {
+      priority_of(found, templates) > lane.priority
+        and max(stretch.start, found.start) < min(stretch.end, found.end)
+    }
+  }
+}
+
+// The lane's own lists agree with what was announced.
+spec fn is_on_record(lane: Lane, history: [Match], templates: [Template]) -> Bool {
+  (every rival in lane.rivals {
+    has_match(history, rival) and priority_of(rival, templates) > lane.priority
+  })
+    and (every found in lane.released {
+      has_match(history, found) and found.template == lane.template
+    })
+    and every found in history {
+      if found.template == lane.template { has_match(lane.released, found) }
+    }
+}
+
+spec fn has_match(matches: [Match], found: Match) -> Bool {
+  any other in matches { identical(other, found) }
 }
 
 spec fn serves(lane: Lane, templates: [Template]) -> Bool {

@@ -31,6 +31,8 @@ pub type Matcher {
   // that may have been hidden by one which then lost.
   pub readonly stream: ProofOnly<List<F64>>,
   clear_from: ProofOnly<Int>,
+  // Every match that it has returned, which also exists only in proofs.
+  pub readonly settled: ProofOnly<List<Stretch>> = proof_only([]),
 }
   claim 0 < @shape.size and @column.size <= @shape.size and @position >= 0
   claim is_trimmed(@column) and never_cross(@column)
@@ -82,6 +84,7 @@ pub fn Matcher.new(
   claim identical(result.stream, stream) and result.clear_from == position and result.has_captured()
   claim result.position == position and result.undecided_from() == position
   claim identical(result.shape, old shape) and identical(result.limit, limit)
+  claim result.settled.size == 0
 
   Matcher {
     shape,
@@ -101,7 +104,7 @@ pub fn Matcher.step(edit self, sample: F64) -> List<Stretch> {
 
   claim @position == old @position + 1 and @seeks_same_as(old self) and @has_captured()
   claim are_in_order(result, (old self).undecided_from(), @undecided_from())
-  claim identical(@stream, old @stream + [sample])
+  claim identical(@stream, old @stream + [sample]) and identical(@settled, old @settled + result)
   claim every stretch in result {
     stretch.distance <= @limit and is_real(stretch, @stream, @shape)
   }
@@ -169,6 +172,7 @@ pub fn Matcher.flush(edit self) -> Stretch? {
   proved require @has_captured()
 
   claim identical(result, old @candidate) and @candidate is none
+  claim identical(@settled, if result is some(held) { old @settled + [held] } else { old @settled })
   claim @clear_from == @position and @has_captured()
   claim if result is some(held) {
     is_closest(held, old @clear_from, @stream, @shape)
@@ -297,7 +301,7 @@ fn Matcher.advance(edit self, sample: F64) {
 fn Matcher.capture(edit self) {
   proved require if @candidate is some(held) { @earliest_live_start() < held.end }
 
-  claim @has_captured() and @clear_from == old @clear_from
+  claim @has_captured() and @clear_from == old @clear_from and identical(@settled, old @settled)
   claim if cell_at(old @column, @shape.size - 1) is some(whole) {
     @candidate is some(held) and identical(held.distance, whole.cost)
   } else {
@@ -332,6 +336,7 @@ fn Matcher.take_settled(edit self) -> Stretch? {
   if @earliest_live_start() < candidate.end { return none }
   proof candidate_is_settled(self, candidate)
   @clear_from = proof_only(@position)
+  @settled = proof_only(@settled + [candidate])
   @candidate.take()
 }
 
