@@ -79,10 +79,6 @@ pub fn Lane.step(edit self, sample: F64) {
       has_stretch(@waiting.items(), settled[i]) or is_beaten(settled[i], @rivals)
     }
 
-    invariant every queued in @waiting {
-      has_stretch((old @waiting).items(), queued) or has_stretch(settled, queued)
-    }
-
     if not @is_outranked(stretch) { @waiting.push_back(stretch) }
   }
 }

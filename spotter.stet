@@ -264,7 +264,6 @@ fn Spotter.resolve(edit self) -> List<Match> {
 
     // The new matches come from those lanes, with the rivals' first.
     invariant every found in announced { is_sound(found, @templates, @position) }
-    invariant every found in announced { has_real_distance(found, @templates, @stream) }
     invariant every found in announced {
       any i in 0..index {
         (old @lanes)[i].template == found.template

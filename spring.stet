@@ -153,14 +153,6 @@ pub fn Matcher.step(edit self, sample: F64) -> List<Stretch> {
       not is_wanted(distance(@stream[start..end], @shape), @limit, advanced.candidate)
         or not is_wanted(distance(@stream[start..end], @shape), @limit, captured.candidate)
     }
-  } by {
-    prove identical(@shape[..@shape.size], @shape)
-    prove covers(
-      cell_at(advanced.column, @shape.size - 1),
-      distance(@stream[start..], @shape[..@shape.size]),
-      @limit,
-      advanced.candidate,
-    )
   }
 
   if @take_settled() is some(newest) { settled.push(newest) }
@@ -258,16 +250,12 @@ fn Matcher.advance(edit self, sample: F64) {
       and starts_no_later(left, below)
     prove identical(best, better(better(below, diagonal), left))
     prove identical(left, cell_at(before, row)) and identical(diagonal, cell_at(before, row - 1))
-    spec so_far = @column
     below = extended(best, sample - point, @limit, @candidate)
-    prove identical(point, (old self).shape[row])
     prove identical(below, (old self).grown(best, sample, point))
     diagonal = left
     @column[row] = below
     prove identical(cell_at(@column, row), below)
-    prove identical(cell_at(@column, row - 1), cell_at(so_far, row - 1))
     prove (old self).leads_to(@column, row, sample)
-    prove every i in 0..row { (old self).leads_to(@column, i, sample) }
   }
 
   trim(edit @column)

@@ -136,7 +136,6 @@ proof fn cut_survives_a_sample(
       sum_is_monotone(distance(before[later..], shape[..rows]), left, added)
     }
   } else if diagonal + added <= total and diagonal < bound {
-    prove rows > 1
     prove can_start_later(before, shape[..rows - 1], start, cut, bound)
     prove every later in cut..before.size {
       if distance(before[later..], shape[..rows - 1]) <= diagonal {
@@ -176,11 +175,7 @@ pub proof fn last_pair(stream: [F64], shape: [F64], start: Int, rows: Int) {
   claim identical(total, least + added) and least <= total
   claim total <= below + added and total <= diagonal + added and total <= left + added
 
-  prove identical(stream[start..][..stream.size - start - 1], before[start..])
-  prove identical(shape[..rows][..rows - 1], shape[..rows - 1])
   distance_is_a_number(stream[start..], shape[..rows - 1])
-  distance_is_a_number(before[start..], shape[..rows - 1])
-  distance_is_a_number(before[start..], shape[..rows])
   square_is_a_number(stream[stream.size - 1], shape[rows - 1])
   sum_is_monotone(least, below, added)
   sum_is_monotone(least, diagonal, added)

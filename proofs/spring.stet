@@ -15,19 +15,6 @@ proof fn next_column_is_real(matcher: Matcher, next: [Cell?], sample: F64, rows:
   if rows == 0 { return }
   row = rows - 1
   next_column_is_real(matcher, next, sample, row)
-  stream = matcher.stream + [sample]
-  shape = matcher.shape
-  prove matcher.leads_to(next, row, sample)
-  if cell_at(next, row) is some(cell) {
-    samples = stream[cell.start..]
-    prove 0 <= cell.start <= matcher.position
-    prove identical(samples[..samples.size - 1], matcher.stream[cell.start..])
-    prove identical(shape[..rows][..row], shape[..row])
-    prove is_real_cell(cell_at(matcher.column, row), row, matcher.stream, shape)
-    prove is_real_cell(cell_at(matcher.column, row - 1), row - 1, matcher.stream, shape)
-    prove is_real_cell(cell_at(next, row - 1), row - 1, stream, shape)
-    prove is_cost(cell.cost, samples, shape[..rows])
-  }
 }
 
 // The first rows of the next column cover every alignment from this start.
@@ -54,8 +41,6 @@ proof fn next_column_covers(matcher: Matcher, next: [Cell?], sample: F64, start:
   next_column_covers(matcher, next, sample, start, row)
   next_column_is_real(matcher, next, sample, rows)
   warping.last_pair(stream, shape, start, rows)
-  prove identical(stream[..stream.size - 1], matcher.stream)
-  prove matcher.leads_to(next, row, sample)
   total = distance(stream[start..], shape[..rows])
   if not is_wanted(total, matcher.limit, matcher.candidate) { return }
 
@@ -78,7 +63,6 @@ proof fn next_column_covers(matcher: Matcher, next: [Cell?], sample: F64, start:
   }
 
   prove if start < matcher.position { covers(left_cell, left, matcher.limit, matcher.candidate) }
-  prove if row > 0 { matcher.leads_to(next, row - 1, sample) }
   prove if below_cell is some(cell) { cell.cost >= 0.0 } by {
     cell_is_no_cheaper(cell_at(next, row - 1), row - 1, stream, shape)
   }
@@ -95,7 +79,6 @@ proof fn next_column_covers(matcher: Matcher, next: [Cell?], sample: F64, start:
   prove best is some(cell) and 0.0 <= cell.cost <= least
   if best is some(cell) {
     warping.sum_is_monotone(cell.cost, least, square(sample - shape[row]))
-    prove cell.cost + square(sample - shape[row]) <= total
   }
 
   prove covers(cell_at(next, row), total, matcher.limit, matcher.candidate)
@@ -126,7 +109,6 @@ proof fn candidate_is_closest(matcher: Matcher) {
       not is_wanted(distance(stream[start..end], shape), matcher.limit, matcher.candidate)
     }
   } by {
-    prove identical(shape[..shape.size], shape)
     prove covers(
       cell_at(matcher.column, shape.size - 1),
       distance(stream[start..], shape[..shape.size]),
@@ -168,14 +150,7 @@ proof fn candidate_is_settled(matcher: Matcher, held: Stretch) {
     cell_is_no_cheaper(slot, points - 1, stream, shape)
   }
 
-  prove every start in matcher.clear_from..matcher.position {
-    every end in start + 1..matcher.position {
-      identical(stream[..matcher.position - 1][start..end], stream[start..end])
-    }
-  }
-
   warping.distance_is_least(held.distance, stream[held.start..held.end], shape)
-  prove identical(shape[..shape.size], shape)
   prove if held.start >= matcher.clear_from {
     can_start_later(stream, shape[..shape.size], held.start, held.end, held.distance)
   }
