@@ -63,6 +63,7 @@ pub fn Lane.step(edit self, sample: F64) {
 
   claim @continues(old self) and @matcher.position == old @matcher.position + 1
   claim identical(@matcher.stream, old @matcher.stream + [sample])
+  claim @matcher.opened_at == old @matcher.opened_at
   claim identical(@rivals, old @rivals) and identical(@released, old @released)
 
   settled = @matcher.step(sample)
@@ -86,7 +87,7 @@ pub fn Lane.step(edit self, sample: F64) {
 pub fn Lane.flush(edit self) {
   claim @continues(old self) and @matcher.position == old @matcher.position
   claim @matcher.undecided_from() == @matcher.position
-  claim identical(@matcher.stream, old @matcher.stream)
+  claim identical(@matcher.stream, old @matcher.stream) and @matcher.opened_at == @matcher.position
   claim identical(@rivals, old @rivals) and identical(@released, old @released)
 
   if @matcher.flush() is some(stretch) and not @is_outranked(stretch) {

@@ -68,6 +68,9 @@ pub type Spotter {
   claim every pub method {
     if (old self).is_prompt() { @is_prompt() }
   }
+  claim every pub method {
+    if (old self).breaks_only_when_told() { @breaks_only_when_told() }
+  }
   claim every found in @history { is_sound(found, @templates, @position) }
   claim are_compatible(@history, @templates)
   claim every lane in @lanes {
@@ -113,6 +116,7 @@ pub type Spotter {
 pub fn Spotter.new() -> Spotter {
   claim result.position == 0 and result.templates.size == 0 and result.history.size == 0
   claim result.flushed_at.size == 0 and result.is_within_backlogs() and result.is_prompt()
+  claim result.breaks_only_when_told()
 
   Spotter { lanes: [], position: 0 }
 }
@@ -192,6 +196,7 @@ pub fn Spotter.flush(edit self) -> List<Match> {
       @lanes[i].continues((old @lanes)[i])
         and @lanes[i].matcher.position == @position
         and @lanes[i].matcher.undecided_from() == @position
+        and @lanes[i].matcher.opened_at == @position
         and identical(@lanes[i].matcher.stream, @stream)
         and @lanes[i].loses_nothing()
         and is_on_record(@lanes[i], @history, @templates)
@@ -211,6 +216,7 @@ fn Spotter.step(edit self, sample: F64) -> List<Match> {
   claim @has_announced(result, old self, [sample]) and @is_within_backlogs() and @is_prompt()
   claim every found in result { is_marked_rightly(found, @lanes) }
   claim @flushed_at == old @flushed_at
+  claim if (old self).breaks_only_when_told() { @breaks_only_when_told() }
 
   for edit lane in @lanes { lane.step(sample) }
   @position += 1
@@ -225,6 +231,11 @@ fn Spotter.resolve(edit self) -> List<Match> {
   claim @has_announced(result, old self, []) and @is_within_backlogs() and @is_prompt()
   claim every found in result { is_marked_rightly(found, @lanes) }
   claim @flushed_at == old @flushed_at
+  claim @lanes.size == old @lanes.size and every i in 0..@lanes.size {
+    @lanes[i].template == (old @lanes)[i].template
+      and identical(@lanes[i].matcher, (old @lanes)[i].matcher)
+  }
+
   claim if is_flushed {
     every lane in @lanes { lane.undecided_from() == @position }
   }
@@ -332,6 +343,14 @@ spec fn Spotter.has_announced(self, matches: [Match], before: Spotter, samples: 
 
 spec fn Spotter.is_within_backlogs(self) -> Bool {
   every lane in @lanes { lane.waiting.size <= lane.backlog }
+}
+
+// No matcher has given up its alignments, except when the caller flushed.
+spec fn Spotter.breaks_only_when_told(self) -> Bool {
+  every lane in @lanes {
+    @registered_at.get(lane.template) == lane.matcher.opened_at
+      or @flushed_at.has(lane.matcher.opened_at)
+  }
 }
 
 // Whether a template of higher priority holds something that starts before this position.

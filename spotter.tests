@@ -176,3 +176,11 @@ test "at any rank, a match waits only for a rival that's partway through its own
   expect spotter.feed(3.0).is_empty()
   expect spotter.feed(0.0) == [Match { template: low, start: 0, end: 1, distance: 1.0 }]
 }
+
+test "a match can last for any number of samples, and through a registration" {
+  var spotter = watching([exactly([0.0, 5.0, 9.0])])
+  plateau = List.filled(100_000, 5.0)
+  expect spotter.feed_all([0.0] + plateau).is_empty()
+  _ = spotter.register(exactly([77.0], priority: each(-1, 1)))
+  expect spotter.feed_all(plateau + [9.0]) == [exact_match(0, 0, 200_002)]
+}

@@ -26,13 +26,14 @@ pub type Matcher {
   column: List<Cell?>,
   // The best match so far, which is held while an alignment that overlaps it is still cheaper.
   pub readonly candidate: Stretch?,
-  // These exist only in proofs: every sample so far, and the position that the matcher had when it
-  // was made, was flushed or settled a match, whichever came last. An alignment that started before
-  // that may have been hidden by one which then lost.
+  // The rest exist only in proofs. These are every sample so far, and every match that it returned.
   pub readonly stream: ProofOnly<List<F64>>,
-  clear_from: ProofOnly<Int>,
-  // Every match that it has returned, which also exists only in proofs.
   pub readonly settled: ProofOnly<List<Stretch>> = proof_only([]),
+  // Its position when it was made or last flushed.
+  pub readonly opened_at: ProofOnly<Int>,
+  // The same, or its position when it last settled a match if that's later. An alignment that
+  // started before that may have been hidden by one which then lost.
+  clear_from: ProofOnly<Int>,
 }
   claim 0 < @shape.size and @column.size <= @shape.size and @position >= 0
   claim is_trimmed(@column) and never_cross(@column)
@@ -84,7 +85,7 @@ pub fn Matcher.new(
   claim identical(result.stream, stream) and result.clear_from == position and result.has_captured()
   claim result.position == position and result.undecided_from() == position
   claim identical(result.shape, old shape) and identical(result.limit, limit)
-  claim result.settled.size == 0
+  claim result.settled.size == 0 and result.opened_at == position
 
   Matcher {
     shape,
@@ -93,6 +94,7 @@ pub fn Matcher.new(
     column: [],
     candidate: none,
     stream,
+    opened_at: proof_only(position),
     clear_from: proof_only(position),
   }
 }
@@ -103,6 +105,7 @@ pub fn Matcher.step(edit self, sample: F64) -> List<Stretch> {
   proved require sample.is_finite() and @has_captured()
 
   claim @position == old @position + 1 and @seeks_same_as(old self) and @has_captured()
+  claim @opened_at == old @opened_at
   claim are_in_order(result, (old self).undecided_from(), @undecided_from())
   claim identical(@stream, old @stream + [sample]) and identical(@settled, old @settled + result)
   claim every stretch in result {
@@ -165,7 +168,7 @@ pub fn Matcher.flush(edit self) -> Stretch? {
 
   claim identical(result, old @candidate) and @candidate is none
   claim identical(@settled, if result is some(held) { old @settled + [held] } else { old @settled })
-  claim @clear_from == @position and @has_captured()
+  claim @opened_at == @position and @clear_from == @position and @has_captured()
   claim if result is some(held) {
     is_closest(held, old @clear_from, @stream, @shape)
       and has_true_distance(held, old @clear_from, @stream, @shape)
@@ -176,6 +179,7 @@ pub fn Matcher.flush(edit self) -> Stretch? {
 
   proof candidate_is_closest(self)
   @column.clear()
+  @opened_at = proof_only(@position)
   @clear_from = proof_only(@position)
   @take_settled()
 }
@@ -289,7 +293,8 @@ fn Matcher.advance(edit self, sample: F64) {
 fn Matcher.capture(edit self) {
   proved require if @candidate is some(held) { @earliest_live_start() < held.end }
 
-  claim @has_captured() and @clear_from == old @clear_from and identical(@settled, old @settled)
+  claim @has_captured() and identical(@settled, old @settled)
+  claim @opened_at == old @opened_at and @clear_from == old @clear_from
   claim if cell_at(old @column, @shape.size - 1) is some(whole) {
     @candidate is some(held) and identical(held.distance, whole.cost)
   } else {
