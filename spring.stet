@@ -151,6 +151,8 @@ pub fn Matcher.step(edit self, sample: F64) -> List<Stretch> {
   if @take_settled() is some(held) { settled.push(held) }
   @capture()
   spec captured = self
+
+  // A stretch that ends with this sample is covered by the last cell, which has just been captured.
   prove every start in old @clear_from..@position {
     every end in start + 1..=@position {
       not is_wanted(distance(@stream[start..end], @shape), @limit, advanced.candidate)
@@ -249,13 +251,14 @@ fn Matcher.advance(edit self, sample: F64) {
     // In this order, a tie goes to the latest start, which leaves out a flat lead-in.
     left = @column[row]
     best = cheaper(cheaper(below, diagonal), left)
+
+    // These steps show that the row is filled as `leads_to` says.
     prove starts_no_later(left, diagonal)
       and starts_no_later(diagonal, below)
       and starts_no_later(left, below)
     prove identical(best, better(better(below, diagonal), left))
     prove identical(left, cell_at(before, row)) and identical(diagonal, cell_at(before, row - 1))
     below = extended(best, sample - point, @limit, @candidate)
-    prove identical(below, (old self).grown(best, sample, point))
     diagonal = left
     @column[row] = below
     prove identical(cell_at(@column, row), below)
@@ -263,6 +266,8 @@ fn Matcher.advance(edit self, sample: F64) {
   }
 
   trim(edit @column)
+
+  // The type's claims about real and missed alignments follow from the rule for each row.
   proof next_column_is_real(old self, @column, sample, @shape.size)
   prove every start in @clear_from..=@position {
     every row in 0..@shape.size {

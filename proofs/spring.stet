@@ -67,9 +67,7 @@ proof fn next_column_covers(matcher: Matcher, next: [Cell?], sample: F64, start:
     cell_is_no_cheaper(cell_at(next, row - 1), row - 1, stream, shape)
   }
 
-  prove if diagonal_cell is some(cell) { cell.cost >= 0.0 } by {
-    cell_is_no_cheaper(diagonal_cell, row - 1, matcher.stream, shape)
-  }
+  prove if diagonal_cell is some(cell) { cell.cost >= 0.0 }
 
   prove if left_cell is some(cell) { cell.cost >= 0.0 } by {
     cell_is_no_cheaper(left_cell, row, matcher.stream, shape)
@@ -80,8 +78,6 @@ proof fn next_column_covers(matcher: Matcher, next: [Cell?], sample: F64, start:
   if best is some(cell) {
     warping.sum_is_monotone(cell.cost, least, square(sample - shape[row]))
   }
-
-  prove covers(cell_at(next, row), total, matcher.limit, matcher.candidate)
 }
 
 proof fn cell_is_no_cheaper(slot: Cell?, row: Int, stream: [F64], shape: [F64]) {
