@@ -301,9 +301,20 @@ fn Matcher.capture(edit self) {
   claim @has_captured() and identical(@settled, old @settled)
   claim @opened_at == old @opened_at and @clear_from == old @clear_from
   claim if cell_at(old @column, @shape.size - 1) is some(whole) {
-    @candidate is some(held) and identical(held.distance, whole.cost)
+    identical(@candidate, some(Stretch {
+      start: whole.start,
+      end: @position,
+      distance: whole.cost,
+    }))
   } else {
-    identical(@candidate, old @candidate)
+    identical(self, old self)
+  }
+
+  // It keeps every alignment that's still cheaper.
+  claim every row, slot in old @column {
+    if slot is some(cell) and @candidate is some(held) and cell.cost < held.distance {
+      identical(cell_at(@column, row), slot)
+    }
   }
 
   claim @position == old @position and @seeks_same_as(old self)
