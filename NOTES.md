@@ -18,12 +18,15 @@
 6. A match is dropped for another template only if I'm told of an overlapping one of higher priority.
 7. A sample or a template that's refused changes nothing.
 8. No stretch within the limit passes unnoticed, unless it spans a flush or starts before its template was registered. A match that's at least as close is settled by one of its samples, or is the template's very next one. That match needn't overlap it.
-9. A candidate doesn't hurt a stretch that starts after its end, except by hiding it (question 3). If the stretch is within the limit, and closer than every stretch with the same end that starts before the latest candidate's end, then its last sample makes a new candidate that's at least as close.
+9. A candidate doesn't hurt a stretch that starts after its end, except by hiding it (question 3). If the stretch is within the limit, began after the registration and the last flush, and is closer than every stretch with the same end that starts before the latest candidate's end, then its last sample makes a new candidate that's at least as close.
+10. No match spans a flush, or starts before its template was registered.
+11. A settled match waits only while a template of higher priority is partway through, or is holding, a possible match over one of its samples. It's early only if that's so and its backlog has overflowed.
 
 ## Other rules
 - If two overlapping stretches are equally close, the one that ends first wins. Of those that end together, the one that starts last wins.
 - A match is announced by the very sample that settles it, which may be its own last sample. The paper waits for at least one more.
 - Matches that one sample or flush releases come highest priority first, then in the order that their templates were registered. So across templates they needn't be in stream order.
 - A match that was dropped doesn't silence any other. An early one does.
+- A rival that's partway through a match holds mine back even if that match is already sure to be dropped for a higher one.
 - A refused sample uses up no position, and a refused template no number.
 - A limit may be infinite.
