@@ -69,9 +69,7 @@ proof fn next_column_covers(matcher: Matcher, next: [Cell?], sample: F64, start:
 
   prove if diagonal_cell is some(cell) { cell.cost >= 0.0 }
 
-  prove if left_cell is some(cell) { cell.cost >= 0.0 } by {
-    cell_is_no_cheaper(left_cell, row, matcher.stream, shape)
-  }
+  prove if left_cell is some(cell) { cell.cost >= 0.0 }
 
   best = better(better(below_cell, diagonal_cell), left_cell)
   prove best is some(cell) and 0.0 <= cell.cost <= least
