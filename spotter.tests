@@ -184,3 +184,20 @@ test "a match can last for any number of samples, and through a registration" {
   _ = spotter.register(exactly([77.0], priority: each(-1, 1)))
   expect spotter.feed_all(plateau + [9.0]) == [exact_match(0, 0, 200_002)]
 }
+
+// The first rival stalls from the first sample on, so the other two templates' matches pile up.
+test "a large backlog doesn't make each of a rival's matches slow" {
+  turns = 100_000
+  var spotter = watching([
+    Template { shape: [-1e6, 5.0, 1e6], limit: 1e7, priority: 2 },
+    Template { ..exactly([4.0], priority: each(1, 2)), backlog: turns },
+    Template { ..exactly([6.0]), backlog: turns },
+  ])
+
+  found = spotter.feed_all(
+    [-1e6] + List.filled_by(2 * turns, at => if at % 2 == 0 { 4.0 } else { 6.0 })
+  ) + spotter.flush()
+  expect found
+    == List.filled_by(turns, turn => exact_match(1, 2 * turn + 1, 2 * turn + 2))
+      + List.filled_by(turns, turn => exact_match(2, 2 * turn + 2, 2 * turn + 3))
+}
