@@ -1,6 +1,7 @@
 // Keeps one template's settled matches until it's known whether a rival, which is a template of
 // higher priority, wants the same samples.
 
+import ./queue { Queue }
 import ./spring { Matcher, Stretch, are_in_order, is_real }
 
 // The samples from start up to but not including end. The stream's first sample is at 0.
@@ -21,7 +22,7 @@ pub type Lane {
   pub readonly backlog: Size,
   pub readonly matcher: Matcher,
   // Settled matches that no rival has overlapped yet, oldest first.
-  pub readonly waiting: Deque<Stretch> = Deque(),
+  pub readonly waiting: Queue = Queue.new(),
   // These two stand in for the list of the rivals' matches, which would grow with the stream. A
   // match that ends later than all of those overlaps one just if it starts before rivals_end. Only
   // a candidate that was already being held can end sooner, and it's spared if it overlaps none.
@@ -32,8 +33,8 @@ pub type Lane {
   pub readonly released: ProofOnly<List<Match>> = proof_only([]),
 }
   claim are_in_order(@waiting.items(), 0, @matcher.undecided_from())
-  claim every stretch in @waiting { stretch.distance <= @matcher.limit }
-  claim every stretch in @waiting { is_real(stretch, @matcher.stream, @matcher.shape) }
+  claim every stretch in @waiting.items() { stretch.distance <= @matcher.limit }
+  claim every stretch in @waiting.items() { is_real(stretch, @matcher.stream, @matcher.shape) }
   claim @matcher.has_captured()
 
   // The stand-ins never blame a rival's match that doesn't exist.
@@ -52,7 +53,7 @@ pub fn Lane.new(template: Int, priority: Int, backlog: Size, take matcher: Match
   proved require matcher.has_captured()
 
   claim result.template == template and result.priority == priority and result.backlog == backlog
-  claim identical(result.matcher, old matcher) and result.waiting.is_empty()
+  claim identical(result.matcher, old matcher) and result.waiting.count() == 0
   claim result.rivals.size == 0 and result.released.size == 0
 
   Lane { template, priority, backlog, matcher }
@@ -70,17 +71,17 @@ pub fn Lane.step(edit self, sample: F64) {
   for index, stretch in settled {
     // The queue stays in order, and ends before the matches that are still to be added.
     invariant are_in_order(@waiting.items(), (old self).undecided_from(), @matcher.undecided_from())
-    invariant every queued in @waiting {
+    invariant every queued in @waiting.items() {
       every i in index..settled.size { queued.end <= settled[i].start }
     }
 
     // It gains just those that no rival has beaten.
-    invariant every queued in old @waiting { has_stretch(@waiting.items(), queued) }
+    invariant every queued in old @waiting.items() { has_stretch(@waiting.items(), queued) }
     invariant every i in 0..index {
       has_stretch(@waiting.items(), settled[i]) or is_beaten(settled[i], @rivals)
     }
 
-    if not @is_outranked(stretch) { @waiting.push_back(stretch) }
+    if not @is_outranked(stretch) { @waiting.push(stretch) }
   }
 }
 
@@ -90,9 +91,7 @@ pub fn Lane.flush(edit self) {
   claim identical(@matcher.stream, old @matcher.stream) and @matcher.opened_at == @matcher.position
   claim identical(@rivals, old @rivals) and identical(@released, old @released)
 
-  if @matcher.flush() is some(stretch) and not @is_outranked(stretch) {
-    @waiting.push_back(stretch)
-  }
+  if @matcher.flush() is some(stretch) and not @is_outranked(stretch) { @waiting.push(stretch) }
 }
 
 // Gives up every match, settled or still to come, that overlaps one which a rival has announced.
@@ -104,7 +103,7 @@ pub fn Lane.yield_to(edit self, rival: Match) {
   claim identical(@rivals, old @rivals + [rival]) and identical(@released, old @released)
 
   @rivals = proof_only(@rivals + [rival])
-  @waiting.retain(stretch => not overlaps(stretch, rival))
+  @waiting.drop_overlapping(rival.start, rival.end)
   @spared = match @matcher.candidate {
     some(held) if not @is_outranked(held) and not overlaps(held, rival) => held
     else => none
@@ -116,9 +115,10 @@ pub fn Lane.yield_to(edit self, rival: Match) {
 // Returns the waiting matches that can no longer be overlapped, given that the rivals will announce
 // nothing that starts before contested_from. Any that don't fit in the backlog come out too.
 pub fn Lane.release(edit self, contested_from: Int) -> List<Match> {
+  claim terminates
   claim @continues(old self) and identical(@matcher, old @matcher)
   claim identical(@rivals, old @rivals) and identical(@released, old @released + result)
-  claim @waiting.size <= @backlog
+  claim @waiting.count() <= @backlog
   claim if @waiting.first() is some(oldest) { oldest.end > contested_from }
   claim every found in result {
     found.template == @template
@@ -126,7 +126,7 @@ pub fn Lane.release(edit self, contested_from: Int) -> List<Match> {
       and is_real(found.stretch(), @matcher.stream, @matcher.shape)
       and (old self).undecided_from() <= found.start < found.end <= @undecided_from()
       and found.is_early == (found.end > contested_from)
-      and if found.is_early { @waiting.size == @backlog }
+      and if found.is_early { @waiting.count() == @backlog }
   }
 
   claim every i in 0..result.size {
@@ -144,15 +144,17 @@ pub fn Lane.release(edit self, contested_from: Int) -> List<Match> {
     invariant identical(@waiting.items(), (old @waiting).items()[released.size..])
     invariant every i, found in released {
       found.template == @template
-        and identical(found.stretch(), (old @waiting)[i])
+        and identical(found.stretch(), (old @waiting).items()[i])
         and found.is_early == (found.end > contested_from)
-        and if found.is_early { @waiting.size >= @backlog }
+        and if found.is_early { @waiting.count() >= @backlog }
     }
 
+    decreases @waiting.count()
+
     is_early = end > contested_from
-    if is_early and @waiting.size <= @backlog { break }
+    if is_early and @waiting.count() <= @backlog { break }
     released.push(Match { template: @template, start, end, distance, is_early })
-    _ = @waiting.pop_front()
+    @waiting.drop_first()
   }
 
   @released = proof_only(@released + released)
@@ -162,7 +164,8 @@ pub fn Lane.release(edit self, contested_from: Int) -> List<Match> {
 // No match that this lane releases from now on starts before this position.
 pub fn Lane.undecided_from(self) -> Int {
   // And that's no sooner than it has to be.
-  claim result == @matcher.undecided_from() or any stretch in @waiting { stretch.start == result }
+  claim result == @matcher.undecided_from()
+    or any stretch in @waiting.items() { stretch.start == result }
 
   if @waiting.first() is some(oldest) { oldest.start } else { @matcher.undecided_from() }
 }
@@ -191,7 +194,7 @@ pub spec fn Lane.loses_nothing(self) -> Bool {
       or (any found in @released { identical(found.stretch(), stretch) })
       or is_beaten(stretch, @rivals)
   })
-    and (every stretch in @waiting { has_stretch(@matcher.settled, stretch) })
+    and (every stretch in @waiting.items() { has_stretch(@matcher.settled, stretch) })
     and every found in @released { has_stretch(@matcher.settled, found.stretch()) }
 }
 
@@ -210,7 +213,7 @@ pub spec fn Lane.avoids(self, rival: Match) -> Bool {
   is_remembered =
     rival.end <= @rivals_end and not (@spared is some(spared) and overlaps(spared, rival))
   (is_remembered or rival.end <= @matcher.undecided_from())
-    and every stretch in @waiting { not overlaps(stretch, rival) }
+    and every stretch in @waiting.items() { not overlaps(stretch, rival) }
 }
 
 // Whether this is a later state of the same lane, which keeps all that the earlier one promised.

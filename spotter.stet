@@ -251,7 +251,7 @@ fn Spotter.resolve(edit self) -> List<Match> {
       @lanes[i].continues((old @lanes)[i])
         and @lanes[i].matcher.position == @position
         and identical(@lanes[i].matcher, (old @lanes)[i].matcher)
-        and @lanes[i].waiting.size <= @lanes[i].backlog
+        and @lanes[i].waiting.count() <= @lanes[i].backlog
         and undecided_from <= @lanes[i].undecided_from()
         and if @lanes[i].priority > @lanes[index - 1].priority {
           contested_from <= @lanes[i].undecided_from()
@@ -342,7 +342,7 @@ spec fn Spotter.has_announced(self, matches: [Match], before: Spotter, samples: 
 }
 
 spec fn Spotter.is_within_backlogs(self) -> Bool {
-  every lane in @lanes { lane.waiting.size <= lane.backlog }
+  every lane in @lanes { lane.waiting.count() <= lane.backlog }
 }
 
 // No matcher has given up its alignments, except when the caller flushed.
@@ -376,7 +376,7 @@ spec fn is_marked_rightly(found: Match, lanes: [Lane]) -> Bool {
 
 spec fn is_mark_right(found: Match, lane: Lane, lanes: [Lane]) -> Bool {
   found.is_early == is_contested(found.end, lane.priority, lanes)
-    and if found.is_early { lane.waiting.size == lane.backlog }
+    and if found.is_early { lane.waiting.count() == lane.backlog }
 }
 
 // The match covers some samples that were fed, and is within its template's limit.
