@@ -135,6 +135,11 @@ pub fn Matcher.step(edit self, sample: F64) -> List<Stretch> {
     @column.last() is some(some(cell)) and cell.start < held.end and cell.cost < held.distance
   }
 
+  // A candidate is never lost, except to a closer one that overlaps it.
+  claim if old @candidate is some(held) {
+    (result.first() else @candidate) is some(next) and (identical(next, held) or beats(next, held))
+  }
+
   // Whatever it holds or returns is the old candidate, or else ends with this sample.
   claim every stretch in result {
     stretch.end == @position or identical(some(stretch), old @candidate)
@@ -397,6 +402,10 @@ pub spec fn are_in_order(stretches: [Stretch], from: Int, to: Int) -> Bool {
 pub spec fn is_real(stretch: Stretch, stream: [F64], shape: [F64]) -> Bool {
   0 <= stretch.start < stretch.end <= stream.size
     and is_cost(stretch.distance, stream[stretch.start..stretch.end], shape)
+}
+
+spec fn beats(winner: Stretch, loser: Stretch) -> Bool {
+  winner.distance < loser.distance and max(winner.start, loser.start) < min(winner.end, loser.end)
 }
 
 // No stretch of the stream that starts at from or later is closer.
