@@ -38,7 +38,8 @@ A `Match` has its `template`'s number, a `start`, an `end`, a `distance` and `is
 ## Writing a template
 - **`limit`** is the greatest distance that counts as a match. The distance is the sum of the squared differences between samples and the points that they're aligned with. It isn't normalized, so a slow, noisy copy costs more than a quick one, and offset and scale matter. To choose a limit, try a generous one on a recording and look at the distances.
 - **`shape`** can stretch or shrink by any amount, so a flat one matches a single sample. A match leaves out most of a flat lead-in or tail.
-- **If cycles come back to back, trim a few points off both ends of the shape.** Otherwise neighboring cycles want the same samples, and only one of the two may be announced. On a noisy sine wave with no pauses, a template of one whole turn misses many of the turns, and a trimmed one finds them all.
+- **Trim the idle samples, and a few more points, off both ends of the shape.** Otherwise neighboring cycles can want the same samples, and some go unannounced, with no warning. On a noisy sine wave with no pauses, a template of one whole turn misses about half of the turns, and a trimmed one finds them all. If each cycle is closer than the one before, all but the last can be lost.
+- **A pause doesn't always keep two cycles apart.** If the stream rests exactly at a level that's inside the shape, an alignment can stretch across the whole pause. The first cycle is then held for that long, and one of the two can be lost. If trimming doesn't help, call `flush` when you know that the device is idle.
 
 ## What "settled" means
 A template holds its best match so far, its *candidate*, while an alignment that overlaps it is still cheaper. Once none is, the match is settled. Of the stretches that began after the template's previous match was settled, none that had already ended is closer. A closer one that overlaps it may finish then or later, but only if it does as well without this match's samples. So with the shape `[4, 3]`, limit 4 and the samples 4, 4, 3, you get 0..1 at distance 1 and then 1..3 at distance 0, and not 0..3.
@@ -56,7 +57,8 @@ These hold for any stream, for shapes of any length, and for any number of templ
 **Which matches are found**
 - The distance that a match reports is the cost of a real alignment of its samples with the whole shape, added up in F64, and is within its template's limit.
 - Each sample updates a template's column by SPRING's rule. That drops an alignment only for a better one at the same point, for being over the limit, or for overlapping the candidate and being no cheaper.
-- Take the stretches that start after a template's previous match was settled, after its registration and after the last flush. For each one within the limit, a match at least as close is held or settled by the time that it ends. A settled match keeps the promise above for them all, whatever is fed next (or up to the flush, if a flush settled it). If it's one of them, it reports exactly the textbook distance.
+- Take the stretches that start after a template's previous match was settled, after its registration and after the last flush. For each one within the limit, a match at least as close is held or settled by the time that it ends. That match may be an earlier cycle's, so this doesn't prove that every cycle is announced. A settled match keeps the promise above for them all, whatever is fed next (or up to the flush, if a flush settled it). If it's one of them, it reports exactly the textbook distance.
+- A candidate is never lost, except to a closer one that overlaps it.
 - One template's matches are announced in order and never overlap, so none is repeated. Later calls only add to what's been announced.
 - A match covers only samples that have been fed, never starts before its template was registered, and never spans a flush. A template is never flushed unless you call `flush`.
 
@@ -66,7 +68,7 @@ These hold for any stream, for shapes of any length, and for any number of templ
 - A candidate is held only while a real alignment that overlaps it is cheaper. A settled match waits only while a template of higher priority has an alignment, a candidate or a waiting match that starts before its end. It's early only if that's still so and its backlog is full, so a flush announces none early.
 
 **The calls**
-- `feed_all` gives the same matches as `feed` on each sample, and leaves the same state.
+- If a batch has no bad sample, `feed_all` gives the same matches as `feed` on each sample, and leaves the same state.
 - Between calls, a template keeps at most one cost for each of its points, one candidate and `backlog` waiting matches. After a flush, nothing is held or waiting.
 - Only the inputs that the table names are refused, and a refusal changes nothing.
 - No index or sum goes out of range, short of a stream of 2^63 samples.
@@ -76,6 +78,7 @@ The claims about stretches are in spring.stet, in the terms that warping.stet de
 ## What's only tested
 - **What becomes of a stretch that starts before the previous match was settled** (rules 8 and 9 in NOTES.md), and **which of two equally close stretches wins.** Both are compared with the textbook distance of every stretch of small streams.
 - **The order of one call's matches across templates,** and that the rival which a match waits for really wants one of its samples. Each call's answer is compared with a plain spotter's, with a dozen templates or more, and with shapes of up to 149 points.
+- **That a large backlog stays fast,** with streams of 200,000 samples behind a stalled rival.
 - **What a refusal says,** and that noisy waves are found, by examples.
 
-The bytes of memory that it takes were only measured by hand. bench/main.stet times long streams. A sample took about 5 ns for each template point that's partway through a match, and 15 ns for a template that the stream looks nothing like.
+The bytes of memory that it takes were only measured by hand. bench/main.stet times long streams. A sample took about 5 ns for each template point that's partway through a match, and 15 ns for a template that the stream looks nothing like. Each match that's announced also takes a few nanoseconds for every template of lower priority.

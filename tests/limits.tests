@@ -1,0 +1,71 @@
+// The examples behind the open questions in NOTES.md, and README.md's ways around them. These
+// record what happens today, and would change with the owner's answers.
+
+import spotter { BadSample, Match, Spotter, Template }
+
+fn watching(templates: [Template]) -> Spotter {
+  var watcher = Spotter.new()
+  for template in templates { _ = watcher.register(copy template) }
+  watcher
+}
+
+fn spans(matches: [Match]) -> List<(Int, Int)> { matches.map(found => (found.start, found.end)) }
+
+fn spans_in(stream: [F64], templates: [Template]) -> List<(Int, Int)> {
+  var watcher = watching(templates)
+  spans(watcher.feed_all(stream) + watcher.flush())
+}
+
+// The shape has a blip before its idle level, and so does the end of the first cycle. An alignment
+// from there sits through the pause at no cost.
+const blip_and_spike = Template { shape: [1.0, 0.0, 50.0, 0.0], limit: 20.0 }
+
+fn cycle_and_pause() -> List<F64> { [0.0, 52.0, 1.0] + List.filled(1000, 0.0) }
+
+test "two cycles can compete across a pause of any length" {
+  expect watching([blip_and_spike]).feed_all(cycle_and_pause()).is_empty()
+  expect spans_in(cycle_and_pause() + [53.0, 0.0], [blip_and_spike]) == [(0, 3)]
+  expect spans_in(cycle_and_pause() + [51.0, 0.0], [blip_and_spike]) == [(2, 1005)]
+}
+
+test "both are found once the shape is trimmed" {
+  trimmed = Template { ..blip_and_spike, shape: [0.0, 50.0, 0.0] }
+  expect spans_in(cycle_and_pause() + [each(51.0, 53.0), 0.0], [trimmed]) == [(0, 3), (1002, 1005)]
+}
+
+test "or if there's a flush during the pause" {
+  var watcher = watching([blip_and_spike])
+  expect spans(watcher.feed_all(cycle_and_pause()) + watcher.flush()) == [(0, 3)]
+  expect spans(watcher.feed_all([0.0, each(51.0, 53.0), 0.0]) + watcher.flush()) == [(1003, 1006)]
+}
+
+test "of cycles that share their ends and keep getting closer, only the last is announced" {
+  stream = [0.0, 15.0, 0.0, 14.0, 0.0, 13.0, 0.0, 12.0, 0.0, 11.0, 0.0]
+  expect spans_in(stream, [Template { shape: [0.0, 10.0, 0.0], limit: 30.0 }]) == [(8, 11)]
+}
+
+test "a match that's dropped isn't replaced by a shorter one that its rival doesn't overlap" {
+  low = Template { shape: [0.0, 5.0, 7.0], limit: 4.0 }
+  high = Template { shape: [7.0], limit: 0.0, priority: 1 }
+  expect spans_in([0.0, 5.0, 5.0], [low, high]) == [(0, 2)]
+  expect spans_in([0.0, 5.0, 5.0, 7.0], [low, high]) == [(3, 4)]
+}
+
+test "a rival that's sure to be dropped still holds a match back" {
+  var watcher = watching([
+    Template { shape: [1.0], limit: 0.0, priority: 2 },
+    Template { shape: [1.0, 2.0, 3.0, 9.0], limit: 0.0, priority: 1 },
+    Template { shape: [2.0, 3.0], limit: 0.0 },
+  ])
+
+  expect spans(watcher.feed_all([1.0, 2.0] + List.filled(1000, 3.0))) == [(0, 1)]
+  expect spans(watcher.feed(9.0)) == [(1, 3)]
+}
+
+test "a bad sample costs a batch its good ones, until they're fed again" {
+  var watcher = watching([Template { shape: [1.0, 2.0], limit: 0.0 }])
+  expect watcher.feed_all([9.0]).is_empty()
+  batch = [1.0, 0.0 / 0.0, 2.0]
+  expect watcher.feed_all(batch) fails BadSample { position: 2 }
+  expect spans(watcher.feed_all(batch.filter(sample => sample.is_finite()))) == [(1, 3)]
+}
