@@ -1,34 +1,46 @@
 # Notes
 
 ## Open questions about the spec
-1. **What does "competition between templates" mean?** Here, two matches compete if they share a sample and their templates' priorities differ. The higher priority wins, and the other match is never announced, nor is a shorter one in its place that the winner doesn't overlap. Templates of equal priority don't compete.
-2. **What gives way when priority and bounded memory conflict?** A match has to wait while a template of higher priority is partway through a possible match over the same samples. That can last for ever, and any number of matches can settle meanwhile. So each template has a `backlog` of matches that may wait. When it overflows, the oldest is announced with `is_early` set, and a match of higher priority may later overlap it. The other choices were to lose a match or to limit how far a template can stretch.
-3. **Is one column enough, when it can lose a cycle without warning?** The spec asks for one, and it keeps only the cheapest alignment for each point. While a candidate is held, an alignment that overlaps it can hide a dearer one that doesn't. If the first then loses, the second has been lost too, so the next match can be missed, or be reported with more than its best distance. The cycles needn't be close together, since an alignment can sit through a steady pause at no cost. With the shape [1, 0, 50, 0], limit 20 and the samples 0, 52, 1, then any number of zeros, then 53, 0, the first cycle isn't announced until the 53, and the second, at distance 10, never is. That's so of SPRING itself, and README.md says how to avoid it. Ruling it out would take more columns, and a limit on how far a template can stretch would confine it to nearby cycles.
-4. **Should a rival that's sure to be dropped hold others back?** Here, one that's partway through a match does, even if a still higher match already overlaps it. So a lower match can wait through a pause of any length, or be marked early, for a match that will never be announced. The other choice is to ignore such alignments, which would announce the lower match sooner, at the price of a search of the rival's column.
-5. **Should a batch with a NaN or an infinity be refused whole?** Here it is, so a caller who skips a failed call loses the whole batch, where feeding singly loses one sample. The other choice is to skip just the bad samples, which would hide a failing sensor.
-
-tests/limits.tests has examples of questions 1, 3, 4 and 5.
+None.
 
 ## Rules that must always hold
 1. Two matches for one template never overlap.
 2. A match that I've been told about is never withdrawn, changed or repeated.
-3. I get exactly the same announcements however I cut a stream of finite samples into batches.
+3. The same samples taken give exactly the same announcements, however I cut them into batches, and whatever was refused in between.
 4. Memory depends on my templates, and never grows with the stream.
-5. A match really is within my template's limit: its distance is the cost of an alignment of its samples with the whole shape. It isn't announced until it's *settled*, when no overlapping alignment that the column holds could still beat it. That promises the following, of every stretch that starts after the sample that settled the template's previous match, after its registration and after the last flush:
+5. A match really is within my template's limit: its distance is the cost of an alignment of its samples with the whole shape. It isn't announced until it's *settled*, when no overlapping alignment that the column holds could still beat it. That promises the following, of every stretch in sight (rule 17) that starts after the sample that settled the template's previous match, after its registration and after the last flush:
    - If the stretch ended before the sample or flush that settled this match, it isn't closer than this match.
    - If it ends later, overlaps this match and is closer, then it doesn't need this match's samples: a stretch with the same end starts after this match and is at least as close. That's so whatever I feed next, unless it was a flush that settled the match.
 
    So a closer stretch *can* overlap a match. With the shape [4, 3], limit 4 and the samples 4, 4, 3, I'm told of 0..1 at distance 1 and then 1..3 at 0, though 0..3 is at 0 too. For a stretch that starts sooner, see rules 8 and 9.
 6. A match is dropped for another template only if I'm told of an overlapping one of higher priority.
-7. A sample or a template that's refused changes nothing.
-8. No stretch within the limit passes unnoticed, unless it spans a flush or starts before its template was registered. A match that's at least as close is settled by one of its samples, or is the template's very next one. That match needn't overlap it.
-9. A candidate doesn't hurt a stretch that starts after its end, except by hiding it (question 3). If the stretch is within the limit, began after the registration and the last flush, and is closer than every stretch with the same end that starts before the latest candidate's end, then its last sample makes a new candidate that's at least as close.
+7. A sample, a batch or a template that's refused changes nothing.
+8. No stretch that's in sight and within the limit passes unnoticed, unless it spans a flush or starts before its template was registered. A match that's at least as close is settled by one of its samples, or is the template's very next one. That match needn't overlap it.
+9. A candidate doesn't hurt a stretch that starts after its end, except by hiding it (see "One column" below). If the stretch is in sight and within the limit, began after the registration and the last flush, and is closer than every stretch with the same end that starts before the latest candidate's end, then its last sample makes a new candidate that's at least as close.
 10. No match spans a flush, or starts before its template was registered.
 11. A settled match waits only while a template of higher priority is partway through, or is holding, a possible match over one of its samples. It's early only if that's so and its backlog has overflowed.
 12. A candidate is held until it's settled, unless a closer one that overlaps it takes its place.
 13. A large backlog doesn't slow me down: no call goes through the matches that it leaves waiting.
+14. Every match that I'm told of is between its template's `shortest` and `longest`. They count its end less its start, and both are inclusive.
+15. A stretch that's too short or too long never silences another template's match.
+16. No match is announced after its deadline. If a template and all those of higher priority have a `longest`, each of its matches is announced or dropped within its own `longest` less 1 samples of its end, or twice the sum of the higher ones' if that's more.
+17. A stretch is *in sight* unless it's longer than its template's `longest`, or a too-long stretch with the same end is closer, rounding aside. So with no `longest`, every stretch is. Rules 5, 8 and 9 hold for all that are in sight, and there a match that was discarded as too short counts as settled.
 
 ## Other rules
+The owner has settled these five, and tests/limits.tests has examples of most.
+- **Competition.** A match that shares a sample with an announced one of higher priority is dropped, with nothing in its place, not even a shorter one that the winner doesn't overlap. Templates of equal priority don't compete.
+- **A full backlog** pushes out its oldest match as early, and a match of higher priority may later overlap that one.
+- **One column** is enough, though it keeps only the cheapest alignment for each point. That one can hide a dearer one, and then lose to the candidate or be given up as too long. README.md gives both limits.
+- **A rival that's sure to be dropped** still holds others back, even if a still higher match already overlaps it.
+- **A batch with a bad sample** is refused whole.
+
+On a match's length:
+- By default `shortest` is 1 and there's no `longest`. A `shortest` below 1, or a `longest` below `shortest`, is refused with a message that says which, and if both are wrong it names `shortest`. Neither depends on the shape's size, and a huge value costs no memory or time.
+- An alignment is given up at the sample that brings it to `longest` samples, unless that sample completes it. From that very sample it holds nothing back, in its own template or a lower one, though that sample is the last at which it can hide another. It isn't cut down to fit, but a shorter stretch among its samples may match on its own.
+- A stretch that's too short competes within its template like any other. It can become the candidate, replace a dearer one, and hold lower priorities back while it's held. When a sample or a flush settles it, it's discarded, and takes no room in the backlog.
+- The deadline holds on either reading of "the higher ones'": their `longest`, or their `longest` less 1. It counts the templates that are registered by the time that the match is decided, so registering a higher one can put off the deadline of a match that's already waiting.
+
+And the rest:
 - If two overlapping stretches are equally close, the one that ends first wins. Of those that end together, the one that starts last wins.
 - A match is announced by the very sample that settles it, which may be its own last sample. The paper waits for at least one more.
 - Matches that one sample or flush releases come highest priority first, then in the order that their templates were registered. So across templates they needn't be in stream order.

@@ -1,5 +1,4 @@
-// The examples behind the open questions in NOTES.md, and README.md's ways around them. These
-// record what happens today, and would change with the owner's answers.
+// Examples of the limits that the owner has accepted in NOTES.md, and README.md's ways around them.
 
 import spotter { BadSample, Match, Spotter, Template }
 
