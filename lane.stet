@@ -20,8 +20,9 @@ pub type Lane {
   pub readonly template: Int,
   pub readonly priority: Int,
   pub readonly backlog: Size,
+  pub readonly shortest: Int,
   pub readonly matcher: Matcher,
-  // Settled matches that no rival has overlapped yet, oldest first.
+  // Settled matches that are long enough, and that no rival has overlapped yet, oldest first.
   pub readonly waiting: Queue = Queue.new(),
   // These two stand in for the list of the rivals' matches, which would grow with the stream. A
   // match that ends later than all of those overlaps one just if it starts before rivals_end. Only
@@ -34,6 +35,7 @@ pub type Lane {
 }
   claim are_in_order(@waiting.items(), 0, @matcher.undecided_from())
   claim every stretch in @waiting.items() { stretch.distance <= @matcher.limit }
+  claim every stretch in @waiting.items() { stretch.end - stretch.start >= @shortest }
   claim every stretch in @waiting.items() { is_real(stretch, @matcher.stream, @matcher.shape) }
   claim @matcher.has_captured()
 
@@ -49,14 +51,22 @@ pub type Lane {
     if (old self).loses_nothing() { @loses_nothing() }
   }
 
-pub fn Lane.new(template: Int, priority: Int, backlog: Size, take matcher: Matcher) -> Lane {
+pub fn Lane.new(
+  template: Int,
+  priority: Int,
+  backlog: Size,
+  shortest: Int,
+  take matcher: Matcher,
+) -> Lane {
   proved require matcher.has_captured()
 
   claim result.template == template and result.priority == priority and result.backlog == backlog
-  claim identical(result.matcher, old matcher) and result.waiting.count() == 0
+  claim result.shortest == shortest
+    and identical(result.matcher, old matcher)
+    and result.waiting.count() == 0
   claim result.rivals.size == 0 and result.released.size == 0
 
-  Lane { template, priority, backlog, matcher }
+  Lane { template, priority, backlog, shortest, matcher }
 }
 
 pub fn Lane.step(edit self, sample: F64) {
@@ -75,13 +85,15 @@ pub fn Lane.step(edit self, sample: F64) {
       every i in index..settled.size { queued.end <= settled[i].start }
     }
 
-    // It gains just those that no rival has beaten.
+    // It gains just those that are long enough, and that no rival has beaten.
     invariant every queued in old @waiting.items() { has_stretch(@waiting.items(), queued) }
     invariant every i in 0..index {
-      has_stretch(@waiting.items(), settled[i]) or is_beaten(settled[i], @rivals)
+      has_stretch(@waiting.items(), settled[i])
+        or settled[i].end - settled[i].start < @shortest
+        or is_beaten(settled[i], @rivals)
     }
 
-    if not @is_outranked(stretch) { @waiting.push(stretch) }
+    if @keeps(stretch) { @waiting.push(stretch) }
   }
 }
 
@@ -91,7 +103,7 @@ pub fn Lane.flush(edit self) {
   claim identical(@matcher.stream, old @matcher.stream) and @matcher.opened_at == @matcher.position
   claim identical(@rivals, old @rivals) and identical(@released, old @released)
 
-  if @matcher.flush() is some(stretch) and not @is_outranked(stretch) { @waiting.push(stretch) }
+  if @matcher.flush() is some(stretch) and @keeps(stretch) { @waiting.push(stretch) }
 }
 
 // Gives up every match, settled or still to come, that overlaps one which a rival has announced.
@@ -123,6 +135,7 @@ pub fn Lane.release(edit self, contested_from: Int) -> List<Match> {
   claim every found in result {
     found.template == @template
       and found.distance <= @matcher.limit
+      and found.end - found.start >= @shortest
       and is_real(found.stretch(), @matcher.stream, @matcher.shape)
       and (old self).undecided_from() <= found.start < found.end <= @undecided_from()
       and found.is_early == (found.end > contested_from)
@@ -170,6 +183,13 @@ pub fn Lane.undecided_from(self) -> Int {
   if @waiting.first() is some(oldest) { oldest.start } else { @matcher.undecided_from() }
 }
 
+// Whether a match that has just been settled joins the queue.
+fn Lane.keeps(self, stretch: Stretch) -> Bool {
+  proved require 0 <= stretch.start < stretch.end
+
+  stretch.end - stretch.start >= @shortest and not @is_outranked(stretch)
+}
+
 fn Lane.is_outranked(self, stretch: Stretch) -> Bool {
   stretch.start < @rivals_end and not is_spared(stretch, @spared)
 }
@@ -186,11 +206,12 @@ internal spec fn Match.stretch(self) -> Stretch {
   Stretch { start: @start, end: @end, distance: @distance }
 }
 
-// Each match that the matcher has settled is waiting, was released or was beaten by a rival's. And
-// nothing else is waiting or was released.
+// Each match that the matcher has settled is too short, is waiting, was released or was beaten by a
+// rival's. And nothing else is waiting or was released.
 pub spec fn Lane.loses_nothing(self) -> Bool {
   (every stretch in @matcher.settled {
-    has_stretch(@waiting.items(), stretch)
+    stretch.end - stretch.start < @shortest
+      or has_stretch(@waiting.items(), stretch)
       or (any found in @released { identical(found.stretch(), stretch) })
       or is_beaten(stretch, @rivals)
   })
@@ -221,6 +242,7 @@ pub spec fn Lane.continues(self, earlier: Lane) -> Bool {
   @template == earlier.template
     and @priority == earlier.priority
     and @backlog == earlier.backlog
+    and @shortest == earlier.shortest
     and @matcher.seeks_same_as(earlier.matcher)
     and @undecided_from() >= earlier.undecided_from()
     and every rival: Match {

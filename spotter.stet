@@ -20,11 +20,14 @@ pub data Template {
   // How many settled matches may wait for a template of higher priority to make up its mind. One
   // more pushes the oldest out, marked is_early. Without such a bound, memory could grow for ever.
   backlog: Size = 64,
+  // The fewest samples that a match may have. A shorter stretch still competes within its template,
+  // so that it can't be padded with idle samples, and is discarded once it's settled.
+  shortest: Int = 1,
 }
 
 pub type Match = lane.Match
 
-pub type BadTemplate = empty_shape | point_not_finite(Int) | bad_limit
+pub type BadTemplate = empty_shape | point_not_finite(Int) | bad_limit | bad_shortest
 
 BadTemplate is Shown {
   fn text(self) -> Text {
@@ -32,6 +35,7 @@ BadTemplate is Shown {
       :empty_shape => "a template's shape needs at least one point"
       :point_not_finite(index) => "point {index} of the template's shape isn't a finite number"
       :bad_limit => "a template's limit has to be a number that's at least 0"
+      :bad_shortest => "a template's shortest has to be at least 1"
     }
   }
 }
@@ -83,8 +87,8 @@ pub type Spotter {
   claim every lane in @lanes { identical(lane.matcher.stream, @stream) }
   claim every found in @history { has_real_distance(found, @templates, @stream) }
 
-  // What's announced for a template is just what its matcher has settled, less what's still waiting
-  // and what overlaps an announced match of higher priority.
+  // What's announced for a template is just what its matcher has settled, less what's too short,
+  // what's still waiting and what overlaps an announced match of higher priority.
   claim every lane in @lanes {
     lane.loses_nothing() and is_on_record(lane, @history, @templates)
   }
@@ -138,15 +142,16 @@ pub fn Spotter.register(edit self, take template: Template) -> Int fails BadTemp
   if template.shape.is_empty() { fail :empty_shape }
   if first_not_finite(template.shape) is some(index) { fail :point_not_finite(index) }
   if template.limit.is_nan() or template.limit < 0.0 { fail :bad_limit }
+  if template.shortest < 1 { fail :bad_shortest }
 
   @templates = proof_only(@templates + [template])
   @registered_at = proof_only(@registered_at + [@position])
-  Template { shape, limit, priority, backlog } = take template
+  Template { shape, limit, priority, backlog, shortest } = take template
   number = @lanes.size
   place = @lanes.find_where(other => other.priority < priority) else @lanes.size
   @lanes.insert(
     place,
-    Lane.new(number, priority, backlog, Matcher.new(shape, limit, @position, @stream)),
+    Lane.new(number, priority, backlog, shortest, Matcher.new(shape, limit, @position, @stream)),
   )
   number
 }
@@ -329,6 +334,7 @@ fn first_not_finite(numbers: [F64]) -> Int? { numbers.find_where(number => not n
 spec fn is_usable(template: Template) -> Bool {
   template.shape.size > 0
     and template.limit >= 0.0
+    and template.shortest >= 1
     and every point in template.shape { point.is_finite() }
 }
 
@@ -379,11 +385,12 @@ spec fn is_mark_right(found: Match, lane: Lane, lanes: [Lane]) -> Bool {
     and if found.is_early { lane.waiting.count() == lane.backlog }
 }
 
-// The match covers some samples that were fed, and is within its template's limit.
+// The match covers some samples that were fed, and is within its template's limit and lengths.
 spec fn is_sound(found: Match, templates: [Template], position: Int) -> Bool {
   0 <= found.template < templates.size
     and 0 <= found.start < found.end <= position
     and found.distance <= templates[found.template].limit
+    and found.end - found.start >= templates[found.template].shortest
 }
 
 spec fn has_real_distance(found: Match, templates: [Template], stream: [F64]) -> Bool {
@@ -425,6 +432,7 @@ spec fn is_accounted_for(
   history: [Match],
   templates: [Template],
 ) -> Bool {
+  if stretch.end - stretch.start < lane.shortest { return true }
   has_stretch(lane.waiting.items(), stretch) or any found in history {
     if found.template == lane.template {
       identical(found.stretch(), stretch)
@@ -456,6 +464,7 @@ spec fn serves(lane: Lane, templates: [Template]) -> Bool {
   templates.get(lane.template) is some(template)
     and lane.priority == template.priority
     and lane.backlog == template.backlog
+    and lane.shortest == template.shortest
     and identical(lane.matcher.limit, template.limit)
     and identical(lane.matcher.shape, template.shape)
 }

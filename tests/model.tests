@@ -50,7 +50,7 @@ fn Watch.is_partway_through(self, found: Match) -> Bool {
 
 fn Watch.settle_if_unbeatable(edit self) {
   if @candidate is some(held) and not @is_partway_through(held) {
-    @waiting.push(held)
+    if held.end - held.start >= @template.shortest { @waiting.push(held) }
     @candidate = none
   }
 }
@@ -126,20 +126,29 @@ fn Both.feed(edit self, sample: F64) { expect @real.feed(sample) == @plain.feed(
 
 fn Both.flush(edit self) { expect @real.flush() == @plain.flush() }
 
+type Lengths = unset | mixed
+
+fn with_lengths(template: Template, lengths: Lengths, edit rng: random.Rng) -> Template {
+  if lengths is :unset { return template }
+  Template { ..template, shortest: 1 + rng.below(3) }
+}
+
 // Up to a dozen templates, at any mix of priorities and backlogs, with samples at a few levels.
-fn run_a_crowd(seed: u32) -> List<Match> {
+fn run_a_crowd(seed: u32, lengths: Lengths) -> List<Match> {
   var rng = random.new(seed), both = Both.new()
   at_first = 1 + rng.below(12)
   priorities = 1 + rng.below(12)
   levels = 3 + rng.below(6)
   for index in 0..120 {
     if index < at_first or rng.below(50) == 0 {
-      both.register(Template {
+      template = Template {
         shape: List.filled_by(1 + rng.below(5), _ => F64(rng.below(levels))),
         limit: F64(rng.below(if rng.below(4) == 0 { 30 } else { 3 })),
         priority: rng.below(priorities) - 2,
         backlog: if rng.below(3) == 0 { 64 } else { rng.below(3) },
-      })
+      }
+
+      both.register(with_lengths(template, lengths, edit rng))
     } else if rng.below(60) == 0 {
       both.flush()
     } else {
@@ -152,11 +161,18 @@ fn run_a_crowd(seed: u32) -> List<Match> {
   both.plain.announced
 }
 
-test "every call announces just what the plain spotter does" (seed: u32) { _ = run_a_crowd(seed) }
+test "every call announces just what the plain spotter does" (seed: u32) {
+  _ = run_a_crowd(seed, :unset)
+}
+
+test "and so it does when templates say how long their matches may be" (seed: u32) {
+  _ = run_a_crowd(seed, :mixed)
+}
 
 test "the crowds have plenty of matches, early and not, far down the list of templates" {
+  lengths = each(Lengths.all)
   far_down = List
-    .filled_by(30, seed => run_a_crowd(u32(seed)))
+    .filled_by(30, seed => run_a_crowd(u32(seed), lengths))
     .flat_map(announced => announced.filter(found => found.template >= 6))
   expect far_down.count(found => found.is_early) > 20
   expect far_down.count(found => not found.is_early) > 200

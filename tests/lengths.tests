@@ -1,0 +1,77 @@
+// Examples of a template's `shortest` and `longest`. Each gives every announcement.
+
+import spotter { BadTemplate, Match, Spotter, Template }
+
+// A match, and how many samples had been fed when it came, or none if it took the final flush.
+data Told { found: Match, after: Int? }
+
+fn run(templates: [Template], stream: [F64]) -> List<Told> {
+  var watcher = Spotter.new(), all = List<Told>()
+  for template in templates { _ = watcher.register(copy template) }
+  for at, sample in stream {
+    for found in watcher.feed(sample) { all.push(Told { found, after: at + 1 }) }
+  }
+
+  all + watcher.flush().map(found => Told { found, after: none })
+}
+
+fn told(start: Int, end: Int, after: Int?, distance: F64 = 0.0, template: Int = 0) -> Told {
+  Told { found: Match { template, start, end, distance }, after }
+}
+
+fn steady(count: Size, level: F64) -> List<F64> { List.filled(count, level) }
+
+const peak = Template { shape: [0.0, 5.0, 0.0], limit: 0.0 }
+const five = Template { shape: [5.0], limit: 0.0 }
+
+test "a spike isn't padded with idle samples until it's long enough" {
+  stream = steady(9, 0.0) + [5.0] + steady(9, 0.0)
+  expect run([Template { ..peak, shortest: 3 }], stream) == [told(8, 11, after: 11)]
+  expect run([Template { ..peak, shortest: 4 }], stream).is_empty()
+}
+
+test "a match that's too short silences nothing" {
+  templates = [Template { ..peak, priority: 1, shortest: 4 }, five]
+  expect run(templates, [0.0, 5.0, 0.0]) == [told(1, 2, after: 3, template: 1)]
+  expect run(templates, [0.0, 5.0, 5.0, 0.0]) == [told(0, 4, after: 4)]
+}
+
+test "a stretch that's too short still replaces a dearer candidate" {
+  template = Template { ..peak, limit: 5.0, shortest: 4 }
+  expect run([template], [0.0, 4.0, 4.0, 4.0, 1.0]) == [told(0, 5, after: none, distance: 4.0)]
+  expect run([template], [0.0, 4.0, 4.0, 4.0, 1.0, 5.0, 0.0]).is_empty()
+}
+
+// The high one's candidate is 0..2, which is held for as long as the stream stays at 5.
+test "a short candidate holds lower priorities back, until a sample or a flush discards it" {
+  templates = [Template { shape: [0.0, 5.0, 7.0], limit: 4.0, priority: 1, shortest: 3 }, five]
+  expect run(templates, [0.0, 5.0]) == [told(1, 2, after: none, template: 1)]
+  expect run(templates, [0.0, 5.0, 99.0]) == [told(1, 2, after: 3, template: 1)]
+}
+
+test "a match that's too short takes no room in the backlog" {
+  staller = Template { shape: [-1e6, 0.0, 1e6], limit: 1e9, priority: 1 }
+  low = Template { ..peak, shortest: 4, backlog: 1 }
+  stream = [-1e6, 0.0, 5.0, 5.0, 0.0, 0.0, 5.0, 0.0, 0.0, 5.0, 0.0]
+  expect run([low, staller], stream) == [told(1, 5, after: none)]
+}
+
+test "a flat shape fits one sample best, so no run of it is long enough" {
+  expect run([Template { shape: steady(4, 5.0), limit: 1.0, shortest: 2 }], steady(9, 5.0))
+    .is_empty()
+}
+
+test "a bad length is refused, says which it was, and uses up no number" {
+  var watcher = Spotter.new()
+  expect watcher.register(Template {
+    ..peak,
+    shortest: each(0, Int.min_value()),
+  }) fails :bad_shortest
+
+  expect watcher.register(peak) == 0
+  expect "{BadTemplate.bad_shortest}" == "a template's shortest has to be at least 1"
+}
+
+test "a huge length costs nothing" {
+  expect run([Template { ..peak, shortest: Int.max_value() }], [7.0, 0.0, 5.0, 0.0]).is_empty()
+}
