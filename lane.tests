@@ -1,5 +1,5 @@
 fn lane_for(shape: [F64], limit: F64, backlog: Size = 9) -> Lane {
-  Lane.new(0, 0, backlog, 1, Matcher.new(shape, limit, 0, proof_only([])))
+  Lane.new(0, 0, backlog, 1, Matcher.new(shape, limit, none, 0, proof_only([])))
 }
 
 fn Lane.step_all(edit self, samples: [F64]) {

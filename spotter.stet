@@ -23,11 +23,14 @@ pub data Template {
   // The fewest samples that a match may have. A shorter stretch still competes within its template,
   // so that it can't be padded with idle samples, and is discarded once it's settled.
   shortest: Int = 1,
+  // The most samples that a match may have. An alignment is given up at the sample that brings it
+  // to this many, unless that sample completes it.
+  longest: Int? = none,
 }
 
 pub type Match = lane.Match
 
-pub type BadTemplate = empty_shape | point_not_finite(Int) | bad_limit | bad_shortest
+pub type BadTemplate = empty_shape | point_not_finite(Int) | bad_limit | bad_shortest | bad_longest
 
 BadTemplate is Shown {
   fn text(self) -> Text {
@@ -36,6 +39,7 @@ BadTemplate is Shown {
       :point_not_finite(index) => "point {index} of the template's shape isn't a finite number"
       :bad_limit => "a template's limit has to be a number that's at least 0"
       :bad_shortest => "a template's shortest has to be at least 1"
+      :bad_longest => "a template's longest has to be at least its shortest"
     }
   }
 }
@@ -143,16 +147,15 @@ pub fn Spotter.register(edit self, take template: Template) -> Int fails BadTemp
   if first_not_finite(template.shape) is some(index) { fail :point_not_finite(index) }
   if template.limit.is_nan() or template.limit < 0.0 { fail :bad_limit }
   if template.shortest < 1 { fail :bad_shortest }
+  if template.longest is some(longest) and longest < template.shortest { fail :bad_longest }
 
   @templates = proof_only(@templates + [template])
   @registered_at = proof_only(@registered_at + [@position])
-  Template { shape, limit, priority, backlog, shortest } = take template
+  Template { shape, limit, priority, backlog, shortest, longest } = take template
   number = @lanes.size
   place = @lanes.find_where(other => other.priority < priority) else @lanes.size
-  @lanes.insert(
-    place,
-    Lane.new(number, priority, backlog, shortest, Matcher.new(shape, limit, @position, @stream)),
-  )
+  matcher = Matcher.new(shape, limit, longest, @position, @stream)
+  @lanes.insert(place, Lane.new(number, priority, backlog, shortest, matcher))
   number
 }
 
@@ -335,6 +338,7 @@ spec fn is_usable(template: Template) -> Bool {
   template.shape.size > 0
     and template.limit >= 0.0
     and template.shortest >= 1
+    and (if template.longest is some(longest) { longest >= template.shortest })
     and every point in template.shape { point.is_finite() }
 }
 
@@ -465,6 +469,7 @@ spec fn serves(lane: Lane, templates: [Template]) -> Bool {
     and lane.priority == template.priority
     and lane.backlog == template.backlog
     and lane.shortest == template.shortest
+    and lane.matcher.longest == template.longest
     and identical(lane.matcher.limit, template.limit)
     and identical(lane.matcher.shape, template.shape)
 }

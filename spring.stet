@@ -18,6 +18,8 @@ data Cell { start: Int, cost: F64 }
 pub type Matcher {
   pub readonly shape: List<F64>,
   pub readonly limit: F64,
+  // The most samples that a match may have.
+  pub readonly longest: Int?,
   // The position of the next sample.
   pub readonly position: Int,
   // For each point of the shape, the cheapest alignment that ends there, or none if it can't become
@@ -36,6 +38,7 @@ pub type Matcher {
   clear_from: ProofOnly<Int>,
 }
   claim 0 < @shape.size and @column.size <= @shape.size and @position >= 0
+  claim if @longest is some(longest) { longest >= 1 }
   claim is_trimmed(@column) and never_cross(@column)
   claim every slot in @column {
     if slot is some(cell) { 0 <= cell.start < @position and cell.cost <= @limit }
@@ -76,20 +79,23 @@ pub type Matcher {
 pub fn Matcher.new(
   take shape: List<F64>,
   limit: F64,
+  longest: Int?,
   position: Int,
   stream: ProofOnly<List<F64>>,
 ) -> Matcher {
   require not shape.is_empty(), position >= 0
+  proved require if longest is some(most) { most >= 1 }
   proved require stream.size == position and are_finite(stream) and are_finite(shape)
 
   claim identical(result.stream, stream) and result.clear_from == position and result.has_captured()
   claim result.position == position and result.undecided_from() == position
   claim identical(result.shape, old shape) and identical(result.limit, limit)
-  claim result.settled.size == 0 and result.opened_at == position
+  claim result.settled.size == 0 and result.opened_at == position and result.longest == longest
 
   Matcher {
     shape,
     limit,
+    longest,
     position,
     column: [],
     candidate: none,
@@ -165,6 +171,7 @@ pub fn Matcher.step(edit self, sample: F64) -> List<Stretch> {
     }
   }
 
+  @give_up_overdue()
   if @take_settled() is some(newest) { settled.push(newest) }
   settled
 }
@@ -338,6 +345,16 @@ fn Matcher.capture(edit self) {
   trim(edit @column)
 }
 
+// Drops the alignments that have as many samples as a match may, and so would be too long by the
+// time that they were whole. They're the earliest to start, so they're all at the column's end.
+fn Matcher.give_up_overdue(edit self) {
+  longest = @longest else return
+  while @column.last() is some(some(cell)) and @position - cell.start >= longest {
+    _ = @column.pop()
+    trim(edit @column)
+  }
+}
+
 // Removes the candidate and returns it, if no live alignment overlaps it.
 fn Matcher.take_settled(edit self) -> Stretch? {
   claim if result is some(settled) {
@@ -450,7 +467,7 @@ spec fn is_real_cell(slot: Cell?, row: Int, stream: [F64], shape: [F64]) -> Bool
 }
 
 pub spec fn Matcher.seeks_same_as(self, other: Matcher) -> Bool {
-  identical(@shape, other.shape) and identical(@limit, other.limit)
+  identical(@shape, other.shape) and identical(@limit, other.limit) and @longest == other.longest
 }
 
 // SPRING's rule for one row of the next column.

@@ -4,7 +4,7 @@ import random
 data Report { stretch: Stretch, at: Int }
 
 fn reports(shape: [F64], limit: F64, stream: [F64]) -> List<Report> {
-  var matcher = Matcher.new(shape, limit, 0, proof_only([])), found = List<Report>()
+  var matcher = Matcher.new(shape, limit, none, 0, proof_only([])), found = List<Report>()
   for at, sample in stream {
     for stretch in matcher.step(sample) { found.push(Report { stretch, at }) }
   }
@@ -158,7 +158,7 @@ test "it does so for every stream of six samples at three levels" {
 // Rule 9 in NOTES.md, which is about the alignments that start after a candidate's end.
 fn check_later_stretches(shape: [F64], limit: F64, stream: [F64]) {
   distances = distances_of(shape, stream)
-  var matcher = Matcher.new(shape, limit, 0, proof_only([])), latest: Stretch? = none
+  var matcher = Matcher.new(shape, limit, none, 0, proof_only([])), latest: Stretch? = none
   for at, sample in stream {
     fence = latest?.end else 0
     if matcher.step(sample).last() is some(settled) { latest = settled }

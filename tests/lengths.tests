@@ -24,6 +24,57 @@ fn steady(count: Size, level: F64) -> List<F64> { List.filled(count, level) }
 const peak = Template { shape: [0.0, 5.0, 0.0], limit: 0.0 }
 const five = Template { shape: [5.0], limit: 0.0 }
 
+test "a cycle is found, and a spike and a long run aren't" {
+  kettle = Template { shape: [0.0, 0.0, 2.0, 2.0, 2.0, 2.0, 0.0, 0.0], limit: 0.5 }
+  stream =
+    [0.0, 2.0] + steady(6, 0.0) + steady(4, 2.0) + steady(3, 0.0) + steady(10, 2.0) + steady(3, 0.0)
+  expect run([Template { ..kettle, shortest: 5, longest: 8 }], stream) == [told(7, 13, after: 13)]
+  expect run([kettle], stream)
+    == [told(0, 3, after: 3), told(7, 13, after: 13), told(14, 26, after: 26)]
+}
+
+test "both lengths are inclusive" {
+  templates = [Template { ..peak, shortest: 4, longest: 5 }]
+  expect run(templates, [0.0, 5.0, 0.0]).is_empty()
+  expect run(templates, [0.0, 5.0, 5.0, 0.0]) == [told(0, 4, after: 4)]
+  expect run(templates, [0.0, 5.0, 5.0, 5.0, 0.0]) == [told(0, 5, after: 5)]
+  expect run(templates, [0.0, 5.0, 5.0, 5.0, 5.0, 0.0]).is_empty()
+}
+
+const blip_and_spike = Template { shape: [1.0, 0.0, 50.0, 0.0], limit: 20.0 }
+
+test "an alignment can't sit through a pause for more than the longest" {
+  stream = [0.0, 52.0, 1.0] + steady(1000, 0.0) + [53.0, 0.0]
+  expect run([Template { ..blip_and_spike, longest: 10 }], stream)
+    == [told(0, 3, after: 12, distance: 6.0), told(1002, 1005, after: none, distance: 10.0)]
+  expect run([blip_and_spike], stream) == [told(0, 3, after: 1004, distance: 6.0)]
+}
+
+test "an alignment holds no lower match back, from the very sample that gives it up" {
+  high = Template { shape: [0.0, 5.0, 9.0], limit: 0.0, priority: 1, longest: 4 }
+  expect run([high, five], [0.0, 5.0, 5.0, 5.0, 5.0, 9.0]) == [
+    told(1, 2, after: 4, template: 1),
+    told(2, 3, after: 4, template: 1),
+    told(3, 4, after: 4, template: 1),
+    told(4, 5, after: 5, template: 1),
+  ]
+}
+
+test "an alignment that's later given up can hide one that would have fitted" {
+  templates = [Template { ..blip_and_spike, longest: 5 }]
+  expect run(templates, [1.0] + steady(2, 0.0) + [50.0, 0.0]) == [told(0, 5, after: 5)]
+  expect run(templates, [1.0] + steady(each(3, 4), 0.0) + [50.0, 0.0]).is_empty()
+  expect run(templates, [1.0] + steady(5, 0.0) + [50.0, 0.0])
+    == [told(5, 8, after: 8, distance: 1.0)]
+}
+
+test "a shape may have more points than its longest, or fewer than its shortest" {
+  expect run([Template { shape: steady(100, 5.0), limit: 0.0, longest: 1 }], [5.0])
+    == [told(0, 1, after: 1)]
+  expect run([Template { ..peak, shortest: 100, longest: 100 }], [0.0] + steady(98, 5.0) + [0.0])
+    == [told(0, 100, after: 100)]
+}
+
 test "a spike isn't padded with idle samples until it's long enough" {
   stream = steady(9, 0.0) + [5.0] + steady(9, 0.0)
   expect run([Template { ..peak, shortest: 3 }], stream) == [told(8, 11, after: 11)]
@@ -68,10 +119,17 @@ test "a bad length is refused, says which it was, and uses up no number" {
     shortest: each(0, Int.min_value()),
   }) fails :bad_shortest
 
-  expect watcher.register(peak) == 0
+  expect watcher.register(Template { ..peak, shortest: 0, longest: -1 }) fails :bad_shortest
+  expect watcher.register(Template { ..peak, longest: each(0, Int.min_value()) }) fails :bad_longest
+  expect watcher.register(Template { ..peak, shortest: 4, longest: 3 }) fails :bad_longest
+  expect watcher.register(Template { ..peak, shortest: 1, longest: 1 }) == 0
   expect "{BadTemplate.bad_shortest}" == "a template's shortest has to be at least 1"
+  expect "{BadTemplate.bad_longest}" == "a template's longest has to be at least its shortest"
 }
 
 test "a huge length costs nothing" {
-  expect run([Template { ..peak, shortest: Int.max_value() }], [7.0, 0.0, 5.0, 0.0]).is_empty()
+  huge = Int.max_value()
+  stream = [7.0, 0.0, 5.0, 0.0]
+  expect run([Template { ..peak, longest: huge }], stream) == [told(1, 4, after: 4)]
+  expect run([Template { ..peak, shortest: huge, longest: each(none, huge) }], stream).is_empty()
 }

@@ -29,6 +29,16 @@ fn Watch.step(edit self, position: Int, sample: F64) {
     next.push(@if_hopeful(best.map(source => Alignment { ..source, cost: source.cost + square })))
   }
 
+  // One that has reached the longest is given up, unless it's whole.
+  for row, edit slot in next {
+    is_whole = row == @template.shape.size - 1
+    if slot is some(alignment)
+        and @template.longest == position + 1 - alignment.start
+        and not is_whole {
+      slot = none
+    }
+  }
+
   @column = next
   @settle_if_unbeatable()
   if @column.last() is some(some(Alignment { start, cost })) {
@@ -130,7 +140,12 @@ type Lengths = unset | mixed
 
 fn with_lengths(template: Template, lengths: Lengths, edit rng: random.Rng) -> Template {
   if lengths is :unset { return template }
-  Template { ..template, shortest: 1 + rng.below(3) }
+  shortest = 1 + rng.below(3)
+  Template {
+    ..template,
+    shortest,
+    longest: if rng.below(4) == 0 { none } else { shortest + rng.below(6) },
+  }
 }
 
 // Up to a dozen templates, at any mix of priorities and backlogs, with samples at a few levels.
