@@ -3,8 +3,8 @@ import random
 // A match, and the position of the sample that settled it. A flush counts as one more sample.
 data Report { stretch: Stretch, at: Int }
 
-fn reports(shape: [F64], limit: F64, stream: [F64]) -> List<Report> {
-  var matcher = Matcher.new(shape, limit, none, 0, proof_only([])), found = List<Report>()
+fn reports(shape: [F64], limit: F64, stream: [F64], longest: Int? = none) -> List<Report> {
+  var matcher = Matcher.new(shape, limit, longest, 0, proof_only([])), found = List<Report>()
   for at, sample in stream {
     for stretch in matcher.step(sample) { found.push(Report { stretch, at }) }
   }
@@ -63,6 +63,7 @@ type Level = Int where 0 <= it <= 4
 type Shape = List<Level> where 1 <= it.size <= 5
 type Stream = List<Level> where it.size <= 24
 type Limit = Int where 0 <= it <= 12
+type Longest = Int where 1 <= it <= 8
 
 fn floats(levels: [Level]) -> List<F64> { levels.map(level => F64(level)) }
 
@@ -89,19 +90,35 @@ fn distances_of(shape: [F64], stream: [F64]) -> Distances {
   }))
 }
 
-fn check_against_every_stretch(shape: [F64], limit: F64, stream: [F64]) {
-  found = reports(shape, limit, stream)
+// Rule 17 in NOTES.md: it isn't too long, and no too-long stretch with the same end is closer.
+// These tests' samples are whole numbers, so nothing is rounded.
+fn is_in_view(start: Int, end: Int, distances: Distances, longest: Int?) -> Bool {
+  most = longest else return true
+  end - start <= most
+    and distances[..max(end - most, 0)].all(too_long => too_long[end] >= distances[start][end])
+}
+
+fn check_against_every_stretch(shape: [F64], limit: F64, stream: [F64], longest: Int? = none) {
+  found = reports(shape, limit, stream, longest)
   distances = distances_of(shape, stream)
   for index, Report { stretch, at } in found {
     exact = distances[stretch.start][stretch.end]
     expect exact <= stretch.distance <= limit and stretch.end <= at + 1
     if index > 0 { expect found[index - 1].stretch.end <= stretch.start }
+    if longest is some(most) {
+      expect stretch.end - stretch.start <= most and at + 1 - stretch.end < most
+    }
 
-    // Unless it began while the match before it was held, nothing can have hidden a better one.
+    // Unless it began while the match before it was held, only a too-long stretch can have hidden a
+    // better one.
     clear_from = if index == 0 { 0 } else { found[index - 1].at + 1 }
-    if stretch.start >= clear_from { expect stretch.distance == exact }
+    if stretch.start >= clear_from and is_in_view(stretch.start, stretch.end, distances, longest) {
+      expect stretch.distance == exact
+    }
+
     for end in clear_from + 1..=stretch.end {
       for start in clear_from..end {
+        if not is_in_view(start, end, distances, longest) { continue }
         distance = distances[start][end]
         expect distance >= stretch.distance
 
@@ -110,18 +127,18 @@ fn check_against_every_stretch(shape: [F64], limit: F64, stream: [F64]) {
       }
     }
 
-    check_settled(found[index], clear_from, distances)
+    check_settled(found[index], clear_from, distances, longest)
   }
 
-  check_none_passes(found, limit, distances)
+  check_none_passes(found, limit, distances, longest)
 }
 
 // Rule 5 in NOTES.md. A closer stretch was still unfinished when the match was settled, and loses
 // nothing by starting after the match.
-fn check_settled(found: Report, clear_from: Int, distances: Distances) {
+fn check_settled(found: Report, clear_from: Int, distances: Distances, longest: Int?) {
   for start in clear_from..distances.size {
     for end, distance in distances[start] {
-      if distance < found.stretch.distance {
+      if distance < found.stretch.distance and is_in_view(start, end, distances, longest) {
         expect end > found.at
         expect distances[found.stretch.end..].any(later => later[end] <= distance)
       }
@@ -131,10 +148,10 @@ fn check_settled(found: Report, clear_from: Int, distances: Distances) {
 
 // Rule 8. For each stretch within the limit, a match that's at least as close is settled by one of
 // its samples, or else is the very next to be settled.
-fn check_none_passes(found: [Report], limit: F64, distances: Distances) {
+fn check_none_passes(found: [Report], limit: F64, distances: Distances, longest: Int?) {
   for start, by_end in distances {
     for end, distance in by_end {
-      if distance <= limit {
+      if distance <= limit and is_in_view(start, end, distances, longest) {
         nearby = found[found.count(other => other.at < start)..]
         during = nearby.count(other => other.at < end)
         expect nearby.first_items(during + 1).any(other => other.stretch.distance <= distance)
@@ -155,10 +172,33 @@ test "it does so for every stream of six samples at three levels" {
   }
 }
 
+test "with a longest, it agrees for every stretch in sight" (
+  shape: Shape,
+  limit: Limit,
+  stream: Stream,
+  longest: Longest,
+) {
+  check_against_every_stretch(floats(shape), F64(limit), floats(stream), longest)
+}
+
+test "and for every stream of six samples at three levels" {
+  shape = each([0.0, 2.0, 1.0], [1.0, 1.0, 0.0], [1.0, 0.0, 2.0, 0.0])
+  limit = each(0.0, 2.0, 5.0)
+  longest = each(1..5)
+  for number in 0..3.pow(6) {
+    check_against_every_stretch(
+      shape,
+      limit,
+      List.filled_by(6, at => F64(number / 3.pow(at) % 3)),
+      longest,
+    )
+  }
+}
+
 // Rule 9 in NOTES.md, which is about the alignments that start after a candidate's end.
-fn check_later_stretches(shape: [F64], limit: F64, stream: [F64]) {
+fn check_later_stretches(shape: [F64], limit: F64, stream: [F64], longest: Int?) {
   distances = distances_of(shape, stream)
-  var matcher = Matcher.new(shape, limit, none, 0, proof_only([])), latest: Stretch? = none
+  var matcher = Matcher.new(shape, limit, longest, 0, proof_only([])), latest: Stretch? = none
   for at, sample in stream {
     fence = latest?.end else 0
     if matcher.step(sample).last() is some(settled) { latest = settled }
@@ -166,7 +206,11 @@ fn check_later_stretches(shape: [F64], limit: F64, stream: [F64]) {
 
     ending_here = distances.map(by_end => by_end[at + 1])
     closest = ending_here[fence..].min() else panic("a stretch starts at this sample")
-    if closest <= limit and ending_here[..fence].all(distance => closest < distance) {
+    is_seen = List.filled_by(at + 1, start => start).any(start => {
+      ending_here[start] == closest and is_in_view(start, at + 1, distances, longest)
+    })
+
+    if is_seen and closest <= limit and ending_here[..fence].all(distance => closest < distance) {
       expect latest is some(newest) and newest.end == at + 1 and newest.distance == closest
     }
   }
@@ -178,7 +222,9 @@ test "a stretch after a candidate is found, unless one that starts sooner is as 
   for _ in 0..20 {
     shape = List.filled_by(2 + rng.below(4), _ => F64(rng.below(5)))
     stream = List.filled_by(20, _ => F64(rng.below(5)))
-    check_later_stretches(shape, F64(rng.below(30)), stream)
+    limit = F64(rng.below(30))
+    check_later_stretches(shape, limit, stream, none)
+    check_later_stretches(shape, limit, stream, 1 + rng.below(8))
   }
 }
 
