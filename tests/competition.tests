@@ -1,5 +1,6 @@
 // Compares the spotter with a model that sees the whole stream at once. The model runs each
 // template alone, and then strikes out the matches that overlap a surviving one of higher priority.
+// A stretch that's too short or too long is never among them, so in the model it silences nothing.
 
 import random
 import spotter { Match, Spotter, Template }
@@ -7,13 +8,19 @@ import spotter { Match, Spotter, Template }
 type Event = register(Template) | sample(F64) | flush
 
 // Samples take only four levels, so that matches are common and often overlap.
-fn random_events(seed: u32, backlog: Size) -> List<Event> {
+fn random_events(seed: u32, backlog: Size, has_lengths: Bool = false) -> List<Event> {
   var rng = random.new(seed), events = List<Event>()
   for index in 0..150 {
     if index < 3 or rng.below(50) == 0 {
       shape = List.filled_by(1 + rng.below(5), _ => F64(rng.below(4)))
       limit = F64(rng.below(5))
-      events.push(:register(Template { shape, limit, priority: rng.below(4) - 1, backlog }))
+      var template = Template { shape, limit, priority: rng.below(4) - 1, backlog }
+      if has_lengths {
+        template.shortest = 1 + rng.below(3)
+        if rng.below(3) > 0 { template.longest = template.shortest + rng.below(5) }
+      }
+
+      events.push(:register(template))
     } else if rng.below(60) == 0 {
       events.push(:flush)
     } else {
@@ -62,7 +69,7 @@ fn in_stream_order(matches: [Match]) -> List<Match> {
 }
 
 test "with room to wait, it announces just what the model does" (seed: u32) {
-  events = random_events(seed, backlog: 1000)
+  events = random_events(seed, backlog: 1000, has_lengths: each(false, true))
   templates = templates_of(events)
   numbers = List.filled_by(templates.size, number => number)
 
@@ -79,7 +86,7 @@ test "with room to wait, it announces just what the model does" (seed: u32) {
 type Backlog = Int where 0 <= it <= 2
 
 test "with little room, only an early match is ever outranked" (seed: u32, backlog: Backlog) {
-  events = random_events(seed, backlog)
+  events = random_events(seed, backlog, has_lengths: each(false, true))
   templates = templates_of(events)
   announced = run(events)
   for index, found in announced {
