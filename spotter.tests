@@ -166,6 +166,39 @@ test "batches give the same announcements as single samples" (
   expect batched.flush() == single.flush()
 }
 
+type Length = Int where 1 <= it <= 4
+type Call = batch(Batch) | bad_batch(Batch, Batch) | bad_sample | bad_template
+type Calls = List<Call> where it.size <= 16
+
+test "the same samples taken give the same announcements, whatever was refused in between" (
+  sketches: Sketches,
+  calls: Calls,
+  shortest: Length,
+  longest: Length?,
+) {
+  templates = sketches.map(sketch => Template {
+    ..sketch.template(),
+    shortest: min(shortest, longest else shortest),
+    longest,
+  })
+
+  var troubled = watching(templates), single = watching(templates)
+  for call in calls {
+    match call {
+      :batch(batch) => expect troubled.feed_all(floats(batch)) == single.feed_singly(floats(batch))
+      :bad_batch(before, after) => {
+        batch = floats(before) + [nan] + floats(after)
+        expect troubled.feed_all(batch) fails BadSample { .. }
+      }
+      :bad_sample => expect troubled.feed(F64.infinity()) fails BadSample { .. }
+      :bad_template =>
+        expect troubled.register(Template { ..exactly([1.0], 9), longest: 0 }) fails :bad_longest
+    }
+  }
+
+  expect troubled.flush() == single.flush()
+}
+
 test "at any rank, a match waits only for a rival that's partway through its own samples" {
   // The first rival stalls from the 0 on, and the bystanders never match.
   var spotter = watching([exactly([0.0, 5.0, 9.0], priority: 100)])
