@@ -2,7 +2,7 @@
 // higher priority, wants the same samples.
 
 import ./queue { Queue }
-import ./spring { Matcher, Stretch, are_in_order, is_real }
+import ./spring { Matcher, Stretch, are_in_order, fits, is_real }
 
 // The samples from start up to but not including end. The stream's first sample is at 0.
 pub data Match {
@@ -36,8 +36,9 @@ pub type Lane {
   claim are_in_order(@waiting.items(), 0, @matcher.undecided_from())
   claim every stretch in @waiting.items() { stretch.distance <= @matcher.limit }
   claim every stretch in @waiting.items() { stretch.end - stretch.start >= @shortest }
+  claim every stretch in @waiting.items() { fits(stretch.end - stretch.start, @matcher.longest) }
   claim every stretch in @waiting.items() { is_real(stretch, @matcher.stream, @matcher.shape) }
-  claim @matcher.has_captured()
+  claim @matcher.is_between_samples()
 
   // The stand-ins never blame a rival's match that doesn't exist.
   claim @rivals_end <= @matcher.position
@@ -58,7 +59,7 @@ pub fn Lane.new(
   shortest: Int,
   take matcher: Matcher,
 ) -> Lane {
-  proved require matcher.has_captured()
+  proved require matcher.is_between_samples()
 
   claim result.template == template and result.priority == priority and result.backlog == backlog
   claim result.shortest == shortest
@@ -136,6 +137,7 @@ pub fn Lane.release(edit self, contested_from: Int) -> List<Match> {
     found.template == @template
       and found.distance <= @matcher.limit
       and found.end - found.start >= @shortest
+      and fits(found.end - found.start, @matcher.longest)
       and is_real(found.stretch(), @matcher.stream, @matcher.shape)
       and (old self).undecided_from() <= found.start < found.end <= @undecided_from()
       and found.is_early == (found.end > contested_from)

@@ -6,7 +6,7 @@ pub module
 must only panic explicitly
 
 import ./lane { Lane, has_stretch }
-import ./spring { Matcher, Stretch, is_real }
+import ./spring { Matcher, Stretch, fits, is_real }
 import ./warping { are_finite }
 
 pub data Template {
@@ -395,6 +395,7 @@ spec fn is_sound(found: Match, templates: [Template], position: Int) -> Bool {
     and 0 <= found.start < found.end <= position
     and found.distance <= templates[found.template].limit
     and found.end - found.start >= templates[found.template].shortest
+    and fits(found.end - found.start, templates[found.template].longest)
 }
 
 spec fn has_real_distance(found: Match, templates: [Template], stream: [F64]) -> Bool {

@@ -4,7 +4,10 @@
 // An alignment pairs samples with the template's points, in order, and may repeat either. Its cost
 // is the sum of the squared differences of its pairs.
 
-import ./warping { are_finite, can_cut, can_start_later, distance, is_cost, square }
+import ./warping {
+  are_finite, can_cut, can_start_later, distance, earliest_closer, is_cost, is_in_sight, square,
+  stays_in_sight,
+}
 
 part proofs/spring
 
@@ -52,27 +55,33 @@ pub type Matcher {
     0 <= held.start < held.end <= @position and held.distance <= @limit
   }
 
+  // Nothing that it holds is too long.
+  claim every slot in @column {
+    if slot is some(cell) { fits(@position - cell.start, @longest) }
+  }
+
+  claim if @candidate is some(held) { fits(held.end - held.start, @longest) }
+
   // Each cost is that of a real alignment.
   claim @stream.size == @position
   claim are_real(@column, @stream, @shape)
   claim if @candidate is some(held) { is_real(held, @stream, @shape) }
 
-  // From clear_from on, nothing that could be the next match has been missed.
+  // From clear_from on, nothing in sight that could be the next match has been missed.
   claim 0 <= @clear_from <= @position and are_finite(@stream) and are_finite(@shape)
   claim every start in @clear_from..@position {
     every row in 0..@shape.size {
-      covers(
-        cell_at(@column, row),
-        distance(@stream[start..], @shape[..row + 1]),
-        @limit,
-        @candidate,
-      )
+      if stays_in_sight(@stream, @shape, row + 1, start, @longest) {
+        covers(cell_at(@column, row), @stream, @shape[..row + 1], start, @limit, @candidate)
+      }
     }
   }
 
   claim every start in @clear_from..@position {
     every end in start + 1..@position {
-      not is_wanted(distance(@stream[start..end], @shape), @limit, @candidate)
+      if is_in_sight(@stream[..end], @shape, start, @longest) {
+        not is_wanted(distance(@stream[start..end], @shape), @limit, @candidate)
+      }
     }
   }
 
@@ -87,7 +96,9 @@ pub fn Matcher.new(
   proved require if longest is some(most) { most >= 1 }
   proved require stream.size == position and are_finite(stream) and are_finite(shape)
 
-  claim identical(result.stream, stream) and result.clear_from == position and result.has_captured()
+  claim identical(result.stream, stream)
+    and result.clear_from == position
+    and result.is_between_samples()
   claim result.position == position and result.undecided_from() == position
   claim identical(result.shape, old shape) and identical(result.limit, limit)
   claim result.settled.size == 0 and result.opened_at == position and result.longest == longest
@@ -108,29 +119,33 @@ pub fn Matcher.new(
 // Takes the next sample, and returns the matches that it settles, in order. There can be two: the
 // one that was being held, and one that ends with this sample.
 pub fn Matcher.step(edit self, sample: F64) -> List<Stretch> {
-  proved require sample.is_finite() and @has_captured()
+  proved require sample.is_finite() and @is_between_samples()
 
-  claim @position == old @position + 1 and @seeks_same_as(old self) and @has_captured()
+  claim @position == old @position + 1 and @seeks_same_as(old self) and @is_between_samples()
   claim @opened_at == old @opened_at
   claim are_in_order(result, (old self).undecided_from(), @undecided_from())
   claim identical(@stream, old @stream + [sample]) and identical(@settled, old @settled + result)
   claim every stretch in result {
-    stretch.distance <= @limit and is_real(stretch, @stream, @shape)
+    stretch.distance <= @limit
+      and is_real(stretch, @stream, @shape)
+      and fits(stretch.end - stretch.start, @longest)
   }
 
   // Rule 5 in NOTES.md. By `warping.cut_is_final`, the last part holds whatever is fed next. A
   // second match began before the first was settled, so it isn't covered.
   claim @clear_from == if result.is_empty() { old @clear_from } else { @position }
   claim if result.first() is some(first) {
-    is_closest(first, old @clear_from, old @stream, @shape)
-      and has_true_distance(first, old @clear_from, @stream, @shape)
-      and can_cut(@stream, @shape, old @clear_from, first.end, first.distance)
+    is_closest(first, old @clear_from, old @stream, @shape, @longest)
+      and has_true_distance(first, old @clear_from, @stream, @shape, @longest)
+      and can_cut(@stream, @shape, old @clear_from, first.end, first.distance, @longest)
   }
 
-  // For each stretch within the limit, one that's at least as close is returned or held.
+  // For each stretch in sight and within the limit, one that's at least as close is returned or
+  // held.
   claim every start in old @clear_from..@position {
     every end in start + 1..=@position {
-      if is_wanted(distance(@stream[start..end], @shape), @limit, @candidate) {
+      if is_in_sight(@stream[..end], @shape, start, @longest)
+          and is_wanted(distance(@stream[start..end], @shape), @limit, @candidate) {
         any stretch in result { stretch.distance <= distance(@stream[start..end], @shape) }
       }
     }
@@ -166,7 +181,8 @@ pub fn Matcher.step(edit self, sample: F64) -> List<Stretch> {
   // A stretch that ends with this sample is covered by the last cell, which has just been captured.
   prove every start in old @clear_from..@position {
     every end in start + 1..=@position {
-      not is_wanted(distance(@stream[start..end], @shape), @limit, advanced.candidate)
+      not is_in_sight(@stream[..end], @shape, start, @longest)
+        or not is_wanted(distance(@stream[start..end], @shape), @limit, advanced.candidate)
         or not is_wanted(distance(@stream[start..end], @shape), @limit, captured.candidate)
     }
   }
@@ -178,14 +194,14 @@ pub fn Matcher.step(edit self, sample: F64) -> List<Stretch> {
 
 // Gives up on every unfinished alignment, which settles the candidate.
 pub fn Matcher.flush(edit self) -> Stretch? {
-  proved require @has_captured()
+  proved require @is_between_samples()
 
   claim identical(result, old @candidate) and @candidate is none
   claim identical(@settled, if result is some(held) { old @settled + [held] } else { old @settled })
-  claim @opened_at == @position and @clear_from == @position and @has_captured()
+  claim @opened_at == @position and @clear_from == @position and @is_between_samples()
   claim if result is some(held) {
-    is_closest(held, old @clear_from, @stream, @shape)
-      and has_true_distance(held, old @clear_from, @stream, @shape)
+    is_closest(held, old @clear_from, @stream, @shape, @longest)
+      and has_true_distance(held, old @clear_from, @stream, @shape, @longest)
   }
 
   claim @position == old @position and @seeks_same_as(old self)
@@ -214,7 +230,7 @@ pub fn Matcher.undecided_from(self) -> Int {
 
 // Replaces the column with the one for the next sample.
 fn Matcher.advance(edit self, sample: F64) {
-  proved require sample.is_finite() and @has_captured()
+  proved require sample.is_finite() and @is_between_samples()
 
   claim identical(self, Matcher {
     ..old self,
@@ -283,12 +299,16 @@ fn Matcher.advance(edit self, sample: F64) {
   proof next_column_is_real(old self, @column, sample, @shape.size)
   prove every start in @clear_from..=@position {
     every row in 0..@shape.size {
-      covers(
-        cell_at(@column, row),
-        distance((@stream + [sample])[start..], @shape[..row + 1]),
-        @limit,
-        @candidate,
-      )
+      if stays_in_sight(@stream + [sample], @shape, row + 1, start, @longest) {
+        covers(
+          cell_at(@column, row),
+          @stream + [sample],
+          @shape[..row + 1],
+          start,
+          @limit,
+          @candidate,
+        )
+      }
     }
   } by {
     next_column_covers(old self, @column, sample, start, @shape.size)
@@ -298,6 +318,7 @@ fn Matcher.advance(edit self, sample: F64) {
   prove every start in @clear_from..@position {
     every end in start + 1..=@position {
       identical((@stream + [sample])[start..end], @stream[start..end])
+        and identical((@stream + [sample])[..end], @stream[..end])
     }
   }
 
@@ -348,8 +369,29 @@ fn Matcher.capture(edit self) {
 // Drops the alignments that have as many samples as a match may, and so would be too long by the
 // time that they were whole. They're the earliest to start, so they're all at the column's end.
 fn Matcher.give_up_overdue(edit self) {
+  proved require @has_captured()
+
+  claim identical(self, Matcher { ..old self, column: @column }) and @has_captured()
+  claim @earliest_live_start() >= (old self).earliest_live_start()
+  claim fits(@position - @earliest_live_start() + 1, @longest)
+
+  // It keeps every alignment that has room for another sample.
+  claim every row, slot in old @column {
+    if slot is some(cell) and fits(@position - cell.start + 1, @longest) {
+      identical(cell_at(@column, row), slot)
+    }
+  }
+
   longest = @longest else return
   while @column.last() is some(some(cell)) and @position - cell.start >= longest {
+    invariant is_trimmed(@column) and @column.size <= old @column.size
+    invariant every row in 0..@column.size { identical(@column[row], (old @column)[row]) }
+    invariant every row in @column.size..old @column.size {
+      if (old @column)[row] is some(dropped) { @position - dropped.start >= longest }
+    }
+
+    decreases @column.size
+
     _ = @column.pop()
     trim(edit @column)
   }
@@ -358,9 +400,9 @@ fn Matcher.give_up_overdue(edit self) {
 // Removes the candidate and returns it, if no live alignment overlaps it.
 fn Matcher.take_settled(edit self) -> Stretch? {
   claim if result is some(settled) {
-    is_closest(settled, old @clear_from, @stream[..@position - 1], @shape)
-      and has_true_distance(settled, old @clear_from, @stream, @shape)
-      and can_cut(@stream, @shape, old @clear_from, settled.end, settled.distance)
+    is_closest(settled, old @clear_from, @stream[..@position - 1], @shape, @longest)
+      and has_true_distance(settled, old @clear_from, @stream, @shape, @longest)
+      and can_cut(@stream, @shape, old @clear_from, settled.end, settled.distance, @longest)
   }
 
   candidate = try @candidate
@@ -425,20 +467,44 @@ spec fn beats(winner: Stretch, loser: Stretch) -> Bool {
   winner.distance < loser.distance and max(winner.start, loser.start) < min(winner.end, loser.end)
 }
 
-// No stretch of the stream that starts at from or later is closer.
-spec fn is_closest(stretch: Stretch, from: Int, stream: [F64], shape: [F64]) -> Bool {
+// A match may have this many samples.
+pub spec fn fits(samples: Int, longest: Int?) -> Bool {
+  if longest is some(most) { samples <= most }
+}
+
+// No stretch in sight that starts at from or later is closer.
+spec fn is_closest(
+  stretch: Stretch,
+  from: Int,
+  stream: [F64],
+  shape: [F64],
+  longest: Int?,
+) -> Bool {
   0 <= from and every start in from..stream.size {
     every end in start + 1..=stream.size {
-      not (distance(stream[start..end], shape) < stretch.distance)
+      if is_in_sight(stream[..end], shape, start, longest) {
+        not (distance(stream[start..end], shape) < stretch.distance)
+      }
     }
   }
 }
 
-// It reports no less than its textbook distance, and just that if it starts at from or later.
-spec fn has_true_distance(stretch: Stretch, from: Int, stream: [F64], shape: [F64]) -> Bool {
+// It reports no less than its textbook distance, and just that if it's in sight and starts at from
+// or later.
+spec fn has_true_distance(
+  stretch: Stretch,
+  from: Int,
+  stream: [F64],
+  shape: [F64],
+  longest: Int?,
+) -> Bool {
   if not (0 <= stretch.start <= stretch.end <= stream.size) { return false }
   least = distance(stream[stretch.start..stretch.end], shape)
-  if stretch.start >= from { least == stretch.distance } else { least <= stretch.distance }
+  if stretch.start >= from and is_in_sight(stream[..stretch.end], shape, stretch.start, longest) {
+    least == stretch.distance
+  } else {
+    least <= stretch.distance
+  }
 }
 
 // Whether a cost is within the limit, and less than the candidate's.
@@ -446,13 +512,33 @@ spec fn is_wanted(cost: F64, limit: F64, candidate: Stretch?) -> Bool {
   cost <= limit and if candidate is some(held) { cost < held.distance }
 }
 
-// If an alignment of this cost is wanted, the slot holds one that's at least as cheap.
-spec fn covers(slot: Cell?, cost: F64, limit: F64, candidate: Stretch?) -> Bool {
-  if is_wanted(cost, limit, candidate) { slot is some(cell) and cell.cost <= cost }
+// If the best alignment from start is wanted, the slot holds one that's at least as cheap. That one
+// only starts sooner for a closer stretch, so it isn't given up while this one stays in sight.
+spec fn covers(
+  slot: Cell?,
+  stream: [F64],
+  points: [F64],
+  start: Int,
+  limit: F64,
+  candidate: Stretch?,
+) -> Bool {
+  0 <= start <= stream.size
+    and if is_wanted(distance(stream[start..], points), limit, candidate) {
+      slot is some(cell)
+        and cell.cost <= distance(stream[start..], points)
+        and cell.start >= earliest_closer(stream, points, start)
+    }
 }
 
-// Between samples, no whole alignment is left in the column.
-pub spec fn Matcher.has_captured(self) -> Bool { @column.size < @shape.size }
+// No whole alignment is left in the column.
+spec fn Matcher.has_captured(self) -> Bool { @column.size < @shape.size }
+
+// Each alignment is unfinished and has room for another sample, and one overlaps any candidate.
+pub spec fn Matcher.is_between_samples(self) -> Bool {
+  @has_captured()
+    and fits(@position - @earliest_live_start() + 1, @longest)
+    and if @candidate is some(held) { @earliest_live_start() < held.end }
+}
 
 spec fn are_real(column: [Cell?], stream: [F64], shape: [F64]) -> Bool {
   every row in 0..column.size { is_real_cell(column[row], row, stream, shape) }

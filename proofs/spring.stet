@@ -17,7 +17,7 @@ proof fn next_column_is_real(matcher: Matcher, next: [Cell?], sample: F64, rows:
   next_column_is_real(matcher, next, sample, row)
 }
 
-// The first rows of the next column cover every alignment from this start.
+// The first rows of the next column cover every alignment from this start that's in sight.
 proof fn next_column_covers(matcher: Matcher, next: [Cell?], sample: F64, start: Int, rows: Int) {
   require sample.is_finite(), matcher.clear_from <= start <= matcher.position
   require 0 <= rows <= matcher.shape.size
@@ -28,12 +28,9 @@ proof fn next_column_covers(matcher: Matcher, next: [Cell?], sample: F64, start:
   spec shape = matcher.shape
 
   claim every row in 0..rows {
-    covers(
-      cell_at(next, row),
-      distance(stream[start..], shape[..row + 1]),
-      matcher.limit,
-      matcher.candidate,
-    )
+    if is_in_sight(stream, shape[..row + 1], start, matcher.longest) {
+      covers(cell_at(next, row), stream, shape[..row + 1], start, matcher.limit, matcher.candidate)
+    }
   }
 
   if rows == 0 { return }
@@ -43,6 +40,10 @@ proof fn next_column_covers(matcher: Matcher, next: [Cell?], sample: F64, start:
   warping.last_pair(stream, shape, start, rows)
   total = distance(stream[start..], shape[..rows])
   if not is_wanted(total, matcher.limit, matcher.candidate) { return }
+  if not is_in_sight(stream, shape[..rows], start, matcher.longest) { return }
+  warping.sight_steps_back(stream, shape, start, rows)
+  prove identical(stream[..stream.size - 1], matcher.stream)
+  earliest = earliest_closer(stream, shape[..rows], start)
 
   below = distance(stream[start..], shape[..row])
   diagonal = distance(matcher.stream[start..], shape[..row])
@@ -57,22 +58,77 @@ proof fn next_column_covers(matcher: Matcher, next: [Cell?], sample: F64, start:
 
   diagonal_cell = cell_at(matcher.column, row - 1)
   left_cell = cell_at(matcher.column, row)
-  prove if row > 0 { covers(below_cell, below, matcher.limit, matcher.candidate) }
-  prove if row > 0 and start < matcher.position {
-    covers(diagonal_cell, diagonal, matcher.limit, matcher.candidate)
+
+  // The cell that the best alignment from start comes through is in sight too, so it's covered.
+  through = if row == 0 or below <= least {
+    below_cell
+  } else if diagonal <= least {
+    diagonal_cell
+  } else {
+    left_cell
   }
 
-  prove if start < matcher.position { covers(left_cell, left, matcher.limit, matcher.candidate) }
-  prove if below_cell is some(cell) { cell.cost >= 0.0 } by {
-    cell_is_no_cheaper(cell_at(next, row - 1), row - 1, stream, shape)
+  if row > 0 {
+    if below <= least {
+      prove is_in_sight(stream, shape[..row], start, matcher.longest)
+      prove covers(below_cell, stream, shape[..row], start, matcher.limit, matcher.candidate)
+    } else if diagonal <= least {
+      prove start < matcher.position
+      prove stays_in_sight(matcher.stream, shape, row, start, matcher.longest)
+      prove covers(
+        diagonal_cell,
+        matcher.stream,
+        shape[..row],
+        start,
+        matcher.limit,
+        matcher.candidate,
+      )
+    } else {
+      prove start < matcher.position
+      prove stays_in_sight(matcher.stream, shape, rows, start, matcher.longest)
+      prove covers(
+        left_cell,
+        matcher.stream,
+        shape[..rows],
+        start,
+        matcher.limit,
+        matcher.candidate,
+      )
+    }
   }
 
-  prove if diagonal_cell is some(cell) { cell.cost >= 0.0 }
+  prove through is some(cell) and cell.cost <= least and cell.start >= earliest
 
-  prove if left_cell is some(cell) { cell.cost >= 0.0 }
+  // A cell that's cheaper still belongs to a closer stretch.
+  prove if below_cell is some(cell) {
+    cell.cost >= 0.0 and if cell.cost < least { cell.start >= earliest }
+  } by {
+    if row > 0 and below_cell is some(found) {
+      cell_is_no_cheaper(below_cell, row - 1, stream, shape)
+      warping.reach_is_least(stream, shape, found.start, rows)
+    }
+  }
+
+  prove if diagonal_cell is some(cell) {
+    cell.cost >= 0.0 and if cell.cost < least { cell.start >= earliest }
+  } by {
+    if diagonal_cell is some(found) {
+      cell_is_no_cheaper(diagonal_cell, row - 1, matcher.stream, shape)
+      warping.reach_is_least(stream, shape, found.start, rows)
+    }
+  }
+
+  prove if left_cell is some(cell) {
+    cell.cost >= 0.0 and if cell.cost < least { cell.start >= earliest }
+  } by {
+    if left_cell is some(found) {
+      cell_is_no_cheaper(left_cell, row, matcher.stream, shape)
+      warping.reach_is_least(stream, shape, found.start, rows)
+    }
+  }
 
   best = better(better(below_cell, diagonal_cell), left_cell)
-  prove best is some(cell) and 0.0 <= cell.cost <= least
+  prove best is some(cell) and 0.0 <= cell.cost <= least and cell.start >= earliest
   if best is some(cell) {
     warping.sum_is_monotone(cell.cost, least, square(sample - shape[row]))
   }
@@ -91,7 +147,7 @@ proof fn cell_is_no_cheaper(slot: Cell?, row: Int, stream: [F64], shape: [F64]) 
   }
 }
 
-// With no whole alignment in the column, no stretch so far is wanted, even one that ends now.
+// With no whole alignment in the column, no stretch in sight is wanted, even one that ends now.
 proof fn candidate_is_closest(matcher: Matcher) {
   require matcher.has_captured()
 
@@ -100,20 +156,27 @@ proof fn candidate_is_closest(matcher: Matcher) {
 
   claim every start in matcher.clear_from..matcher.position {
     every end in start + 1..=matcher.position {
-      not is_wanted(distance(stream[start..end], shape), matcher.limit, matcher.candidate)
+      if is_in_sight(stream[..end], shape, start, matcher.longest) {
+        not is_wanted(distance(stream[start..end], shape), matcher.limit, matcher.candidate)
+      }
     }
   } by {
-    prove covers(
-      cell_at(matcher.column, shape.size - 1),
-      distance(stream[start..], shape[..shape.size]),
-      matcher.limit,
-      matcher.candidate,
-    )
+    prove identical(stream[..matcher.position], stream) and identical(shape[..shape.size], shape)
+    prove if stays_in_sight(stream, shape, shape.size, start, matcher.longest) {
+      covers(
+        cell_at(matcher.column, shape.size - 1),
+        stream,
+        shape[..shape.size],
+        start,
+        matcher.limit,
+        matcher.candidate,
+      )
+    }
   }
 
   claim if matcher.candidate is some(held) {
-    is_closest(held, matcher.clear_from, stream, shape)
-      and has_true_distance(held, matcher.clear_from, stream, shape)
+    is_closest(held, matcher.clear_from, stream, shape, matcher.longest)
+      and has_true_distance(held, matcher.clear_from, stream, shape, matcher.longest)
   }
 
   if matcher.candidate is some(held) {
@@ -121,31 +184,39 @@ proof fn candidate_is_closest(matcher: Matcher) {
   }
 }
 
-// Each alignment that's cheaper than the candidate is covered by a cell. If no cell overlaps the
-// candidate, then, those are the later starts that `can_cut` asks for.
+// Each alignment in sight that's cheaper than the candidate is covered by a cell. If no cell
+// overlaps the candidate, then, those are the later starts that `can_cut` asks for.
 proof fn candidate_is_settled(matcher: Matcher, held: Stretch) {
   require identical(matcher.candidate, some(held)), matcher.earliest_live_start() >= held.end
 
   spec stream = matcher.stream
   spec shape = matcher.shape
 
-  claim can_cut(stream, shape, matcher.clear_from, held.end, held.distance)
-  claim is_closest(held, matcher.clear_from, stream[..matcher.position - 1], shape)
-  claim has_true_distance(held, matcher.clear_from, stream, shape)
+  claim can_cut(stream, shape, matcher.clear_from, held.end, held.distance, matcher.longest)
+  claim is_closest(held, matcher.clear_from, stream[..matcher.position - 1], shape, matcher.longest)
+  claim has_true_distance(held, matcher.clear_from, stream, shape, matcher.longest)
 
   prove every start in matcher.clear_from..held.end {
     every points in 1..=shape.size {
-      can_start_later(stream, shape[..points], start, held.end, held.distance)
+      if stays_in_sight(stream, shape, points, start, matcher.longest) {
+        can_start_later(stream, shape[..points], start, held.end, held.distance)
+      }
     }
   } by {
     slot = cell_at(matcher.column, points - 1)
-    prove covers(slot, distance(stream[start..], shape[..points]), matcher.limit, matcher.candidate)
+    prove covers(slot, stream, shape[..points], start, matcher.limit, matcher.candidate)
     prove if slot is some(cell) { cell.start >= held.end }
     cell_is_no_cheaper(slot, points - 1, stream, shape)
   }
 
   warping.distance_is_least(held.distance, stream[held.start..held.end], shape)
-  prove if held.start >= matcher.clear_from {
+  prove identical(stream[..matcher.position], stream) and identical(shape[..shape.size], shape)
+  prove every end in 0..matcher.position {
+    identical(stream[..matcher.position - 1][..end], stream[..end])
+  }
+
+  prove if held.start >= matcher.clear_from
+      and stays_in_sight(stream, shape, shape.size, held.start, matcher.longest) {
     can_start_later(stream, shape[..shape.size], held.start, held.end, held.distance)
   }
 }

@@ -10,6 +10,7 @@ proof fn cut_survives_a_sample(
   start: Int,
   cut: Int,
   bound: F64,
+  longest: Int?,
   rows: Int,
 ) {
   require are_finite(stream),
@@ -17,15 +18,21 @@ proof fn cut_survives_a_sample(
     0 <= start < cut < stream.size,
     0 <= rows <= shape.size
   require every points in 1..=shape.size {
-    can_start_later(stream[..stream.size - 1], shape[..points], start, cut, bound)
+    if stays_in_sight(stream[..stream.size - 1], shape, points, start, longest) {
+      can_start_later(stream[..stream.size - 1], shape[..points], start, cut, bound)
+    }
   }
 
   decreases rows
 
-  claim every points in 1..=rows { can_start_later(stream, shape[..points], start, cut, bound) }
+  claim every points in 1..=rows {
+    if is_in_sight(stream, shape[..points], start, longest) {
+      can_start_later(stream, shape[..points], start, cut, bound)
+    }
+  }
 
   if rows == 0 { return }
-  cut_survives_a_sample(stream, shape, start, cut, bound, rows - 1)
+  cut_survives_a_sample(stream, shape, start, cut, bound, longest, rows - 1)
   before = stream[..stream.size - 1]
   last_pair(stream, shape, start, rows)
   total = distance(stream[start..], shape[..rows])
@@ -33,18 +40,24 @@ proof fn cut_survives_a_sample(
   below = distance(stream[start..], shape[..rows - 1])
   diagonal = distance(before[start..], shape[..rows - 1])
   left = distance(before[start..], shape[..rows])
-  if not (total < bound) { return }
-  if left + added <= total and left < bound {
-    prove can_start_later(before, shape[..rows], start, cut, bound)
-    prove every later in cut..before.size {
-      if distance(before[later..], shape[..rows]) <= left {
+  least = lesser(lesser(below, diagonal), left)
+  if not (total < bound and is_in_sight(stream, shape[..rows], start, longest)) { return }
+  sight_steps_back(stream, shape, start, rows)
+  if below <= least {
+    prove rows > 1 and below + added <= total and below < bound
+    prove is_in_sight(stream, shape[..rows - 1], start, longest)
+    prove can_start_later(stream, shape[..rows - 1], start, cut, bound)
+    prove every later in cut..stream.size {
+      if distance(stream[later..], shape[..rows - 1]) <= below {
         distance(stream[later..], shape[..rows]) <= total
       }
     } by {
       last_pair(stream, shape, later, rows)
-      sum_is_monotone(distance(before[later..], shape[..rows]), left, added)
+      sum_is_monotone(distance(stream[later..], shape[..rows - 1]), below, added)
     }
-  } else if diagonal + added <= total and diagonal < bound {
+  } else if diagonal <= least {
+    prove rows > 1 and diagonal + added <= total and diagonal < bound
+    prove stays_in_sight(before, shape, rows - 1, start, longest)
     prove can_start_later(before, shape[..rows - 1], start, cut, bound)
     prove every later in cut..before.size {
       if distance(before[later..], shape[..rows - 1]) <= diagonal {
@@ -55,17 +68,84 @@ proof fn cut_survives_a_sample(
       sum_is_monotone(distance(before[later..], shape[..rows - 1]), diagonal, added)
     }
   } else {
-    prove rows > 1 and below + added <= total and below < bound
-    prove can_start_later(stream, shape[..rows - 1], start, cut, bound)
-    prove every later in cut..stream.size {
-      if distance(stream[later..], shape[..rows - 1]) <= below {
+    prove left + added <= total and left < bound
+    prove stays_in_sight(before, shape, rows, start, longest)
+    prove can_start_later(before, shape[..rows], start, cut, bound)
+    prove every later in cut..before.size {
+      if distance(before[later..], shape[..rows]) <= left {
         distance(stream[later..], shape[..rows]) <= total
       }
     } by {
       last_pair(stream, shape, later, rows)
-      sum_is_monotone(distance(stream[later..], shape[..rows - 1]), below, added)
+      sum_is_monotone(distance(before[later..], shape[..rows]), left, added)
     }
   }
+}
+
+// One step of `earliest_closer`, for the samples from start on and the first rows of the shape.
+pub proof fn sight_steps_back(stream: [F64], shape: [F64], start: Int, rows: Int) {
+  require 0 <= start < stream.size, 1 <= rows <= shape.size
+
+  spec before = stream[..stream.size - 1]
+  spec earliest = earliest_closer(stream, shape[..rows], start)
+  spec below = distance(stream[start..], shape[..rows - 1])
+  spec diagonal = distance(before[start..], shape[..rows - 1])
+  spec least = lesser(lesser(below, diagonal), distance(before[start..], shape[..rows]))
+  spec further_back = if below <= least {
+    earliest_closer(stream, shape[..rows - 1], start)
+  } else if diagonal <= least {
+    earliest_closer(before, shape[..rows - 1], start)
+  } else {
+    earliest_closer(before, shape[..rows], start)
+  }
+
+  claim identical(least, cost_to_reach(stream, shape[..rows], start))
+  claim earliest <= further_back
+  claim earliest == further_back or cost_to_reach(stream, shape[..rows], earliest) < least
+  claim every older in 0..earliest { not (cost_to_reach(stream, shape[..rows], older) < least) }
+
+  prove identical(shape[..rows][..rows - 1], shape[..rows - 1])
+}
+
+// An alignment reaches its last pair from one of three places.
+pub proof fn reach_is_least(stream: [F64], shape: [F64], start: Int, rows: Int) {
+  require are_finite(stream), are_finite(shape), 0 <= start < stream.size, 1 <= rows <= shape.size
+
+  spec before = stream[..stream.size - 1]
+  spec least = cost_to_reach(stream, shape[..rows], start)
+
+  claim least <= distance(stream[start..], shape[..rows - 1])
+  claim least <= distance(before[start..], shape[..rows - 1])
+  claim least <= distance(before[start..], shape[..rows])
+
+  last_pair(stream, shape, start, rows)
+  sight_steps_back(stream, shape, start, rows)
+}
+
+// So a stretch is only out of sight if it's too long, or one that's too long is at least as close.
+pub proof fn earliest_closer_is_as_close(stream: [F64], shape: [F64], start: Int, rows: Int) {
+  require are_finite(stream), are_finite(shape), 0 <= start <= stream.size, 0 <= rows <= shape.size
+  decreases stream.size + rows
+
+  spec earliest = earliest_closer(stream, shape[..rows], start)
+
+  claim distance(stream[earliest..], shape[..rows]) <= distance(stream[start..], shape[..rows])
+
+  distance_is_a_number(stream[start..], shape[..rows])
+  if start == stream.size or rows == 0 { return }
+  before = stream[..stream.size - 1]
+  earliest_closer_is_as_close(stream, shape, start, rows - 1)
+  earliest_closer_is_as_close(before, shape, start, rows - 1)
+  earliest_closer_is_as_close(before, shape, start, rows)
+  sight_steps_back(stream, shape, start, rows)
+  sight_steps_back(stream, shape, earliest, rows)
+  last_pair(stream, shape, start, rows)
+  last_pair(stream, shape, earliest, rows)
+  sum_is_monotone(
+    cost_to_reach(stream, shape[..rows], earliest),
+    cost_to_reach(stream, shape[..rows], start),
+    square(stream[stream.size - 1] - shape[rows - 1]),
+  )
 }
 
 // One step of `distance`, for the samples from start on and the first rows of the shape.
