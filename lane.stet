@@ -140,6 +140,7 @@ pub fn Lane.release(edit self, contested_from: Int) -> List<Match> {
       and fits(found.end - found.start, @matcher.longest)
       and is_real(found.stretch(), @matcher.stream, @matcher.shape)
       and (old self).undecided_from() <= found.start < found.end <= @undecided_from()
+      and (old self).earliest_end() <= found.end
       and found.is_early == (found.end > contested_from)
       and if found.is_early { @waiting.count() == @backlog }
   }
@@ -231,6 +232,16 @@ spec fn is_beaten(stretch: Stretch, rivals: [Match]) -> Bool {
   }
 }
 
+// The end of the oldest match that's waiting or held, or else of one that the next sample
+// completes.
+pub spec fn Lane.earliest_end(self) -> Int {
+  claim every stretch in @waiting.items() { result <= stretch.end }
+  claim if @matcher.candidate is some(held) { result <= held.end }
+
+  if @waiting.first() is some(oldest) { return oldest.end }
+  if @matcher.candidate is some(held) { held.end } else { @matcher.position + 1 }
+}
+
 // Whether the lane is sure never to release a match that overlaps this one.
 pub spec fn Lane.avoids(self, rival: Match) -> Bool {
   is_remembered =
@@ -247,6 +258,7 @@ pub spec fn Lane.continues(self, earlier: Lane) -> Bool {
     and @shortest == earlier.shortest
     and @matcher.seeks_same_as(earlier.matcher)
     and @undecided_from() >= earlier.undecided_from()
+    and @earliest_end() >= earlier.earliest_end()
     and every rival: Match {
       if earlier.avoids(rival) { @avoids(rival) }
     }

@@ -9,6 +9,8 @@ import ./lane { Lane, has_stretch }
 import ./spring { Matcher, Stretch, fits, is_real }
 import ./warping { are_finite }
 
+part proofs/spotter
+
 pub data Template {
   shape: List<F64>,
   // The greatest distance that counts as a match. A distance is the sum of the squared differences
@@ -68,6 +70,9 @@ pub type Spotter {
   claim @position >= 0 and @lanes.size == @templates.size
   claim every lane in @lanes {
     serves(lane, @templates) and lane.matcher.position == @position
+  }
+  claim every template in @templates {
+    if template.longest is some(longest) { longest >= 1 }
   }
   claim are_ranked(@lanes)
   claim every pub method {
@@ -167,11 +172,18 @@ pub fn Spotter.feed(edit self, sample: F64) -> List<Match> fails BadSample {
     every found in result { is_marked_rightly(found, @lanes) }
   }
 
+  // Rule 16 in NOTES.md. Every spotter is prompt, by the claims on `new` and on the type.
+  claim if succeeds and (old self).is_prompt() {
+    @has_nothing_overdue() and every found in result { is_on_time(found, @templates, @position) }
+  }
+
   claim @flushed_at == old @flushed_at
 
   if not sample.is_finite() { fail BadSample { position: @position } }
 
-  @step(sample)
+  announced = @step(sample)
+  proof prompt_is_never_overdue(self)
+  announced
 }
 
 // Takes several samples, and returns just what feeding them one at a time would. If any of them is
@@ -198,6 +210,11 @@ pub fn Spotter.flush(edit self) -> List<Match> {
   claim @has_announced(result, old self, []) and @flushed_at == old @flushed_at + [@position]
   claim every lane in @lanes { lane.undecided_from() == @position }
   claim every found in result { not found.is_early }
+  claim if (old self).is_prompt() {
+    every found in result { is_on_time(found, @templates, @position) }
+  }
+
+  proof prompt_is_never_overdue(self)
 
   for index, edit lane in @lanes {
     invariant every i in 0..index {
@@ -225,7 +242,11 @@ fn Spotter.step(edit self, sample: F64) -> List<Match> {
   claim every found in result { is_marked_rightly(found, @lanes) }
   claim @flushed_at == old @flushed_at
   claim if (old self).breaks_only_when_told() { @breaks_only_when_told() }
+  claim if (old self).is_prompt() {
+    every found in result { is_on_time(found, @templates, @position) }
+  }
 
+  proof prompt_is_never_overdue(self)
   for edit lane in @lanes { lane.step(sample) }
   @position += 1
   @stream = proof_only(@stream + [sample])
@@ -239,6 +260,12 @@ fn Spotter.resolve(edit self) -> List<Match> {
   claim @has_announced(result, old self, []) and @is_within_backlogs() and @is_prompt()
   claim every found in result { is_marked_rightly(found, @lanes) }
   claim @flushed_at == old @flushed_at
+  claim every found in result {
+    any lane in old @lanes {
+      lane.template == found.template and lane.earliest_end() <= found.end
+    }
+  }
+
   claim @lanes.size == old @lanes.size and every i in 0..@lanes.size {
     @lanes[i].template == (old @lanes)[i].template
       and identical(@lanes[i].matcher, (old @lanes)[i].matcher)
@@ -287,6 +314,7 @@ fn Spotter.resolve(edit self) -> List<Match> {
       any i in 0..index {
         (old @lanes)[i].template == found.template
           and (old @lanes)[i].undecided_from() <= found.start
+          and (old @lanes)[i].earliest_end() <= found.end
       }
     }
 
@@ -375,6 +403,38 @@ spec fn Spotter.is_prompt(self) -> Bool {
 
 spec fn waits_with_cause(lane: Lane, lanes: [Lane]) -> Bool {
   if lane.waiting.first() is some(oldest) { is_contested(oldest.end, lane.priority, lanes) }
+}
+
+// How many samples after its end a match may be announced, if it has a deadline.
+spec fn deadline(number: Int, templates: [Template]) -> Int? {
+  template = try templates.get(number)
+  longest = try template.longest
+  if not are_bounded_above(template.priority, templates) { return none }
+  max(longest - 1, 2 * sum_above(template.priority, templates))
+}
+
+spec fn are_bounded_above(priority: Int, templates: [Template]) -> Bool {
+  every other in templates { other.priority <= priority or other.longest is not none }
+}
+
+// The sum of the higher templates' `longest`, each less 1.
+spec fn sum_above(priority: Int, templates: [Template]) -> Int {
+  templates.sum(other => if other.priority > priority and other.longest is some(most) {
+    most - 1
+  } else {
+    0
+  })
+}
+
+spec fn is_on_time(found: Match, templates: [Template], position: Int) -> Bool {
+  if deadline(found.template, templates) is some(wait) { position <= found.end + wait }
+}
+
+// No match that's still held or waiting has reached its deadline.
+spec fn Spotter.has_nothing_overdue(self) -> Bool {
+  every lane in @lanes {
+    if deadline(lane.template, @templates) is some(wait) { @position < lane.earliest_end() + wait }
+  }
 }
 
 // A match is early just if it's still contested, and then only because its backlog is full.
