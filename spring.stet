@@ -289,7 +289,6 @@ fn Matcher.advance(edit self, sample: F64) {
     below = extended(best, sample - point, @limit, @candidate)
     diagonal = left
     @column[row] = below
-    prove identical(cell_at(@column, row), below)
     prove (old self).leads_to(@column, row, sample)
   }
 
@@ -386,9 +385,6 @@ fn Matcher.give_up_overdue(edit self) {
   while @column.last() is some(some(cell)) and @position - cell.start >= longest {
     invariant is_trimmed(@column) and @column.size <= old @column.size
     invariant every row in 0..@column.size { identical(@column[row], (old @column)[row]) }
-    invariant every row in @column.size..old @column.size {
-      if (old @column)[row] is some(dropped) { @position - dropped.start >= longest }
-    }
 
     decreases @column.size
 

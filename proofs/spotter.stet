@@ -22,7 +22,6 @@ proof fn lanes_keep_up(spotter: Spotter, count: Int) {
   lane = spotter.lanes[count - 1]
   templates = spotter.templates
   if not are_bounded_above(lane.priority, templates) { return }
-  sum_is_not_negative(lane.priority, templates)
   prove every i, rival in spotter.lanes {
     if rival.priority > lane.priority {
       spotter.position - rival.undecided_from() <= 2 * sum_above(lane.priority, templates)
@@ -40,14 +39,6 @@ spec fn keeps_up(lane: Lane, templates: [Template]) -> Bool {
     position < lane.earliest_end() + max(longest - 1, 2 * higher)
       and position - lane.undecided_from() <= 2 * (higher + longest - 1)
   }
-}
-
-proof fn sum_is_not_negative(priority: Int, templates: [Template]) {
-  require every template in templates {
-    if template.longest is some(longest) { longest >= 1 }
-  }
-
-  claim sum_above(priority, templates) >= 0
 }
 
 // The templates above a priority include a rival, and all those above that rival.

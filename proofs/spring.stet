@@ -42,14 +42,12 @@ proof fn next_column_covers(matcher: Matcher, next: [Cell?], sample: F64, start:
   if not is_wanted(total, matcher.limit, matcher.candidate) { return }
   if not is_in_sight(stream, shape[..rows], start, matcher.longest) { return }
   warping.sight_steps_back(stream, shape, start, rows)
-  prove identical(stream[..stream.size - 1], matcher.stream)
   earliest = earliest_closer(stream, shape[..rows], start)
 
   below = distance(stream[start..], shape[..row])
   diagonal = distance(matcher.stream[start..], shape[..row])
   left = distance(matcher.stream[start..], shape[..rows])
   least = warping.lesser(warping.lesser(below, diagonal), left)
-  prove is_wanted(least, matcher.limit, matcher.candidate)
   below_cell = if row == 0 {
     some(Cell { start: matcher.position, cost: 0.0 })
   } else {
@@ -70,11 +68,9 @@ proof fn next_column_covers(matcher: Matcher, next: [Cell?], sample: F64, start:
 
   if row > 0 {
     if below <= least {
-      prove is_in_sight(stream, shape[..row], start, matcher.longest)
+      // This one is in the new column, and the other two are in the old.
       prove covers(below_cell, stream, shape[..row], start, matcher.limit, matcher.candidate)
     } else if diagonal <= least {
-      prove start < matcher.position
-      prove stays_in_sight(matcher.stream, shape, row, start, matcher.longest)
       prove covers(
         diagonal_cell,
         matcher.stream,
@@ -84,8 +80,6 @@ proof fn next_column_covers(matcher: Matcher, next: [Cell?], sample: F64, start:
         matcher.candidate,
       )
     } else {
-      prove start < matcher.position
-      prove stays_in_sight(matcher.stream, shape, rows, start, matcher.longest)
       prove covers(
         left_cell,
         matcher.stream,
@@ -105,26 +99,19 @@ proof fn next_column_covers(matcher: Matcher, next: [Cell?], sample: F64, start:
   } by {
     if row > 0 and below_cell is some(found) {
       cell_is_no_cheaper(below_cell, row - 1, stream, shape)
-      warping.reach_is_least(stream, shape, found.start, rows)
     }
   }
 
   prove if diagonal_cell is some(cell) {
     cell.cost >= 0.0 and if cell.cost < least { cell.start >= earliest }
   } by {
-    if diagonal_cell is some(found) {
-      cell_is_no_cheaper(diagonal_cell, row - 1, matcher.stream, shape)
-      warping.reach_is_least(stream, shape, found.start, rows)
-    }
+    if diagonal_cell is some(found) { warping.reach_is_least(stream, shape, found.start, rows) }
   }
 
   prove if left_cell is some(cell) {
     cell.cost >= 0.0 and if cell.cost < least { cell.start >= earliest }
   } by {
-    if left_cell is some(found) {
-      cell_is_no_cheaper(left_cell, row, matcher.stream, shape)
-      warping.reach_is_least(stream, shape, found.start, rows)
-    }
+    if left_cell is some(found) { warping.reach_is_least(stream, shape, found.start, rows) }
   }
 
   best = better(better(below_cell, diagonal_cell), left_cell)
@@ -161,7 +148,6 @@ proof fn candidate_is_closest(matcher: Matcher) {
       }
     }
   } by {
-    prove identical(stream[..matcher.position], stream) and identical(shape[..shape.size], shape)
     prove if stays_in_sight(stream, shape, shape.size, start, matcher.longest) {
       covers(
         cell_at(matcher.column, shape.size - 1),
@@ -204,16 +190,10 @@ proof fn candidate_is_settled(matcher: Matcher, held: Stretch) {
     }
   } by {
     slot = cell_at(matcher.column, points - 1)
-    prove covers(slot, stream, shape[..points], start, matcher.limit, matcher.candidate)
-    prove if slot is some(cell) { cell.start >= held.end }
     cell_is_no_cheaper(slot, points - 1, stream, shape)
   }
 
   warping.distance_is_least(held.distance, stream[held.start..held.end], shape)
-  prove identical(stream[..matcher.position], stream) and identical(shape[..shape.size], shape)
-  prove every end in 0..matcher.position {
-    identical(stream[..matcher.position - 1][..end], stream[..end])
-  }
 
   prove if held.start >= matcher.clear_from
       and stays_in_sight(stream, shape, shape.size, held.start, matcher.longest) {

@@ -45,7 +45,6 @@ proof fn cut_survives_a_sample(
   sight_steps_back(stream, shape, start, rows)
   if below <= least {
     prove rows > 1 and below + added <= total and below < bound
-    prove is_in_sight(stream, shape[..rows - 1], start, longest)
     prove can_start_later(stream, shape[..rows - 1], start, cut, bound)
     prove every later in cut..stream.size {
       if distance(stream[later..], shape[..rows - 1]) <= below {
@@ -57,7 +56,6 @@ proof fn cut_survives_a_sample(
     }
   } else if diagonal <= least {
     prove rows > 1 and diagonal + added <= total and diagonal < bound
-    prove stays_in_sight(before, shape, rows - 1, start, longest)
     prove can_start_later(before, shape[..rows - 1], start, cut, bound)
     prove every later in cut..before.size {
       if distance(before[later..], shape[..rows - 1]) <= diagonal {
@@ -69,7 +67,6 @@ proof fn cut_survives_a_sample(
     }
   } else {
     prove left + added <= total and left < bound
-    prove stays_in_sight(before, shape, rows, start, longest)
     prove can_start_later(before, shape[..rows], start, cut, bound)
     prove every later in cut..before.size {
       if distance(before[later..], shape[..rows]) <= left {
@@ -103,8 +100,6 @@ pub proof fn sight_steps_back(stream: [F64], shape: [F64], start: Int, rows: Int
   claim earliest <= further_back
   claim earliest == further_back or cost_to_reach(stream, shape[..rows], earliest) < least
   claim every older in 0..earliest { not (cost_to_reach(stream, shape[..rows], older) < least) }
-
-  prove identical(shape[..rows][..rows - 1], shape[..rows - 1])
 }
 
 // An alignment reaches its last pair from one of three places.
@@ -119,7 +114,6 @@ pub proof fn reach_is_least(stream: [F64], shape: [F64], start: Int, rows: Int) 
   claim least <= distance(before[start..], shape[..rows])
 
   last_pair(stream, shape, start, rows)
-  sight_steps_back(stream, shape, start, rows)
 }
 
 // So a stretch is only out of sight if it's too long, or one that's too long is at least as close.
@@ -131,15 +125,12 @@ pub proof fn earliest_closer_is_as_close(stream: [F64], shape: [F64], start: Int
 
   claim distance(stream[earliest..], shape[..rows]) <= distance(stream[start..], shape[..rows])
 
-  distance_is_a_number(stream[start..], shape[..rows])
   if start == stream.size or rows == 0 { return }
   before = stream[..stream.size - 1]
   earliest_closer_is_as_close(stream, shape, start, rows - 1)
   earliest_closer_is_as_close(before, shape, start, rows - 1)
   earliest_closer_is_as_close(before, shape, start, rows)
   sight_steps_back(stream, shape, start, rows)
-  sight_steps_back(stream, shape, earliest, rows)
-  last_pair(stream, shape, start, rows)
   last_pair(stream, shape, earliest, rows)
   sum_is_monotone(
     cost_to_reach(stream, shape[..rows], earliest),
