@@ -1,4 +1,4 @@
-// Streams like a real sensor's: 200 turns of a wave, each at its own speed, with noise.
+// Streams like a real sensor's, with noise. Most are 200 turns of a wave, each at its own speed.
 
 import math { tau }
 import random
@@ -38,4 +38,27 @@ test "turns with pauses between them are all found" {
 test "back-to-back turns are all found once the template's ends are trimmed" {
   expect not finds_each_turn_once(turn(30) + [0.0], pause: 0)
   expect finds_each_turn_once(turn(30)[3..28], pause: 0)
+}
+
+// A kettle is on for about 20 samples. A spike and a heater draw the same power.
+test "with lengths, a kettle's template finds every kettle, and no spike or heater" {
+  var rng = random.new(1), stream = List<F64>(), kettles = List<Int>()
+  for index in 0..150 {
+    on_for = [14 + rng.below(13), 1 + rng.below(3), 500][index % 3]
+    if index % 3 == 0 { kettles.push(stream.size + 40 + on_for / 2) }
+    for value in List.filled(40, 0.0) + List.filled(on_for, 2.0) + List.filled(40, 0.0) {
+      stream.push(value + (rng.float() - 0.5) * 0.1)
+    }
+  }
+
+  shape = List.filled(5, 0.0) + List.filled(20, 2.0) + List.filled(5, 0.0)
+  var watcher = Spotter.new()
+  unbounded = watcher.register(Template { shape, limit: 1.0 })
+  bounded = watcher.register(Template { shape, limit: 1.0, shortest: 15, longest: 60 })
+  found = watcher.feed_all(stream) + watcher.flush()
+  expect found.count(one => one.template == unbounded) == 150
+  expect found
+      .filter(one => one.template == bounded)
+      .map(one => kettles.filter(middle => one.start <= middle < one.end))
+    == kettles.map(middle => List.filled(1, middle))
 }
