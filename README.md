@@ -27,7 +27,7 @@ That prints `bump at 1..10, distance 0.25`. demo/main.stet shows two templates c
 
 | Call | What it does |
 |-|-|
-| `register(template)` | Watches for a template from the next sample on, and returns its number: 0, 1, 2 and so on. It fails with `BadTemplate` if the shape is empty or not finite, or the limit is negative or NaN. |
+| `register(template)` | Watches for a template from the next sample on, and returns its number: 0, 1, 2 and so on. It fails with `BadTemplate` if the shape is empty or not finite, the limit is negative or NaN, `shortest` is below 1, or `longest` is below `shortest`. |
 | `feed(sample)` | Takes one sample, and returns the matches that are now settled. It fails with `BadSample` for a NaN or an infinity. |
 | `feed_all(samples)` | Does the same for a batch. If any sample is bad, it takes none of them. |
 | `flush()` | Settles everything that's held, at the stream's end or at a gap. You can go on feeding, but no match spans the break. |
@@ -37,14 +37,27 @@ A `Match` has its `template`'s number, a `start`, an `end`, a `distance` and `is
 
 ## Writing a template
 - **`limit`** is the greatest distance that counts as a match. The distance is the sum of the squared differences between samples and the points that they're aligned with. It isn't normalized, so a slow, noisy copy costs more than a quick one, and offset and scale matter. To choose a limit, try a generous one on a recording and look at the distances.
-- **`shape`** can stretch or shrink by any amount, so a flat one matches a single sample. A match leaves out most of a flat lead-in or tail.
+- **`shape`** can stretch or shrink by any amount, unless you set the lengths below, so a flat one matches a single sample. A match leaves out most of a flat lead-in or tail.
 - **Trim the idle samples, and a few more points, off both ends of the shape.** Otherwise neighboring cycles can want the same samples, and some go unannounced, with no warning. On a noisy sine wave with no pauses, a template of one whole turn misses about half of the turns, and a trimmed one finds them all. If each cycle is closer than the one before, all but the last can be lost.
-- **A pause doesn't always keep two cycles apart.** If the stream rests exactly at a level that's inside the shape, an alignment can stretch across the whole pause. The first cycle is then held for that long, and one of the two can be lost. If trimming doesn't help, call `flush` when you know that the device is idle.
+- **A pause doesn't always keep two cycles apart.** If the stream rests exactly at a level that's inside the shape, an alignment can stretch across the whole pause. The first cycle is then held for that long, and one of the two can be lost. That's a limit of keeping one column. If trimming doesn't help, set a `longest` that's shorter than the pauses, or call `flush` when you know that the device is idle.
+
+## How long a match may be
+A kettle's template also fits a brief spike and a long heater run. To rule those out, give it a `shortest` and a `longest`, as in `Template { shape, limit: 1.0, shortest: 15, longest: 60 }`. They count a match's samples, which is `end - start`, and both are inclusive. By default `shortest` is 1 and there's no `longest`. Unlike a filter on the matches, they act before priorities do, so a stretch of the wrong length silences nothing.
+- **Too long.** An alignment is given up at the sample that brings it to `longest` samples, unless that sample completes it, and from then on it holds nothing back. It isn't cut down to fit, though a shorter stretch among its samples may match on its own.
+- **Too short.** A short stretch competes within its template like any other, so a spike can't be padded with idle samples until it's long enough. It can replace a dearer candidate that was long enough, and it holds lower priorities back while it's held. Once it's settled, it's discarded.
+
+**To choose them,** run the template without them on a recording, and look at `end - start` for the matches that you want and those that you don't. Don't go by the shape's size, since a match leaves out most of a flat lead-in or tail. Put `shortest` a little below your quickest real cycle. Put `longest` well above your slowest, since noise can draw some idle samples into a match, and below the runs that you want to rule out. A huge value costs no memory or time, but a smaller `longest` gives an earlier deadline.
+
+**The deadline.** If a template and all those of higher priority have a `longest`, each of its matches is announced or dropped soon after its end: within its own `longest` less 1 samples, or twice the sum of the higher ones' if that's more. So with a `longest` of 60, that's 59 samples, and under rivals with 100 and 40 it's 280. One higher template with no `longest` takes the deadline away.
+
+They have two limits:
+- **An alignment that's later given up may hide a dearer one that would have fitted,** since there's only one column. That happens only where a too-long stretch with the same end is closer, rounding aside. With the shape `[1, 0, 50, 0]`, limit 20 and `longest` 5, the samples 1, 0, 0, 0, 50, 0 give nothing: 0..6 is too long, and hides 3..6. A hidden stretch can also be reported with more than its best distance. Trimming the shape can help: `[0, 50, 0]` finds 3..6.
+- **`shortest` needs a shape with edges.** A flat shape fits one sample best, however long the stream stays at its level, so a `shortest` above 1 discards its matches. Put the rise and the fall in the shape.
 
 ## What "settled" means
 A template holds its best match so far, its *candidate*, while an alignment that overlaps it is still cheaper. Once none is, the match is settled. Of the stretches that began after the template's previous match was settled, none that had already ended is closer. A closer one that overlaps it may finish then or later, but only if it does as well without this match's samples. So with the shape `[4, 3]`, limit 4 and the samples 4, 4, 3, you get 0..1 at distance 1 and then 1..3 at distance 0, and not 0..3.
 
-A stretch that began before the previous match was settled has a weaker promise. It can be missed, or be reported with more than its best distance. Rules 5, 8 and 9 in NOTES.md have the exact terms.
+A stretch that began before the previous match was settled has a weaker promise. It can be missed, or be reported with more than its best distance. With a `longest`, these promises leave out a stretch that's too long or may be hidden, as above, and a match that's discarded as too short counts as settled. Rules 5, 8, 9 and 17 in NOTES.md have the exact terms.
 
 ## Priorities
 Give a template a `priority`, which is 0 by default. A match is dropped if it shares a sample with an announced match of higher priority. Templates of equal priority don't compete.
@@ -56,29 +69,31 @@ These hold for any stream, for shapes of any length, and for any number of templ
 
 **Which matches are found**
 - The distance that a match reports is the cost of a real alignment of its samples with the whole shape, added up in F64, and is within its template's limit.
-- Each sample updates a template's column by SPRING's rule. That drops an alignment only for a better one at the same point, for being over the limit, or for overlapping the candidate and being no cheaper.
-- Take the stretches that start after a template's previous match was settled, after its registration and after the last flush. For each one within the limit, a match at least as close is held or settled by the time that it ends. That match may be an earlier cycle's, so this doesn't prove that every cycle is announced. A settled match keeps the promise above for them all, whatever is fed next (or up to the flush, if a flush settled it). If it's one of them, it reports exactly the textbook distance.
+- Every match that's announced is between its template's `shortest` and `longest`.
+- Each sample updates a template's column by SPRING's rule. That drops an alignment only for a better one at the same point, for being over the limit, or for overlapping the candidate and being no cheaper. After that, an unfinished alignment is given up just if it has reached `longest` samples.
+- Take the stretches that start after a template's previous match was settled, after its registration and after the last flush. Leave out any that's too long, or for which a too-long stretch with the same end is closer, rounding aside: that one was strictly cheaper partway along, and is at least as close in the end. With no `longest`, none is left out. For each one within the limit, a match at least as close is held or settled by the time that it ends. That match may be an earlier cycle's, or too short, so this doesn't prove that every cycle is announced. A settled match keeps the promise above for them all, whatever is fed next (or up to the flush, if a flush settled it). If it's one of them, it reports exactly the textbook distance.
 - A candidate is never lost, except to a closer one that overlaps it.
 - One template's matches are announced in order and never overlap, so none is repeated. Later calls only add to what's been announced.
 - A match covers only samples that have been fed, never starts before its template was registered, and never spans a flush. A template is never flushed unless you call `flush`.
 
 **Which are announced, and when**
-- Only settled matches are announced. Each settled match has been announced, is waiting, or shares a sample with an announced match of higher priority.
+- Only settled matches are announced. Each settled match is too short, has been announced, is waiting, or shares a sample with an announced match of higher priority. So a stretch of the wrong length silences nothing, and no short one takes room in the backlog.
 - Matches of different priorities never overlap, unless the lower one came first with `is_early` set.
 - A candidate is held only while a real alignment that overlaps it is cheaper. A settled match waits only while a template of higher priority has an alignment, a candidate or a waiting match that starts before its end. It's early only if that's still so and its backlog is full, so a flush announces none early.
+- No match is announced after its deadline, or is still held or waiting at it. That's so even with 1 taken off each higher template's `longest`. In a batch, what counts is the sample that releases the match.
 
 **The calls**
 - If a batch has no bad sample, `feed_all` gives the same matches as `feed` on each sample, and leaves the same state.
 - Between calls, a template keeps at most one cost for each of its points, one candidate and `backlog` waiting matches. After a flush, nothing is held or waiting.
-- Only the inputs that the table names are refused, and a refusal changes nothing.
+- Only the inputs that the table names are refused, and a refusal changes nothing. So the same samples taken give the same announcements, whatever was refused in between.
 - No index or sum goes out of range, short of a stream of 2^63 samples.
 
 The claims about stretches are in spring.stet, in the terms that warping.stet defines. Those in spotter.stet carry them to the public calls.
 
 ## What's only tested
-- **What becomes of a stretch that starts before the previous match was settled** (rules 8 and 9 in NOTES.md), and **which of two equally close stretches wins.** Both are compared with the textbook distance of every stretch of small streams.
+- **What becomes of a stretch that starts before the previous match was settled** (rules 8 and 9 in NOTES.md), and **which of two equally close stretches wins.** Both are compared with the textbook distance of every stretch of small streams, with and without a `longest`.
 - **The order of one call's matches across templates,** and that the rival which a match waits for really wants one of its samples. Each call's answer is compared with a plain spotter's, with a dozen templates or more, and with shapes of up to 149 points.
 - **That a large backlog stays fast,** with streams of 200,000 samples behind a stalled rival.
-- **What a refusal says,** and that noisy waves are found, by examples.
+- **What a refusal says,** and that noisy waves and kettles are found, by examples.
 
 The bytes of memory that it takes were only measured by hand. bench/main.stet times long streams. A sample took about 5 ns for each template point that's partway through a match, and 15 ns for a template that the stream looks nothing like. Each match that's announced also takes a few nanoseconds for every template of lower priority.

@@ -68,6 +68,11 @@ test "an alignment that's later given up can hide one that would have fitted" {
     == [told(5, 8, after: 8, distance: 1.0)]
 }
 
+test "trimming the shape brings that one back" {
+  trimmed = Template { ..blip_and_spike, shape: [0.0, 50.0, 0.0], longest: 5 }
+  expect run([trimmed], [1.0, 0.0, 0.0, 0.0, 50.0, 0.0]) == [told(3, 6, after: 6)]
+}
+
 test "a shape may have more points than its longest, or fewer than its shortest" {
   expect run([Template { shape: steady(100, 5.0), limit: 0.0, longest: 1 }], [5.0])
     == [told(0, 1, after: 1)]
