@@ -22,6 +22,8 @@ pub type Lane {
   pub readonly backlog: Size,
   pub readonly shortest: Int,
   pub readonly matcher: Matcher,
+  // Its template has been removed, so it only has its waiting matches left to see through.
+  pub readonly is_removed: Bool = false,
   // Settled matches that are long enough, and that no rival has overlapped yet, oldest first.
   pub readonly waiting: Queue = Queue.new(),
   // These two stand in for the list of the rivals' matches, which would grow with the stream. A
@@ -106,6 +108,14 @@ pub fn Lane.flush(edit self) {
 
   if @matcher.flush() is some(stretch) and @keeps(stretch) { @waiting.push(stretch) }
 }
+
+pub fn Lane.remove(edit self) {
+  @flush()
+  @is_removed = true
+}
+
+// Takes the place of `step` once the template has been removed.
+pub fn Lane.skip(edit self, sample: ProofOnly<F64>) { @matcher.skip(sample) }
 
 // Gives up every match, settled or still to come, that overlaps one which a rival has announced.
 pub fn Lane.yield_to(edit self, rival: Match) {

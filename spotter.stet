@@ -53,6 +53,18 @@ BadSample is Shown {
   fn text(self) -> Text { "the sample at position {@position} isn't a finite number" }
 }
 
+// A number that `remove` refused.
+pub type BadNumber = never_given_out(Int) | already_removed(Int)
+
+BadNumber is Shown {
+  fn text(self) -> Text {
+    match self {
+      :never_given_out(number) => "template number {number} was never given out"
+      :already_removed(number) => "template number {number} was already removed"
+    }
+  }
+}
+
 pub type Spotter {
   // Highest priority first, and otherwise in the order that they were registered.
   lanes: List<Lane>,
@@ -164,6 +176,18 @@ pub fn Spotter.register(edit self, take template: Template) -> Int fails BadTemp
   number
 }
 
+// Stops watching for a template, which settles its candidate, and returns the matches of any
+// template that are now ready. Those of its own that have to wait for a higher priority come from a
+// later call.
+pub fn Spotter.remove(edit self, number: Int) -> List<Match> fails BadNumber {
+  if not (0 <= number < @lanes.size) { fail :never_given_out(number) }
+  place = @lanes.find_where(lane => lane.template == number and not lane.is_removed)
+    else fail :already_removed(number)
+
+  @lanes[place].remove()
+  @resolve()
+}
+
 // Takes the next sample, and returns the matches that are now settled.
 pub fn Spotter.feed(edit self, sample: F64) -> List<Match> fails BadSample {
   claim fails == not sample.is_finite()
@@ -247,7 +271,10 @@ fn Spotter.step(edit self, sample: F64) -> List<Match> {
   }
 
   proof prompt_is_never_overdue(self)
-  for edit lane in @lanes { lane.step(sample) }
+  for edit lane in @lanes {
+    if lane.is_removed { lane.skip(proof_only(sample)) } else { lane.step(sample) }
+  }
+
   @position += 1
   @stream = proof_only(@stream + [sample])
   @resolve()

@@ -214,6 +214,14 @@ pub fn Matcher.flush(edit self) -> Stretch? {
   @take_settled()
 }
 
+// Lets a sample go by without looking at it. Only proofs are told what it was.
+pub fn Matcher.skip(edit self, sample: ProofOnly<F64>) {
+  @position += 1
+  @stream = proof_only(@stream + [sample])
+  @opened_at = proof_only(@position)
+  @clear_from = proof_only(@position)
+}
+
 // No match that's returned from now on starts before this position.
 pub fn Matcher.undecided_from(self) -> Int {
   claim 0 <= result <= @position
