@@ -196,6 +196,9 @@ pub fn Lane.undecided_from(self) -> Int {
   if @waiting.first() is some(oldest) { oldest.start } else { @matcher.undecided_from() }
 }
 
+// Whether it will never release another match.
+pub fn Lane.is_finished(self) -> Bool { @is_removed and @waiting.count() == 0 }
+
 // Whether a match that has just been settled joins the queue.
 fn Lane.keeps(self, stretch: Stretch) -> Bool {
   proved require 0 <= stretch.start < stretch.end

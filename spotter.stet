@@ -66,8 +66,10 @@ BadNumber is Shown {
 }
 
 pub type Spotter {
-  // Highest priority first, and otherwise in the order that they were registered.
+  // Highest priority first, and otherwise in the order that they were registered. A removed
+  // template keeps its lane until none of its matches is waiting.
   lanes: List<Lane>,
+  next_number: Int = 0,
   // The position of the next sample, which is also how many have been taken.
   pub readonly position: Int,
   // Every sample that was taken, every template that was registered and the position at which it
@@ -169,7 +171,8 @@ pub fn Spotter.register(edit self, take template: Template) -> Int fails BadTemp
   @templates = proof_only(@templates + [template])
   @registered_at = proof_only(@registered_at + [@position])
   Template { shape, limit, priority, backlog, shortest, longest } = take template
-  number = @lanes.size
+  number = @next_number
+  @next_number += 1
   place = @lanes.find_where(other => other.priority < priority) else @lanes.size
   matcher = Matcher.new(shape, limit, longest, @position, @stream)
   @lanes.insert(place, Lane.new(number, priority, backlog, shortest, matcher))
@@ -180,12 +183,14 @@ pub fn Spotter.register(edit self, take template: Template) -> Int fails BadTemp
 // template that are now ready. Those of its own that have to wait for a higher priority come from a
 // later call.
 pub fn Spotter.remove(edit self, number: Int) -> List<Match> fails BadNumber {
-  if not (0 <= number < @lanes.size) { fail :never_given_out(number) }
+  if not (0 <= number < @next_number) { fail :never_given_out(number) }
   place = @lanes.find_where(lane => lane.template == number and not lane.is_removed)
     else fail :already_removed(number)
 
   @lanes[place].remove()
-  @resolve()
+  announced = @resolve()
+  @drop_finished_lanes()
+  announced
 }
 
 // Takes the next sample, and returns the matches that are now settled.
@@ -255,6 +260,7 @@ pub fn Spotter.flush(edit self) -> List<Match> {
   }
 
   announced = @resolve()
+  @drop_finished_lanes()
   @flushed_at = proof_only(@flushed_at + [@position])
   announced
 }
@@ -271,14 +277,24 @@ fn Spotter.step(edit self, sample: F64) -> List<Match> {
   }
 
   proof prompt_is_never_overdue(self)
+  var has_removed = false
   for edit lane in @lanes {
-    if lane.is_removed { lane.skip(proof_only(sample)) } else { lane.step(sample) }
+    if lane.is_removed {
+      lane.skip(proof_only(sample))
+      has_removed = true
+    } else {
+      lane.step(sample)
+    }
   }
 
   @position += 1
   @stream = proof_only(@stream + [sample])
-  @resolve()
+  announced = @resolve()
+  if has_removed { @drop_finished_lanes() }
+  announced
 }
+
+fn Spotter.drop_finished_lanes(edit self) { @lanes.retain(lane => not lane.is_finished()) }
 
 // Goes down the priorities, and returns the matches that no higher one has overlapped or still can.
 fn Spotter.resolve(edit self) -> List<Match> {

@@ -234,3 +234,30 @@ test "a large backlog doesn't make each of a rival's matches slow" {
     == List.filled_by(turns, turn => exact_match(1, 2 * turn + 1, 2 * turn + 2))
       + List.filled_by(turns, turn => exact_match(2, 2 * turn + 2, 2 * turn + 3))
 }
+
+test "a removed template is forgotten by the very call that decides its last match" {
+  var spotter = watching([exactly([0.0, 5.0, 9.0], priority: 1), exactly([5.0]), exactly([7.0])])
+  expect spotter.feed_all([0.0, 5.0]).is_empty()
+  expect spotter.remove(2).is_empty() and spotter.remove(1).is_empty()
+  expect spotter.lanes.map(lane => lane.template) == [0, 1]
+  _ = match each(0..4) {
+    0 => spotter.feed(9.0)
+    1 => spotter.feed_all([99.0])
+    2 => spotter.flush()
+    else => spotter.remove(0)
+  }
+
+  expect spotter.lanes.all(lane => lane.template == 0)
+  expect spotter.remove(1) fails :already_removed(1)
+  expect spotter.register(exactly([5.0])) == 3
+}
+
+// This would pass the limit on a test's steps if a call took time for each removed template.
+test "templates can be replaced for ever, and the old ones don't slow it down" {
+  var spotter = watching([exactly([77.0], priority: 1)])
+  for turn in 0..100_000 {
+    number = spotter.register(exactly([5.0]))
+    expect spotter.feed(5.0) == [exact_match(turn + 1, turn, turn + 1)]
+    expect spotter.remove(number).is_empty()
+  }
+}
