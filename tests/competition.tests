@@ -5,7 +5,7 @@
 import random
 import spotter { Match, Spotter, Template }
 
-type Event = register(Template) | sample(F64) | flush
+type Event = register(Template) | remove(Int) | sample(F64) | flush
 
 // Samples take only four levels, so that matches are common and often overlap.
 fn random_events(seed: u32, backlog: Size, has_lengths: Bool = false) -> List<Event> {
@@ -32,26 +32,54 @@ fn random_events(seed: u32, backlog: Size, has_lengths: Bool = false) -> List<Ev
   events + [:flush]
 }
 
-fn run(events: [Event]) -> List<Match> {
-  var watcher = Spotter.new(), announced = List<Match>()
+// Removes most of the templates, each at some time after it's registered.
+fn with_removals(events: [Event], seed: u32) -> List<Event> {
+  var rng = random.new(seed), mixed = List<Event>(), present = List<Int>(), count = 0
   for event in events {
-    match event {
-      :register(template) => _ = watcher.register(template)
-      :sample(value) => announced.append(watcher.feed(value))
-      :flush => announced.append(watcher.flush())
+    mixed.push(event)
+    if event is :register(_) {
+      present.push(count)
+      count += 1
+    }
+
+    if not present.is_empty() and rng.below(60) == 0 {
+      mixed.push(:remove(present.remove(rng.below(present.size))))
     }
   }
 
-  announced
+  mixed
 }
+
+// What each call returns.
+fn answers(events: [Event]) -> List<List<Match>> {
+  var watcher = Spotter.new()
+  events.map(event => match event {
+    :register(template) => {
+      _ = watcher.register(template)
+      List<Match>()
+    }
+    :remove(number) => watcher.remove(number)
+    :sample(value) => watcher.feed(value)
+    :flush => watcher.flush()
+  })
+}
+
+fn run(events: [Event]) -> List<Match> { answers(events).flat_map(matches => matches) }
 
 fn templates_of(events: [Event]) -> List<Template> {
   events.filter_map(event => if event is :register(template) { template } else { none })
 }
 
+// For a template that's alone, a removal is a flush and the end of the stream.
 fn run_alone(events: [Event], number: Int) -> List<Match> {
   var kept = List<Event>(), seen = 0
   for event in events {
+    if event is :remove(removed) {
+      if removed != number { continue }
+      kept.push(:flush)
+      break
+    }
+
     if event is not :register(_) or seen == number { kept.push(event) }
     if event is :register(_) { seen += 1 }
   }
@@ -69,7 +97,8 @@ fn in_stream_order(matches: [Match]) -> List<Match> {
 }
 
 test "with room to wait, it announces just what the model does" (seed: u32) {
-  events = random_events(seed, backlog: 1000, has_lengths: each(false, true))
+  var events = random_events(seed, backlog: 1000, has_lengths: each(false, true))
+  if each(false, true) { events = with_removals(events, seed) }
   templates = templates_of(events)
   numbers = List.filled_by(templates.size, number => number)
 
@@ -86,7 +115,8 @@ test "with room to wait, it announces just what the model does" (seed: u32) {
 type Backlog = Int where 0 <= it <= 2
 
 test "with little room, only an early match is ever outranked" (seed: u32, backlog: Backlog) {
-  events = random_events(seed, backlog, has_lengths: each(false, true))
+  var events = random_events(seed, backlog, has_lengths: each(false, true))
+  if each(false, true) { events = with_removals(events, seed) }
   templates = templates_of(events)
   announced = run(events)
   for index, found in announced {
@@ -118,4 +148,49 @@ test "the random runs have plenty of announced, dropped and early matches" {
 
   expect announced.size > 500 and settled - announced.size > 500
   expect announced.count(found => found.is_early) > 20
+}
+
+// Rules 18 and 20 in NOTES.md. Each removal is compared with a run that lacks just that one.
+test "a removal ends its own matches, and changes none of the same or higher priority" (seed: u32) {
+  events =
+    with_removals(random_events(seed, backlog: each(1, 64), has_lengths: seed % 2 == 0), seed)
+  templates = templates_of(events)
+  actual = answers(events)
+  for at, event in events {
+    :remove(number) = event else continue
+    position = events[..at].count(earlier => earlier is :sample(_))
+    expect actual.all(matches => matches.all(found => {
+      found.template != number or found.end <= position
+    }))
+
+    var unremoved = answers(events[..at] + events[at + 1..])
+    unremoved.insert(at, [])
+    expect of_peers_and_above(actual, number, templates)
+      == of_peers_and_above(unremoved, number, templates)
+  }
+}
+
+fn of_peers_and_above(
+  calls: [List<Match>],
+  number: Int,
+  templates: [Template],
+) -> List<List<Match>> {
+  calls.map(matches => matches.filter(found => {
+    found.template != number and templates[found.template].priority >= templates[number].priority
+  }))
+}
+
+test "plenty of removed templates have matches that come with the removal, and after it" {
+  var at_once = 0, later = 0
+  for seed in 0..300 {
+    events = with_removals(random_events(u32(seed), backlog: 64), u32(seed))
+    calls = answers(events)
+    for at, event in events {
+      :remove(number) = event else continue
+      at_once += calls[at].count(found => found.template == number)
+      later += calls[at + 1..].sum(matches => matches.count(found => found.template == number))
+    }
+  }
+
+  expect at_once > 20 and later > 20
 }

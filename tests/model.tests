@@ -13,6 +13,7 @@ type Watch {
   column: List<Alignment?>,
   candidate: Match? = none,
   waiting: List<Match> = [],
+  is_removed: Bool = false,
 }
 
 fn Watch.step(edit self, position: Int, sample: F64) {
@@ -46,6 +47,11 @@ fn Watch.step(edit self, position: Int, sample: F64) {
     @column = @column.map(slot => @if_hopeful(slot))
     @settle_if_unbeatable()
   }
+}
+
+fn Watch.give_up(edit self) {
+  @column = @column.map(_ => no_alignment)
+  @settle_if_unbeatable()
 }
 
 fn Watch.if_hopeful(self, slot: Alignment?) -> Alignment? {
@@ -84,17 +90,22 @@ fn PlainSpotter.register(edit self, template: Template) {
 const no_alignment: Alignment? = none
 
 fn PlainSpotter.feed(edit self, sample: F64) -> List<Match> {
-  for edit watch in @watches { watch.step(@position, sample) }
+  for edit watch in @watches {
+    if not watch.is_removed { watch.step(@position, sample) }
+  }
+
   @position += 1
   @announce()
 }
 
 fn PlainSpotter.flush(edit self) -> List<Match> {
-  for edit watch in @watches {
-    watch.column = watch.column.map(_ => no_alignment)
-    watch.settle_if_unbeatable()
-  }
+  for edit watch in @watches { watch.give_up() }
+  @announce()
+}
 
+fn PlainSpotter.remove(edit self, number: Int) -> List<Match> {
+  @watches[number].give_up()
+  @watches[number].is_removed = true
   @announce()
 }
 
@@ -136,6 +147,16 @@ fn Both.feed(edit self, sample: F64) { expect @real.feed(sample) == @plain.feed(
 
 fn Both.flush(edit self) { expect @real.flush() == @plain.flush() }
 
+fn Both.remove(edit self, number: Int) {
+  match @plain.watches.get(number)?.is_removed {
+    none => expect @real.remove(number) fails :never_given_out(_)
+    some(true) => expect @real.remove(number) fails :already_removed(_)
+    some(false) => expect @real.remove(number) == @plain.remove(number)
+  }
+
+  expect @real.position == @plain.position
+}
+
 type Lengths = unset | mixed
 
 fn with_lengths(template: Template, lengths: Lengths, edit rng: random.Rng) -> Template {
@@ -149,13 +170,13 @@ fn with_lengths(template: Template, lengths: Lengths, edit rng: random.Rng) -> T
 }
 
 // Up to a dozen templates, at any mix of priorities and backlogs, with samples at a few levels.
-fn run_a_crowd(seed: u32, lengths: Lengths) -> List<Match> {
+fn run_a_crowd(seed: u32, lengths: Lengths, has_removals: Bool = false) -> List<Match> {
   var rng = random.new(seed), both = Both.new()
   at_first = 1 + rng.below(12)
   priorities = 1 + rng.below(12)
   levels = 3 + rng.below(6)
   for index in 0..120 {
-    if index < at_first or rng.below(50) == 0 {
+    if index < at_first or rng.below(if has_removals { 8 } else { 50 }) == 0 {
       template = Template {
         shape: List.filled_by(1 + rng.below(5), _ => F64(rng.below(levels))),
         limit: F64(rng.below(if rng.below(4) == 0 { 30 } else { 3 })),
@@ -164,6 +185,8 @@ fn run_a_crowd(seed: u32, lengths: Lengths) -> List<Match> {
       }
 
       both.register(with_lengths(template, lengths, edit rng))
+    } else if has_removals and rng.below(4) == 0 {
+      both.remove(rng.below(both.plain.watches.size + 2) - 1)
     } else if rng.below(60) == 0 {
       both.flush()
     } else {
@@ -182,6 +205,10 @@ test "every call announces just what the plain spotter does" (seed: u32) {
 
 test "and so it does when templates say how long their matches may be" (seed: u32) {
   _ = run_a_crowd(seed, :mixed)
+}
+
+test "and so it does when templates come and go" (seed: u32, lengths: Lengths) {
+  _ = run_a_crowd(seed, lengths, has_removals: true)
 }
 
 test "the crowds have plenty of matches, early and not, far down the list of templates" {
