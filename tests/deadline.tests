@@ -27,20 +27,25 @@ fn random_template(edit rng: random.Rng) -> Template {
 }
 
 // Returns how many samples each match had to spare, if it had a deadline of more than none.
-fn run_against_the_clock(seed: u32) -> List<Int> {
+fn run_against_the_clock(seed: u32, has_removals: Bool = false) -> List<Int> {
   var rng = random.new(seed), watcher = Spotter.new()
   var templates = List<Template>(), spare = List<Int>(), level = 0.0
+  var present = List<Int>(), removed_at = Map<Int, Int>()
   at_first = 1 + rng.below(4)
   for index in 0..=400 {
-    if index < at_first or rng.below(200) == 0 {
+    if index < at_first or rng.below(if has_removals { 10 } else { 200 }) == 0 {
       template = random_template(edit rng)
-      _ = watcher.register(template)
+      present.push(watcher.register(template))
       templates.push(template)
     }
 
     if rng.below(if index / 50 % 2 == 0 { 1 } else { 8 }) == 0 { level = F64(rng.below(5)) }
     announced = if index == 400 or rng.below(100) == 0 {
       watcher.flush()
+    } else if has_removals and rng.below(40) < present.size {
+      number = present.remove(rng.below(present.size))
+      removed_at[number] = watcher.position
+      watcher.remove(number)
     } else {
       watcher.feed(level)
     }
@@ -49,7 +54,14 @@ fn run_against_the_clock(seed: u32) -> List<Int> {
       template = templates[number]
       expect template.shortest <= end - start
       if template.longest is some(longest) { expect end - start <= longest }
-      if deadline(template, templates) is some(wait) {
+
+      // A template that was removed before the match ended doesn't count.
+      var counted = List<Template>()
+      for other in 0..templates.size {
+        if not (removed_at.get(other) is some(at) and at < end) { counted.push(templates[other]) }
+      }
+
+      if deadline(template, counted) is some(wait) {
         expect watcher.position <= end + wait
         if wait > 0 { spare.push(end + wait - watcher.position) }
       }
@@ -61,6 +73,10 @@ fn run_against_the_clock(seed: u32) -> List<Int> {
 
 test "every match is within its lengths, and is announced by its deadline" (seed: u32) {
   _ = run_against_the_clock(seed)
+}
+
+test "and so it is when templates come and go" (seed: u32) {
+  _ = run_against_the_clock(seed, has_removals: true)
 }
 
 test "plenty of those matches come at the last moment" {
@@ -78,4 +94,13 @@ test "a match can be undecided for nearly twice its rival's longest" {
   _ = watcher.register(Template { shape: [1.0], limit: 0.0, longest: 1 })
   expect watcher.feed_all([1.0, 9.0, 20.0, 1.0, 9.0, 9.0]).is_empty()
   expect watcher.feed(9.0) == [Match { template: high, start: 0, end: 4, distance: 1.0 }]
+}
+
+test "removing a rival with no longest brings the deadline back, for the matches that end later" {
+  var watcher = Spotter.new()
+  high = watcher.register(Template { shape: [0.0, 5.0, 9.0], limit: 0.0, priority: 1 })
+  low = watcher.register(Template { shape: [1.0], limit: 16.0, longest: 1 })
+  expect watcher.feed_all([0.0, 5.0, 5.0]).is_empty()
+  expect watcher.remove(high).map(found => found.end) == [1, 2, 3]
+  expect watcher.feed(0.0) == [Match { template: low, start: 3, end: 4, distance: 1.0 }]
 }
