@@ -41,6 +41,7 @@ pub type Lane {
   claim every stretch in @waiting.items() { fits(stretch.end - stretch.start, @matcher.longest) }
   claim every stretch in @waiting.items() { is_real(stretch, @matcher.stream, @matcher.shape) }
   claim @matcher.is_between_samples()
+  claim if @is_removed { @matcher.undecided_from() == @matcher.position }
 
   // The stand-ins never blame a rival's match that doesn't exist.
   claim @rivals_end <= @matcher.position
@@ -67,13 +68,13 @@ pub fn Lane.new(
   claim result.shortest == shortest
     and identical(result.matcher, old matcher)
     and result.waiting.count() == 0
-  claim result.rivals.size == 0 and result.released.size == 0
+  claim result.rivals.size == 0 and result.released.size == 0 and not result.is_removed
 
   Lane { template, priority, backlog, shortest, matcher }
 }
 
 pub fn Lane.step(edit self, sample: F64) {
-  proved require sample.is_finite()
+  proved require sample.is_finite() and not @is_removed
 
   claim @continues(old self) and @matcher.position == old @matcher.position + 1
   claim identical(@matcher.stream, old @matcher.stream + [sample])
@@ -103,6 +104,7 @@ pub fn Lane.step(edit self, sample: F64) {
 pub fn Lane.flush(edit self) {
   claim @continues(old self) and @matcher.position == old @matcher.position
   claim @matcher.undecided_from() == @matcher.position
+  claim if @is_removed { identical(@matcher.settled, old @matcher.settled) }
   claim identical(@matcher.stream, old @matcher.stream) and @matcher.opened_at == @matcher.position
   claim identical(@rivals, old @rivals) and identical(@released, old @released)
 
@@ -115,7 +117,16 @@ pub fn Lane.remove(edit self) {
 }
 
 // Takes the place of `step` once the template has been removed.
-pub fn Lane.skip(edit self, sample: ProofOnly<F64>) { @matcher.skip(sample) }
+pub fn Lane.skip(edit self, sample: ProofOnly<F64>) {
+  proved require sample.is_finite() and @is_removed
+
+  claim @continues(old self) and @matcher.position == old @matcher.position + 1
+  claim identical(@matcher.stream, old @matcher.stream + [sample])
+  claim identical(@matcher.settled, old @matcher.settled)
+  claim identical(self, Lane { ..old self, matcher: @matcher })
+
+  @matcher.skip(sample)
+}
 
 // Gives up every match, settled or still to come, that overlaps one which a rival has announced.
 pub fn Lane.yield_to(edit self, rival: Match) {
@@ -269,6 +280,7 @@ pub spec fn Lane.continues(self, earlier: Lane) -> Bool {
     and @priority == earlier.priority
     and @backlog == earlier.backlog
     and @shortest == earlier.shortest
+    and @is_removed == earlier.is_removed
     and @matcher.seeks_same_as(earlier.matcher)
     and @undecided_from() >= earlier.undecided_from()
     and @earliest_end() >= earlier.earliest_end()

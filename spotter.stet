@@ -72,16 +72,18 @@ pub type Spotter {
   next_number: Int = 0,
   // The position of the next sample, which is also how many have been taken.
   pub readonly position: Int,
-  // Every sample that was taken, every template that was registered and the position at which it
-  // was, the position of every flush, and every match that was returned. These exist only in
-  // proofs, and take no memory.
+  // Every sample that was taken, every template and the positions at which it was registered and
+  // removed, the position of every flush, every match that was returned, and every lane that was
+  // dropped. These exist only in proofs, and take no memory.
   stream: ProofOnly<List<F64>> = proof_only([]),
   templates: ProofOnly<List<Template>> = proof_only([]),
   registered_at: ProofOnly<List<Int>> = proof_only([]),
+  removed_at: ProofOnly<List<Int?>> = proof_only([]),
   flushed_at: ProofOnly<List<Int>> = proof_only([]),
   history: ProofOnly<List<Match>> = proof_only([]),
+  dropped: ProofOnly<List<Lane>> = proof_only([]),
 }
-  claim @position >= 0 and @lanes.size == @templates.size
+  claim @position >= 0 and @next_number == @templates.size
   claim every lane in @lanes {
     serves(lane, @templates) and lane.matcher.position == @position
   }
@@ -91,6 +93,9 @@ pub type Spotter {
   claim are_ranked(@lanes)
   claim every pub method {
     if (old self).is_within_backlogs() { @is_within_backlogs() }
+  }
+  claim every pub method {
+    if (old self).has_no_finished_lane() { @has_no_finished_lane() }
   }
   claim every pub method {
     if (old self).is_prompt() { @is_prompt() }
@@ -140,10 +145,50 @@ pub type Spotter {
     every gap in @flushed_at { gap <= lane.undecided_from() }
   }
 
+  // Rule 18 in NOTES.md. No match ends after its template was removed.
+  claim @removed_at.size == @templates.size
+  claim every removal in @removed_at {
+    if removal is some(at) { at <= @position }
+  }
+  claim every found in @history { ends_in_time(found.template, found.end, @removed_at) }
+  claim every lane in @lanes { lane.is_removed == was_removed(lane.template, @removed_at) }
+  claim every lane in @lanes {
+    every stretch in lane.matcher.settled { ends_in_time(lane.template, stretch.end, @removed_at) }
+  }
+
+  // Rule 19. A number keeps its template, and a removal is final.
+  claim every pub method {
+    every number in 0..old @templates.size {
+      identical(@templates.get(number), (old @templates).get(number))
+        and if was_removed(number, old @removed_at) {
+          @removed_at.get(number) == (old @removed_at).get(number)
+        }
+    }
+  }
+
+  // A lane is only dropped once its template is removed and each of its matches is accounted for.
+  claim every number in 0..@templates.size {
+    has_lane(@lanes, number) or has_lane(@dropped, number)
+  }
+  claim every lane in @dropped {
+    serves(lane, @templates)
+      and lane.is_finished()
+      and was_removed(lane.template, @removed_at)
+      and not has_lane(@lanes, lane.template)
+  }
+  claim every lane in @dropped {
+    every stretch in lane.matcher.settled { is_accounted_for(stretch, lane, @history, @templates) }
+  }
+  claim every lane in @dropped {
+    every found in @history {
+      if found.template == lane.template { has_stretch(lane.matcher.settled, found.stretch()) }
+    }
+  }
+
 pub fn Spotter.new() -> Spotter {
   claim result.position == 0 and result.templates.size == 0 and result.history.size == 0
   claim result.flushed_at.size == 0 and result.is_within_backlogs() and result.is_prompt()
-  claim result.breaks_only_when_told()
+  claim result.breaks_only_when_told() and result.has_no_finished_lane()
 
   Spotter { lanes: [], position: 0 }
 }
@@ -158,6 +203,7 @@ pub fn Spotter.register(edit self, take template: Template) -> Int fails BadTemp
   }
 
   claim if succeeds { @registered_at == old @registered_at + [@position] }
+  claim if succeeds { @removed_at == old @removed_at + [none] }
   claim identical(@history, old @history) and @position == old @position
   claim identical(@stream, old @stream)
   claim @flushed_at == old @flushed_at
@@ -170,6 +216,7 @@ pub fn Spotter.register(edit self, take template: Template) -> Int fails BadTemp
 
   @templates = proof_only(@templates + [template])
   @registered_at = proof_only(@registered_at + [@position])
+  @removed_at = proof_only(@removed_at + [none])
   Template { shape, limit, priority, backlog, shortest, longest } = take template
   number = @next_number
   @next_number += 1
@@ -183,11 +230,40 @@ pub fn Spotter.register(edit self, take template: Template) -> Int fails BadTemp
 // template that are now ready. Those of its own that have to wait for a higher priority come from a
 // later call.
 pub fn Spotter.remove(edit self, number: Int) -> List<Match> fails BadNumber {
+  spec is_given_out = 0 <= number < old @templates.size
+
+  claim if not is_given_out {
+    fails :never_given_out(_)
+  } else if was_removed(number, old @removed_at) {
+    fails :already_removed(_)
+  } else {
+    succeeds
+  }
+
+  claim if fails { identical(self, old self) } else { @has_announced(result, old self, []) }
+  claim if succeeds {
+    every other, removal in @removed_at {
+      removal == if other == number { some(@position) } else { (old @removed_at)[other] }
+    }
+  }
+
+  claim if succeeds {
+    every found in result { @has_marked_rightly(found) }
+  }
+
+  claim if succeeds and (old self).is_prompt() {
+    every found in result { is_on_time(found, @templates, @position) }
+  }
+
+  claim @flushed_at == old @flushed_at
+
+  proof prompt_is_never_overdue(self)
   if not (0 <= number < @next_number) { fail :never_given_out(number) }
   place = @lanes.find_where(lane => lane.template == number and not lane.is_removed)
     else fail :already_removed(number)
 
   @lanes[place].remove()
+  @removed_at = proof_only(@removed_at[..number] + [some(@position)] + @removed_at[number + 1..])
   announced = @resolve()
   @drop_finished_lanes()
   announced
@@ -198,7 +274,7 @@ pub fn Spotter.feed(edit self, sample: F64) -> List<Match> fails BadSample {
   claim fails == not sample.is_finite()
   claim if fails { identical(self, old self) } else { @has_announced(result, old self, [sample]) }
   claim if succeeds {
-    every found in result { is_marked_rightly(found, @lanes) }
+    every found in result { @has_marked_rightly(found) }
   }
 
   // Rule 16 in NOTES.md. Every spotter is prompt, by the claims on `new` and on the type.
@@ -206,7 +282,7 @@ pub fn Spotter.feed(edit self, sample: F64) -> List<Match> fails BadSample {
     @has_nothing_overdue() and every found in result { is_on_time(found, @templates, @position) }
   }
 
-  claim @flushed_at == old @flushed_at
+  claim @flushed_at == old @flushed_at and @removed_at == old @removed_at
 
   if not sample.is_finite() { fail BadSample { position: @position } }
 
@@ -221,7 +297,7 @@ pub fn Spotter.feed_all(edit self, samples: [F64]) -> List<Match> fails BadSampl
   claim fails == samples.any(sample => not sample.is_finite())
   claim if fails { identical(self, old self) } else { @has_announced(result, old self, samples) }
 
-  claim @flushed_at == old @flushed_at
+  claim @flushed_at == old @flushed_at and @removed_at == old @removed_at
 
   if first_not_finite(samples) is some(index) {
     position = @position.checked_add(index) else panic("a stream has fewer than 2^63 samples")
@@ -237,6 +313,7 @@ pub fn Spotter.feed_all(edit self, samples: [F64]) -> List<Match> fails BadSampl
 // follow, and their positions carry on, but no match spans the break.
 pub fn Spotter.flush(edit self) -> List<Match> {
   claim @has_announced(result, old self, []) and @flushed_at == old @flushed_at + [@position]
+  claim @removed_at == old @removed_at
   claim every lane in @lanes { lane.undecided_from() == @position }
   claim every found in result { not found.is_early }
   claim if (old self).is_prompt() {
@@ -254,6 +331,9 @@ pub fn Spotter.flush(edit self) -> List<Match> {
         and identical(@lanes[i].matcher.stream, @stream)
         and @lanes[i].loses_nothing()
         and is_on_record(@lanes[i], @history, @templates)
+        and if @lanes[i].is_removed {
+          identical(@lanes[i].matcher.settled, (old @lanes)[i].matcher.settled)
+        }
     }
 
     lane.flush()
@@ -269,8 +349,9 @@ fn Spotter.step(edit self, sample: F64) -> List<Match> {
   proved require sample.is_finite()
 
   claim @has_announced(result, old self, [sample]) and @is_within_backlogs() and @is_prompt()
-  claim every found in result { is_marked_rightly(found, @lanes) }
-  claim @flushed_at == old @flushed_at
+  claim every found in result { @has_marked_rightly(found) }
+  claim @flushed_at == old @flushed_at and @removed_at == old @removed_at
+  claim @has_no_finished_lane()
   claim if (old self).breaks_only_when_told() { @breaks_only_when_told() }
   claim if (old self).is_prompt() {
     every found in result { is_on_time(found, @templates, @position) }
@@ -278,7 +359,9 @@ fn Spotter.step(edit self, sample: F64) -> List<Match> {
 
   proof prompt_is_never_overdue(self)
   var has_removed = false
-  for edit lane in @lanes {
+  for index, edit lane in @lanes {
+    invariant has_removed or every i in 0..index { not @lanes[i].is_removed }
+
     if lane.is_removed {
       lane.skip(proof_only(sample))
       has_removed = true
@@ -289,12 +372,59 @@ fn Spotter.step(edit self, sample: F64) -> List<Match> {
 
   @position += 1
   @stream = proof_only(@stream + [sample])
+  prove every lane in @lanes {
+    any before in old @lanes {
+      before.template == lane.template and before.earliest_end() <= lane.earliest_end()
+    }
+  }
+
   announced = @resolve()
+  prove if (old self).is_prompt() {
+    every found in announced { is_on_time(found, @templates, @position) }
+  }
+
   if has_removed { @drop_finished_lanes() }
   announced
 }
 
-fn Spotter.drop_finished_lanes(edit self) { @lanes.retain(lane => not lane.is_finished()) }
+fn Spotter.drop_finished_lanes(edit self) {
+  claim identical(self, Spotter { ..old self, lanes: @lanes, dropped: @dropped })
+  claim @has_no_finished_lane()
+  claim every lane in @lanes {
+    any before in old @lanes { identical(lane, before) }
+  }
+
+  claim every before in old @lanes {
+    if before.is_finished() {
+      any lane in @dropped { identical(lane, before) }
+    } else {
+      any lane in @lanes { identical(lane, before) }
+    }
+  }
+
+  claim if (old self).is_prompt() { @is_prompt() }
+  claim every found: Match {
+    if found.end <= @position and is_marked_rightly(found, old @lanes) {
+      @has_marked_rightly(found)
+    }
+  }
+
+  @dropped = proof_only(@dropped + @lanes.filter(lane => lane.is_finished()))
+  @lanes.retain(lane => not lane.is_finished())
+
+  // A finished lane holds nothing back.
+  prove every lane in old @lanes {
+    lane.undecided_from() == @position or any kept in @lanes { identical(kept, lane) }
+  }
+
+  prove every end: Int {
+    every priority: Int {
+      if end <= @position {
+        is_contested(end, priority, @lanes) == is_contested(end, priority, old @lanes)
+      }
+    }
+  }
+}
 
 // Goes down the priorities, and returns the matches that no higher one has overlapped or still can.
 fn Spotter.resolve(edit self) -> List<Match> {
@@ -302,7 +432,7 @@ fn Spotter.resolve(edit self) -> List<Match> {
 
   claim @has_announced(result, old self, []) and @is_within_backlogs() and @is_prompt()
   claim every found in result { is_marked_rightly(found, @lanes) }
-  claim @flushed_at == old @flushed_at
+  claim @flushed_at == old @flushed_at and @removed_at == old @removed_at
   claim every found in result {
     any lane in old @lanes {
       lane.template == found.template and lane.earliest_end() <= found.end
@@ -311,6 +441,7 @@ fn Spotter.resolve(edit self) -> List<Match> {
 
   claim @lanes.size == old @lanes.size and every i in 0..@lanes.size {
     @lanes[i].template == (old @lanes)[i].template
+      and @lanes[i].is_removed == (old @lanes)[i].is_removed
       and identical(@lanes[i].matcher, (old @lanes)[i].matcher)
   }
 
@@ -426,11 +557,30 @@ spec fn Spotter.is_within_backlogs(self) -> Bool {
   every lane in @lanes { lane.waiting.count() <= lane.backlog }
 }
 
-// No matcher has given up its alignments, except when the caller flushed.
+// A removed template only keeps its lane while it has a match waiting.
+spec fn Spotter.has_no_finished_lane(self) -> Bool {
+  every lane in @lanes { not lane.is_removed or lane.waiting.count() > 0 }
+}
+
+spec fn has_lane(lanes: [Lane], number: Int) -> Bool {
+  any lane in lanes { lane.template == number }
+}
+
+spec fn was_removed(number: Int, removed_at: [Int?]) -> Bool {
+  removed_at.get(number) is some(some(_))
+}
+
+// The template wasn't removed before the sample that comes just before this end was fed.
+spec fn ends_in_time(number: Int, end: Int, removed_at: [Int?]) -> Bool {
+  if removed_at.get(number) is some(some(at)) { end <= at }
+}
+
+// No matcher has given up its alignments, except when the caller flushed or removed it.
 spec fn Spotter.breaks_only_when_told(self) -> Bool {
   every lane in @lanes {
     @registered_at.get(lane.template) == lane.matcher.opened_at
       or @flushed_at.has(lane.matcher.opened_at)
+      or was_removed(lane.template, @removed_at)
   }
 }
 
@@ -484,6 +634,13 @@ spec fn Spotter.has_nothing_overdue(self) -> Bool {
 spec fn is_marked_rightly(found: Match, lanes: [Lane]) -> Bool {
   any lane in lanes {
     lane.template == found.template and is_mark_right(found, lane, lanes)
+  }
+}
+
+// The same, where the call may also have dropped the match's lane.
+spec fn Spotter.has_marked_rightly(self, found: Match) -> Bool {
+  is_marked_rightly(found, @lanes) or any lane in @dropped {
+    lane.template == found.template and is_mark_right(found, lane, @lanes)
   }
 }
 
