@@ -87,9 +87,7 @@ pub type Spotter {
   claim every lane in @lanes {
     serves(lane, @templates) and lane.matcher.position == @position
   }
-  claim every template in @templates {
-    if template.longest is some(longest) { longest >= 1 }
-  }
+  claim have_positive_longest(@templates)
   claim are_ranked(@lanes)
   claim every pub method {
     if (old self).is_within_backlogs() { @is_within_backlogs() }
@@ -252,7 +250,7 @@ pub fn Spotter.remove(edit self, number: Int) -> List<Match> fails BadNumber {
   }
 
   claim if succeeds and (old self).is_prompt() {
-    every found in result { is_on_time(found, @templates, @position) }
+    every found in result { @is_on_time(found) }
   }
 
   claim @flushed_at == old @flushed_at
@@ -264,7 +262,21 @@ pub fn Spotter.remove(edit self, number: Int) -> List<Match> fails BadNumber {
 
   @lanes[place].remove()
   @removed_at = proof_only(@removed_at[..number] + [some(@position)] + @removed_at[number + 1..])
+  prove every lane in @lanes {
+    any before in old @lanes {
+      before.template == lane.template and before.earliest_end() <= lane.earliest_end()
+    }
+  }
+
   announced = @resolve()
+
+  // The template still counts toward these matches' deadlines, since they have all ended.
+  prove every found in announced {
+    if (old self).is_prompt() { @is_on_time(found) }
+  } by {
+    deadline_stays(found.template, found.end, @templates, old @removed_at, @removed_at)
+  }
+
   @drop_finished_lanes()
   announced
 }
@@ -279,7 +291,7 @@ pub fn Spotter.feed(edit self, sample: F64) -> List<Match> fails BadSample {
 
   // Rule 16 in NOTES.md. Every spotter is prompt, by the claims on `new` and on the type.
   claim if succeeds and (old self).is_prompt() {
-    @has_nothing_overdue() and every found in result { is_on_time(found, @templates, @position) }
+    @has_nothing_overdue() and every found in result { @is_on_time(found) }
   }
 
   claim @flushed_at == old @flushed_at and @removed_at == old @removed_at
@@ -317,7 +329,7 @@ pub fn Spotter.flush(edit self) -> List<Match> {
   claim every lane in @lanes { lane.undecided_from() == @position }
   claim every found in result { not found.is_early }
   claim if (old self).is_prompt() {
-    every found in result { is_on_time(found, @templates, @position) }
+    every found in result { @is_on_time(found) }
   }
 
   proof prompt_is_never_overdue(self)
@@ -354,7 +366,7 @@ fn Spotter.step(edit self, sample: F64) -> List<Match> {
   claim @has_no_finished_lane()
   claim if (old self).breaks_only_when_told() { @breaks_only_when_told() }
   claim if (old self).is_prompt() {
-    every found in result { is_on_time(found, @templates, @position) }
+    every found in result { @is_on_time(found) }
   }
 
   proof prompt_is_never_overdue(self)
@@ -380,7 +392,7 @@ fn Spotter.step(edit self, sample: F64) -> List<Match> {
 
   announced = @resolve()
   prove if (old self).is_prompt() {
-    every found in announced { is_on_time(found, @templates, @position) }
+    every found in announced { @is_on_time(found) }
   }
 
   if has_removed { @drop_finished_lanes() }
@@ -599,34 +611,63 @@ spec fn waits_with_cause(lane: Lane, lanes: [Lane]) -> Bool {
 }
 
 // How many samples after its end a match may be announced, if it has a deadline.
-spec fn deadline(number: Int, templates: [Template]) -> Int? {
+spec fn deadline(number: Int, end: Int, templates: [Template], removed_at: [Int?]) -> Int? {
   template = try templates.get(number)
   longest = try template.longest
-  if not are_bounded_above(template.priority, templates) { return none }
-  max(longest - 1, 2 * sum_above(template.priority, templates))
+  if not are_bounded_above(template.priority, end, templates, removed_at) { return none }
+  max(longest - 1, 2 * sum_above(template.priority, end, templates, removed_at))
 }
 
-spec fn are_bounded_above(priority: Int, templates: [Template]) -> Bool {
-  every other in templates { other.priority <= priority or other.longest is not none }
+// This and the next leave out the templates that were removed before the match's end.
+spec fn are_bounded_above(
+  priority: Int,
+  end: Int,
+  templates: [Template],
+  removed_at: [Int?],
+) -> Bool {
+  every number, other in templates {
+    other.priority <= priority
+      or other.longest is not none
+      or not ends_in_time(number, end, removed_at)
+  }
 }
 
 // The sum of the higher templates' `longest`, each less 1.
-spec fn sum_above(priority: Int, templates: [Template]) -> Int {
-  templates.sum(other => if other.priority > priority and other.longest is some(most) {
-    most - 1
+spec fn sum_above(priority: Int, end: Int, templates: [Template], removed_at: [Int?]) -> Int {
+  claim if have_positive_longest(templates) { result >= 0 }
+
+  other = templates.last() else return 0
+  number = templates.size - 1
+  rest = sum_above(priority, end, templates[..number], removed_at)
+  if other.priority > priority
+      and ends_in_time(number, end, removed_at)
+      and other.longest is some(most) {
+    rest + most - 1
   } else {
-    0
-  })
+    rest
+  }
 }
 
-spec fn is_on_time(found: Match, templates: [Template], position: Int) -> Bool {
-  if deadline(found.template, templates) is some(wait) { position <= found.end + wait }
+spec fn have_positive_longest(templates: [Template]) -> Bool {
+  every template in templates {
+    if template.longest is some(longest) { longest >= 1 }
+  }
+}
+
+spec fn Spotter.is_on_time(self, found: Match) -> Bool {
+  if deadline(found.template, found.end, @templates, @removed_at) is some(wait) {
+    @position <= found.end + wait
+  }
 }
 
 // No match that's still held or waiting has reached its deadline.
 spec fn Spotter.has_nothing_overdue(self) -> Bool {
   every lane in @lanes {
-    if deadline(lane.template, @templates) is some(wait) { @position < lane.earliest_end() + wait }
+    every end in lane.earliest_end()..=@position {
+      if deadline(lane.template, end, @templates, @removed_at) is some(wait) {
+        @position < end + wait
+      }
+    }
   }
 }
 
