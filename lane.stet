@@ -154,6 +154,12 @@ pub fn Lane.release(edit self, contested_from: Int) -> List<Match> {
   claim identical(@rivals, old @rivals) and identical(@released, old @released + result)
   claim @waiting.count() <= @backlog
   claim if @waiting.first() is some(oldest) { oldest.end > contested_from }
+  claim if result.is_empty() { identical(self, old self) }
+  claim if (old @waiting).count() <= @backlog
+      and (if (old @waiting).first() is some(oldest) { oldest.end > contested_from }) {
+    result.is_empty()
+  }
+
   claim every found in result {
     found.template == @template
       and found.distance <= @matcher.limit
@@ -179,6 +185,7 @@ pub fn Lane.release(edit self, contested_from: Int) -> List<Match> {
   var released = List<Match>()
   while @waiting.first() is some(Stretch { start, end, distance }) {
     invariant identical(@waiting.items(), (old @waiting).items()[released.size..])
+    invariant if released.is_empty() { identical(self, old self) }
     invariant every i, found in released {
       found.template == @template
         and identical(found.stretch(), (old @waiting).items()[i])

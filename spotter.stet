@@ -245,6 +245,25 @@ pub fn Spotter.remove(edit self, number: Int) -> List<Match> fails BadNumber {
     }
   }
 
+  // Its candidate is settled, and the others keep their alignments and their candidates.
+  claim if succeeds {
+    every before in old @lanes {
+      any lane in @lanes + @dropped { carries_on(lane, before, number) }
+    }
+  }
+
+  // Rule 20 in NOTES.md, as far as this call goes. Its peers and those above it are left alone.
+  claim if succeeds and (old self).is_at_rest() {
+    (every found in result {
+      found.template == number or priority_of(found, @templates) < @templates[number].priority
+    })
+      and every before in old @lanes {
+        if before.template != number and before.priority >= @templates[number].priority {
+          any lane in @lanes { identical(lane, before) }
+        }
+      }
+  }
+
   claim if succeeds {
     every found in result { @has_marked_rightly(found) }
   }
@@ -268,7 +287,40 @@ pub fn Spotter.remove(edit self, number: Int) -> List<Match> fails BadNumber {
     }
   }
 
+  spec unresolved = @lanes
+  prove if (old self).is_at_rest() {
+    every i in 0..@lanes.size {
+      if i != place and @lanes[i].priority >= @lanes[place].priority {
+        is_undisturbed(@lanes[i], @lanes)
+      }
+    }
+  }
+
   announced = @resolve()
+  prove every i in 0..@lanes.size { carries_on(@lanes[i], (old @lanes)[i], number) }
+  prove if (old self).is_at_rest() {
+    every i in 0..@lanes.size {
+      if i != place and @lanes[i].priority >= @lanes[place].priority {
+        identical(@lanes[i], (old @lanes)[i])
+      }
+    }
+  }
+
+  prove if (old self).is_at_rest() {
+    every found in announced {
+      found.template == number or priority_of(found, @templates) < @templates[number].priority
+    }
+  } by {
+    prove every i in 0..@lanes.size {
+      if i != place and @lanes[i].priority >= @lanes[place].priority {
+        every found in announced { found.template != @lanes[i].template }
+      }
+    }
+
+    prove every found in announced {
+      any i in 0..@lanes.size { @lanes[i].template == found.template }
+    }
+  }
 
   // The template still counts toward these matches' deadlines, since they have all ended.
   prove every found in announced {
@@ -457,6 +509,13 @@ fn Spotter.resolve(edit self) -> List<Match> {
       and identical(@lanes[i].matcher, (old @lanes)[i].matcher)
   }
 
+  claim every i in 0..@lanes.size {
+    if is_undisturbed((old @lanes)[i], old @lanes) {
+      identical(@lanes[i], (old @lanes)[i])
+        and every found in result { found.template != @lanes[i].template }
+    }
+  }
+
   claim if is_flushed {
     every lane in @lanes { lane.undecided_from() == @position }
   }
@@ -520,16 +579,47 @@ fn Spotter.resolve(edit self) -> List<Match> {
       @lanes[i].loses_nothing() and is_on_record(@lanes[i], @history + announced, @templates)
     }
 
+    // A lane only changes if it, or one above it, has a match that's due.
+    invariant every i in 0..index {
+      if is_undisturbed((old @lanes)[i], old @lanes) {
+        identical(@lanes[i], (old @lanes)[i])
+          and every found in announced { found.template != @lanes[i].template }
+      }
+    }
+
     invariant if is_flushed { undecided_from == @position and contested_from == @position }
 
     if index > 0 and @lanes[index].priority < @lanes[index - 1].priority {
       (rival_matches, contested_from) = (announced.size, undecided_from)
     }
 
+    spec is_quiet = is_undisturbed((old @lanes)[index], old @lanes)
+    prove if is_quiet {
+      every i in 0..index {
+        if @lanes[i].priority > @lanes[index].priority {
+          is_undisturbed((old @lanes)[i], old @lanes)
+        }
+      }
+    }
+
+    prove if is_quiet {
+      every found in announced { priority_of(found, @templates) <= @lanes[index].priority }
+    }
+
+    prove if is_quiet and rival_matches > 0 {
+      priority_of(announced[0], @templates) > @lanes[index].priority
+    }
+
+    prove if is_quiet { rival_matches == 0 }
+    prove if is_quiet and @lanes[index].waiting.first() is some(oldest) {
+      contested_from < oldest.end
+    }
+
     edit current = @lanes[index]
     for at, rival in announced[..rival_matches] {
       invariant current.continues((old @lanes)[index])
         and identical(current.matcher, (old @lanes)[index].matcher)
+      invariant if at == 0 { identical(current, (old @lanes)[index]) }
       invariant every i in 0..at { current.avoids(announced[i]) }
       invariant current.loses_nothing() and is_on_record(current, @history + announced, @templates)
 
@@ -541,6 +631,14 @@ fn Spotter.resolve(edit self) -> List<Match> {
   }
 
   @history = proof_only(@history + announced)
+
+  // The prover can find this by itself, but only after a long search.
+  prove every lane in @lanes {
+    every stretch in lane.matcher.settled { is_accounted_for(stretch, lane, @history, @templates) }
+  } by {
+    record_accounts_for_all(lane, @history, @templates)
+  }
+
   announced
 }
 
@@ -608,6 +706,34 @@ spec fn Spotter.is_prompt(self) -> Bool {
 
 spec fn waits_with_cause(lane: Lane, lanes: [Lane]) -> Bool {
   if lane.waiting.first() is some(oldest) { is_contested(oldest.end, lane.priority, lanes) }
+}
+
+// Every spotter is like this between calls, by the claims on `new` and on the type.
+spec fn Spotter.is_at_rest(self) -> Bool {
+  @is_prompt() and @is_within_backlogs() and @has_no_finished_lane()
+}
+
+// Neither this lane nor any above it has a match that's free to go, or that overflows its backlog.
+spec fn is_undisturbed(lane: Lane, lanes: [Lane]) -> Bool {
+  has_nothing_due(lane, lanes) and every rival in lanes {
+    if rival.priority > lane.priority { has_nothing_due(rival, lanes) }
+  }
+}
+
+spec fn has_nothing_due(lane: Lane, lanes: [Lane]) -> Bool {
+  waits_with_cause(lane, lanes) and lane.waiting.count() <= lane.backlog
+}
+
+// What removing the template with this number does to a lane's matcher.
+spec fn carries_on(lane: Lane, before: Lane, number: Int) -> Bool {
+  lane.template == before.template
+    and if lane.template != number {
+      identical(lane.matcher, before.matcher)
+    } else if before.matcher.candidate is some(held) {
+      identical(lane.matcher.settled, before.matcher.settled + [held])
+    } else {
+      identical(lane.matcher.settled, before.matcher.settled)
+    }
 }
 
 // How many samples after its end a match may be announced, if it has a deadline.

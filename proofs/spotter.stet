@@ -1,6 +1,14 @@
-// The lemmas behind the deadline.
+// The lemmas behind the spotter's claims. All but the first are for the deadline.
 
 part of spotter
+
+proof fn record_accounts_for_all(lane: Lane, history: [Match], templates: [Template]) {
+  require serves(lane, templates), lane.loses_nothing(), is_on_record(lane, history, templates)
+
+  claim every stretch in lane.matcher.settled {
+    is_accounted_for(stretch, lane, history, templates)
+  }
+}
 
 // A candidate is only held by one of its template's alignments, and a settled match only waits for
 // a higher template, which is never far behind.
