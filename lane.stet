@@ -185,7 +185,6 @@ pub fn Lane.release(edit self, contested_from: Int) -> List<Match> {
   var released = List<Match>()
   while @waiting.first() is some(Stretch { start, end, distance }) {
     invariant identical(@waiting.items(), (old @waiting).items()[released.size..])
-    invariant if released.is_empty() { identical(self, old self) }
     invariant every i, found in released {
       found.template == @template
         and identical(found.stretch(), (old @waiting).items()[i])

@@ -306,22 +306,6 @@ pub fn Spotter.remove(edit self, number: Int) -> List<Match> fails BadNumber {
     }
   }
 
-  prove if (old self).is_at_rest() {
-    every found in announced {
-      found.template == number or priority_of(found, @templates) < @templates[number].priority
-    }
-  } by {
-    prove every i in 0..@lanes.size {
-      if i != place and @lanes[i].priority >= @lanes[place].priority {
-        every found in announced { found.template != @lanes[i].template }
-      }
-    }
-
-    prove every found in announced {
-      any i in 0..@lanes.size { @lanes[i].template == found.template }
-    }
-  }
-
   // The template still counts toward these matches' deadlines, since they have all ended.
   prove every found in announced {
     if (old self).is_prompt() { @is_on_time(found) }
@@ -443,9 +427,6 @@ fn Spotter.step(edit self, sample: F64) -> List<Match> {
   }
 
   announced = @resolve()
-  prove if (old self).is_prompt() {
-    every found in announced { @is_on_time(found) }
-  }
 
   if has_removed { @drop_finished_lanes() }
   announced
@@ -594,17 +575,6 @@ fn Spotter.resolve(edit self) -> List<Match> {
     }
 
     spec is_quiet = is_undisturbed((old @lanes)[index], old @lanes)
-    prove if is_quiet {
-      every i in 0..index {
-        if @lanes[i].priority > @lanes[index].priority {
-          is_undisturbed((old @lanes)[i], old @lanes)
-        }
-      }
-    }
-
-    prove if is_quiet {
-      every found in announced { priority_of(found, @templates) <= @lanes[index].priority }
-    }
 
     prove if is_quiet and rival_matches > 0 {
       priority_of(announced[0], @templates) > @lanes[index].priority

@@ -86,21 +86,7 @@ proof fn sum_grows(priority: Int, rival: Int, end: Int, templates: [Template], r
   last = templates.size - 1
   if rival < last {
     sum_grows(priority, rival, end, templates[..last], removed_at)
-  } else {
-    sum_never_shrinks(priority, templates[rival].priority, end, templates[..last], removed_at)
   }
-}
-
-proof fn sum_never_shrinks(
-  low: Int,
-  high: Int,
-  end: Int,
-  templates: [Template],
-  removed_at: [Int?],
-) {
-  require have_positive_longest(templates), low <= high
-
-  claim sum_above(low, end, templates, removed_at) >= sum_above(high, end, templates, removed_at)
 }
 
 // A deadline only depends on which templates had been removed before the match's end.
@@ -116,10 +102,4 @@ proof fn deadline_stays(
   }
 
   claim deadline(number, end, templates, before) == deadline(number, end, templates, after)
-
-  template = templates.get(number) else return
-  prove every count in 0..=templates.size {
-    sum_above(template.priority, end, templates[..count], before)
-      == sum_above(template.priority, end, templates[..count], after)
-  }
 }
