@@ -111,6 +111,7 @@ pub fn Lane.flush(edit self) {
   if @matcher.flush() is some(stretch) and @keeps(stretch) { @waiting.push(stretch) }
 }
 
+// Settles the candidate for the last time. The matches that are waiting carry on as before.
 pub fn Lane.remove(edit self) {
   @flush()
   @is_removed = true

@@ -69,6 +69,7 @@ pub type Spotter {
   // Highest priority first, and otherwise in the order that they were registered. A removed
   // template keeps its lane until none of its matches is waiting.
   lanes: List<Lane>,
+  // A lower number that has no lane is one that was removed, so there's no list of those to grow.
   next_number: Int = 0,
   // The position of the next sample, which is also how many have been taken.
   pub readonly position: Int,
@@ -192,7 +193,7 @@ pub fn Spotter.new() -> Spotter {
 }
 
 // Starts watching for a template, from the next sample on. Returns the number that its matches will
-// have, which counts up from 0.
+// have, which counts up from 0 and is never given out again.
 pub fn Spotter.register(edit self, take template: Template) -> Int fails BadTemplate {
   claim fails == not is_usable(old template)
   claim if fails { identical(self, old self) }
@@ -287,7 +288,7 @@ pub fn Spotter.remove(edit self, number: Int) -> List<Match> fails BadNumber {
     }
   }
 
-  spec unresolved = @lanes
+  // Only the lanes below it have lost a reason to wait.
   prove if (old self).is_at_rest() {
     every i in 0..@lanes.size {
       if i != place and @lanes[i].priority >= @lanes[place].priority {
@@ -427,7 +428,6 @@ fn Spotter.step(edit self, sample: F64) -> List<Match> {
   }
 
   announced = @resolve()
-
   if has_removed { @drop_finished_lanes() }
   announced
 }
@@ -574,8 +574,8 @@ fn Spotter.resolve(edit self) -> List<Match> {
       (rival_matches, contested_from) = (announced.size, undecided_from)
     }
 
+    // An undisturbed lane has no rival's match to yield to, and its oldest is still contested.
     spec is_quiet = is_undisturbed((old @lanes)[index], old @lanes)
-
     prove if is_quiet and rival_matches > 0 {
       priority_of(announced[0], @templates) > @lanes[index].priority
     }
@@ -650,7 +650,7 @@ spec fn was_removed(number: Int, removed_at: [Int?]) -> Bool {
   removed_at.get(number) is some(some(_))
 }
 
-// The template wasn't removed before the sample that comes just before this end was fed.
+// A match with this end has no sample that was fed after the template's removal.
 spec fn ends_in_time(number: Int, end: Int, removed_at: [Int?]) -> Bool {
   if removed_at.get(number) is some(some(at)) { end <= at }
 }
