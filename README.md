@@ -28,6 +28,7 @@ That prints `bump at 1..10, distance 0.25`. demo/main.stet shows two templates c
 | Call | What it does |
 |-|-|
 | `register(template)` | Watches for a template from the next sample on, and returns its number: 0, 1, 2 and so on. It fails with `BadTemplate` if the shape is empty or not finite, the limit is negative or NaN, `shortest` is below 1, or `longest` is below `shortest`. |
+| `remove(number)` | Stops watching for that template, settles its candidate, and returns the matches of any template that are now ready. It fails with `BadNumber` if the number was never given out, or was already removed. |
 | `feed(sample)` | Takes one sample, and returns the matches that are now settled. It fails with `BadSample` for a NaN or an infinity. |
 | `feed_all(samples)` | Does the same for a batch. If any sample is bad, it takes none of them. |
 | `flush()` | Settles everything that's held, at the stream's end or at a gap. You can go on feeding, but no match spans the break. |
@@ -64,6 +65,13 @@ Give a template a `priority`, which is 0 by default. A match is dropped if it sh
 
 So a settled match waits while a template of higher priority is partway through the same samples. Up to `backlog` matches can wait for each template, which is 64 by default. One more pushes out the oldest, with `is_early` set, and a match of higher priority may later overlap that one. With `backlog: 0`, a template never waits.
 
+## Removing a template
+`remove` gives up the template's unfinished alignments and settles its candidate, as a flush would. The other templates carry on, and the position doesn't move. Its number is never given out again, so the same shape registered afterwards is a new template. Handle what `remove` returns as you would for `feed`, since it includes the lower matches that the template was holding back.
+
+**A later call can still return a match with the removed number,** so keep whatever you look up by that number. The template's settled matches compete as usual, and wait while a higher template is partway through their samples. None includes a sample that was fed after the removal, and none comes after the next flush. If the candidate overflows the backlog, the removal pushes out the oldest match as early.
+
+A removed template keeps its memory, and takes a little of each call's time, until none of its matches is waiting. It counts toward the deadlines of the matches that had ended by its removal, and no others.
+
 ## What's proved
 These hold for any stream, for shapes of any length, and for any number of templates.
 
@@ -71,10 +79,10 @@ These hold for any stream, for shapes of any length, and for any number of templ
 - The distance that a match reports is the cost of a real alignment of its samples with the whole shape, added up in F64, and is within its template's limit.
 - Every match that's announced is between its template's `shortest` and `longest`.
 - Each sample updates a template's column by SPRING's rule. That drops an alignment only for a better one at the same point, for being over the limit, or for overlapping the candidate and being no cheaper. After that, an unfinished alignment is given up just if it has reached `longest` samples.
-- Take the stretches that start after a template's previous match was settled, after its registration and after the last flush. Leave out any that's too long, or for which a too-long stretch with the same end is closer, rounding aside: that one was strictly cheaper partway along, and is at least as close in the end. With no `longest`, none is left out. For each one within the limit, a match at least as close is held or settled by the time that it ends. That match may be an earlier cycle's, or too short, so this doesn't prove that every cycle is announced. A settled match keeps the promise above for them all, whatever is fed next (or up to the flush, if a flush settled it). If it's one of them, it reports exactly the textbook distance.
+- Take the stretches that start after a template's previous match was settled, after its registration and after the last flush, and that end before any removal of it. Leave out any that's too long, or for which a too-long stretch with the same end is closer, rounding aside: that one was strictly cheaper partway along, and is at least as close in the end. With no `longest`, none is left out. For each one within the limit, a match at least as close is held or settled by the time that it ends. That match may be an earlier cycle's, or too short, so this doesn't prove that every cycle is announced. A settled match keeps the promise above for them all, whatever is fed next (or up to the flush or the removal, if one settled it). If it's one of them, it reports exactly the textbook distance.
 - A candidate is never lost, except to a closer one that overlaps it.
 - One template's matches are announced in order and never overlap, so none is repeated. Later calls only add to what's been announced.
-- A match covers only samples that have been fed, never starts before its template was registered, and never spans a flush. A template is never flushed unless you call `flush`.
+- A match covers only samples that have been fed, never starts before its template was registered, and never spans a flush. A template is never flushed unless you call `flush` or remove it.
 
 **Which are announced, and when**
 - Only settled matches are announced. Each settled match is too short, has been announced, is waiting, or shares a sample with an announced match of higher priority. So a stretch of the wrong length silences nothing, and no short one takes room in the backlog.
@@ -82,18 +90,26 @@ These hold for any stream, for shapes of any length, and for any number of templ
 - A candidate is held only while a real alignment that overlaps it is cheaper. A settled match waits only while a template of higher priority has an alignment, a candidate or a waiting match that starts before its end. It's early only if that's still so and its backlog is full, so a flush announces none early.
 - No match is announced after its deadline, or is still held or waiting at it. That's so even with 1 taken off each higher template's `longest`. In a batch, what counts is the sample that releases the match.
 
+**Removing a template**
+- No match of a removed template includes a sample that was fed after its removal.
+- A number never stands for two templates, and a removal is final.
+- A removal settles the template's candidate, and the promises above cover all its settled matches, so none is lost. The other templates keep their alignments and their candidates, and the position doesn't move.
+- The call itself announces nothing for the others of the same or higher priority, and leaves all that they hold as it was. That later calls announce the same for them is only tested.
+- Between calls, a removed template is only kept if it has a match waiting.
+
 **The calls**
 - If a batch has no bad sample, `feed_all` gives the same matches as `feed` on each sample, and leaves the same state.
 - Between calls, a template keeps at most one cost for each of its points, one candidate and `backlog` waiting matches. After a flush, nothing is held or waiting.
 - Only the inputs that the table names are refused, and a refusal changes nothing. So the same samples taken give the same announcements, whatever was refused in between.
-- No index or sum goes out of range, short of a stream of 2^63 samples.
+- No index or sum goes out of range, short of 2^63 samples or registrations.
 
 The claims about stretches are in spring.stet, in the terms that warping.stet defines. Those in spotter.stet carry them to the public calls.
 
 ## What's only tested
 - **What becomes of a stretch that starts before the previous match was settled** (rules 8 and 9 in NOTES.md), and **which of two equally close stretches wins.** Both are compared with the textbook distance of every stretch of small streams, with and without a `longest`.
 - **The order of one call's matches across templates,** and that the rival which a match waits for really wants one of its samples. Each call's answer is compared with a plain spotter's, with a dozen templates or more, and with shapes of up to 149 points.
-- **That a large backlog stays fast,** with streams of 200,000 samples behind a stalled rival.
+- **That a removal changes nothing that the others of the same or higher priority announce later, or when.** Random runs are compared, call by call, with the same runs without that removal.
+- **That a large backlog stays fast,** with streams of 200,000 samples behind a stalled rival, and that 100,000 removed templates don't slow the next one.
 - **What a refusal says,** and that noisy waves and kettles are found, by examples.
 
 The bytes of memory that it takes were only measured by hand. bench/main.stet times long streams. A sample took about 5 ns for each template point that's partway through a match, and 15 ns for a template that the stream looks nothing like. Each match that's announced also takes a few nanoseconds for every template of lower priority.
