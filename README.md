@@ -40,7 +40,7 @@ A `Match` has its `template`'s number, a `start`, an `end`, a `distance` and `is
 - **`limit`** is the greatest distance that counts as a match. The distance is the sum of the squared differences between samples and the points that they're aligned with. It isn't normalized, so a slow, noisy copy costs more than a quick one, and offset and scale matter. To choose a limit, try a generous one on a recording and look at the distances.
 - **`shape`** can stretch or shrink by any amount, unless you set the lengths below, so a flat one matches a single sample. A match leaves out most of a flat lead-in or tail.
 - **Trim the idle samples, and a few more points, off both ends of the shape.** Otherwise neighboring cycles can want the same samples, and some go unannounced, with no warning. On a noisy sine wave with no pauses, a template of one whole turn misses about half of the turns, and a trimmed one finds them all. If each cycle is closer than the one before, all but the last can be lost.
-- **A pause doesn't always keep two cycles apart.** If the stream rests exactly at a level that's inside the shape, an alignment can stretch across the whole pause. The first cycle is then held for that long, and one of the two can be lost. That's a limit of keeping one column. If trimming doesn't help, set a `longest` that's shorter than the pauses, or call `flush` when you know that the device is idle.
+- **A pause doesn't always keep two cycles apart.** If the stream rests exactly at a level that's inside the shape, an alignment can stretch across the whole pause. The first cycle is then held for that long, and one of the two can be lost, or both, to a false match that spans the pause. That's a limit of keeping one column. If trimming doesn't help, set a `longest` that's shorter than the pauses, or call `flush` when you know that the device is idle.
 
 ## How long a match may be
 A kettle's template also fits a brief spike and a long heater run. To rule those out, give it a `shortest` and a `longest`, as in `Template { shape, limit: 1.0, shortest: 15, longest: 60 }`. They count a match's samples, which is `end - start`, and both are inclusive. By default `shortest` is 1 and there's no `longest`. Unlike a filter on the matches, they act before priorities do, so a stretch of the wrong length silences nothing.
@@ -73,43 +73,57 @@ So a settled match waits while a template of higher priority is partway through 
 A removed template keeps its memory, and takes a little of each call's time, until none of its matches is waiting. It counts toward the deadlines of the matches that had ended by its removal, and no others.
 
 ## What's proved
-These hold for any stream, for shapes of any length, and for any number of templates.
+These hold for any stream, any shapes and any number of templates. A *stretch* is a run of consecutive samples, and an *alignment* pairs them with the shape's points, in order.
+
+**It isn't proved that every cycle is announced, or that every match is a real cycle.** REVIEWS.md has examples of both going wrong.
+
+**Every match that's announced**
+- Its distance is within the limit, and is the cost of a real alignment of its samples with the whole shape, added up in F64. That isn't always the cheapest alignment.
+- Its length is between `shortest` and `longest`. That counts any idle samples that it takes in, so it doesn't rule out a spike. If the shape has noisy idle points at its ends, many spikes get through.
+- It covers only samples that were fed after its template was registered, and never spans a flush.
+- It comes after its template's earlier matches and overlaps none of them, so none is repeated. No later call withdraws it.
 
 **Which matches are found**
-- The distance that a match reports is the cost of a real alignment of its samples with the whole shape, added up in F64, and is within its template's limit.
-- Every match that's announced is between its template's `shortest` and `longest`.
-- Each sample updates a template's column by SPRING's rule. That drops an alignment only for a better one at the same point, for being over the limit, or for overlapping the candidate and being no cheaper. After that, an unfinished alignment is given up just if it has reached `longest` samples.
-- Take the stretches that start after a template's previous match was settled, after its registration and after the last flush, and that end before any removal of it. Leave out any that's too long, or for which a too-long stretch with the same end is closer, rounding aside: that one was strictly cheaper partway along, and is at least as close in the end. With no `longest`, none is left out. For each one within the limit, a match at least as close is held or settled by the time that it ends. That match may be an earlier cycle's, or too short, so this doesn't prove that every cycle is announced. A settled match keeps the promise above for them all, whatever is fed next (or up to the flush or the removal, if one settled it). If it's one of them, it reports exactly the textbook distance.
-- A candidate is never lost, except to a closer one that overlaps it.
-- One template's matches are announced in order and never overlap, so none is repeated. Later calls only add to what's been announced.
-- A match covers only samples that have been fed, never starts before its template was registered, and never spans a flush. A template is never flushed unless you call `flush` or remove it.
+
+Three promises hold for each stretch that the template has a clear view of:
+- If the stretch is within the limit, a match at least as close is held or settled by the time that it ends. That match may be an earlier cycle's, or too short to announce.
+- The next match isn't settled too soon. If the stretch had already ended, it's no closer than that match. If it ends with the settling sample or later, and is closer, it does as well without that match's samples. That last part doesn't hold when a flush or a removal settles the match.
+- If the stretch is itself the match, its distance is that of its cheapest alignment.
+
+The view is clear if all of these are so:
+- The stretch starts after the template's previous match was settled, even if that match was never announced.
+- It starts after the registration and the last flush, and ends before any removal of the template.
+- It isn't too long, and no too-long stretch with the same end is closer, rounding aside. With no `longest`, that's always so.
+
+Clear view or not, a candidate is only ever lost to a closer one that overlaps it, though that one may be too short to announce.
 
 **Which are announced, and when**
-- Only settled matches are announced. Each settled match is too short, has been announced, is waiting, or shares a sample with an announced match of higher priority. So a stretch of the wrong length silences nothing, and no short one takes room in the backlog.
+- Only settled matches are announced. Each settled match has been announced, is waiting, is too short, or shares a sample with an announced match of higher priority. So a stretch of the wrong length never silences another template's match, and a short one takes no room in the backlog.
 - Matches of different priorities never overlap, unless the lower one came first with `is_early` set.
-- A candidate is held only while a real alignment that overlaps it is cheaper. A settled match waits only while a template of higher priority has an alignment, a candidate or a waiting match that starts before its end. It's early only if that's still so and its backlog is full, so a flush announces none early.
-- No match is announced after its deadline, or is still held or waiting at it. That's so even with 1 taken off each higher template's `longest`. In a batch, what counts is the sample that releases the match.
+- A candidate is held only while an unfinished alignment that overlaps it is cheaper so far.
+- A settled match waits only while a higher template has an alignment, a candidate or a waiting match that starts before its end. It's early only if that's still so and its backlog is full, so a flush announces none early.
+- A match that has a deadline is announced or dropped by then. A higher template that you register meanwhile counts too, so it can put the deadline off or take it away. In a batch, what counts is the sample that releases the match.
 
 **Removing a template**
 - No match of a removed template includes a sample that was fed after its removal.
 - A number never stands for two templates, and a removal is final.
-- A removal settles the template's candidate, and the promises above cover all its settled matches, so none is lost. The other templates keep their alignments and their candidates, and the position doesn't move.
+- A removal settles the template's candidate, and its settled matches then compete as usual. The other templates keep their alignments and their candidates, and the position doesn't move.
 - The call itself announces nothing for the others of the same or higher priority, and leaves all that they hold as it was. That later calls announce the same for them is only tested.
 - Between calls, a removed template is only kept if it has a match waiting.
 
 **The calls**
 - If a batch has no bad sample, `feed_all` gives the same matches as `feed` on each sample, and leaves the same state.
 - Between calls, a template keeps at most one cost for each of its points, one candidate and `backlog` waiting matches. After a flush, nothing is held or waiting.
-- Only the inputs that the table names are refused, and a refusal changes nothing. So the same samples taken give the same announcements, whatever was refused in between.
-- No index or sum goes out of range, short of 2^63 samples or registrations.
+- Only the inputs that the table of calls names are refused, and a refusal changes nothing. So the same samples taken give the same announcements, whatever was refused in between.
+- No index or count goes out of range, short of 2^63 samples or registrations. A distance can overflow to infinity, and then only an infinite limit accepts it.
 
 The claims about stretches are in spring.stet, in the terms that warping.stet defines. Those in spotter.stet carry them to the public calls.
 
 ## What's only tested
-- **What becomes of a stretch that starts before the previous match was settled** (rules 8 and 9 in NOTES.md), and **which of two equally close stretches wins.** Both are compared with the textbook distance of every stretch of small streams, with and without a `longest`.
+- **What becomes of a stretch that starts before the previous match was settled** (rules 8 and 9 in NOTES.md), and **which of two equally close stretches wins.** Both are compared with the textbook distance of every stretch of small streams, with and without a `longest`. The steps of SPRING's update are each proved to drop only the alignments that they should. That nothing else drops one of these early alignments is only tested.
 - **The order of one call's matches across templates,** and that the rival which a match waits for really wants one of its samples. Each call's answer is compared with a plain spotter's, with a dozen templates or more, and with shapes of up to 149 points.
 - **That a removal changes nothing that the others of the same or higher priority announce later, or when.** Random runs are compared, call by call, with the same runs without that removal.
 - **That a large backlog stays fast,** with streams of 200,000 samples behind a stalled rival, and that 100,000 removed templates don't slow the next one.
-- **What a refusal says,** and that noisy waves and kettles are found, by examples.
+- **What a refusal says,** and that noisy waves and kettles are found, by examples whose shapes have no noise.
 
 The bytes of memory that it takes were only measured by hand. bench/main.stet times long streams. A sample took about 5 ns for each template point that's partway through a match, and 15 ns for a template that the stream looks nothing like. Each match that's announced also takes a few nanoseconds for every template of lower priority.
