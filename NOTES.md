@@ -29,6 +29,7 @@
 18. No match of a removed template includes a sample that was fed after its removal.
 19. A number never stands for two templates.
 20. Removing a template changes nothing that the others of the same or higher priority announce, or when they do.
+21. A shape is refused as noisy just when its `shortest` is above 1, it has a noisy end as README.md defines that, and there's no other reason to refuse the template.
 
 ## Other rules
 The owner has settled these five, and tests/limits.tests has examples of most.
@@ -40,6 +41,7 @@ The owner has settled these five, and tests/limits.tests has examples of most.
 
 On a match's length:
 - By default `shortest` is 1 and there's no `longest`. A `shortest` below 1, or a `longest` below `shortest`, is refused with a message that says which, and if both are wrong it names `shortest`. Neither depends on the shape's size, and a huge value costs no memory or time.
+- For a noisy end, the step may be up or down, and a run that's the whole shape has none. Ten times the run's spread is compared with the step in F64, so rounding can decide a run that's at just a tenth on paper: [0.1, 0, 1] is refused, and [0.07, 0, 0.7] isn't.
 - An alignment is given up at the sample that brings it to `longest` samples, unless that sample completes it. From that very sample it holds nothing back, in its own template or a lower one, though that sample is the last at which it can hide another. It isn't cut down to fit, but a shorter stretch among its samples may match on its own.
 - A stretch that's too short competes within its template like any other. It can become the candidate, replace a dearer one, and hold lower priorities back while it's held. When a sample, a flush or its template's removal settles it, it's discarded, and takes no room in the backlog.
 - The deadline holds on either reading of "the higher ones'": their `longest`, or their `longest` less 1. It counts the templates that are registered by the time that the match is decided, so registering a higher one can put off the deadline of a match that's already waiting.

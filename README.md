@@ -27,7 +27,7 @@ That prints `bump at 1..10, distance 0.25`. demo/main.stet shows two templates c
 
 | Call | What it does |
 |-|-|
-| `register(template)` | Watches for a template from the next sample on, and returns its number: 0, 1, 2 and so on. It fails with `BadTemplate` if the shape is empty or not finite, the limit is negative or NaN, `shortest` is below 1, or `longest` is below `shortest`. |
+| `register(template)` | Watches for a template from the next sample on, and returns its number: 0, 1, 2 and so on. It fails with `BadTemplate` if the shape is empty or not finite, the limit is negative or NaN, `shortest` is below 1, `longest` is below `shortest`, or `shortest` is above 1 and the shape has a noisy end. |
 | `remove(number)` | Stops watching for that template, settles its candidate, and returns the matches of any template that are now ready. It fails with `BadNumber` if the number was never given out, or was already removed. |
 | `feed(sample)` | Takes one sample, and returns the matches that are now settled. It fails with `BadSample` for a NaN or an infinity. |
 | `feed_all(samples)` | Does the same for a batch. If any sample is bad, it takes none of them. |
@@ -45,13 +45,16 @@ A `Match` has its `template`'s number, a `start`, an `end`, a `distance` and `is
 ## How long a match may be
 A kettle's template also fits a brief spike and a long heater run. To rule those out, give it a `shortest` and a `longest`, as in `Template { shape, limit: 1.0, shortest: 15, longest: 60 }`. They count a match's samples, which is `end - start`, and both are inclusive. By default `shortest` is 1 and there's no `longest`. Unlike a filter on the matches, they act before priorities do, so a stretch of the wrong length silences nothing.
 - **Too long.** An alignment is given up at the sample that brings it to `longest` samples, unless that sample completes it, and from then on it holds nothing back. It isn't cut down to fit, though a shorter stretch among its samples may match on its own.
-- **Too short.** A short stretch competes within its template like any other, so a spike can't be padded with idle samples until it's long enough. It can replace a dearer candidate that was long enough, and it holds lower priorities back while it's held. Once it's settled, it's discarded.
+- **Too short.** A short stretch competes within its template like any other. It can replace a dearer candidate that was long enough, and it holds lower priorities back while it's held. Once it's settled, it's discarded.
 
 **To choose them,** run the template without them on a recording, and look at `end - start` for the matches that you want and those that you don't. Don't go by the shape's size, since a match leaves out most of a flat lead-in or tail. Put `shortest` a little below your quickest real cycle. Put `longest` well above your slowest, since noise can draw some idle samples into a match, and below the runs that you want to rule out. A huge value costs no memory or time, but a smaller `longest` gives an earlier deadline.
 
 **The deadline.** If a template and all those of higher priority have a `longest`, each of its matches is announced or dropped soon after its end: within its own `longest` less 1 samples, or twice the sum of the higher ones' if that's more. So with a `longest` of 60, that's 59 samples, and under rivals with 100 and 40 it's 280. One higher template with no `longest` takes the deadline away.
 
-They have two limits:
+**A noisy end is refused** if `shortest` is above 1, since noise in a shape's idle points lets idle samples pad a spike until it's long enough. An end is *noisy* if it has a run of two or more points, counted from that end, that aren't all equal, and whose highest less their lowest is at most a tenth of the step from the run's innermost point to the next point. `register` then fails with `:noisy_start`, or with `:noisy_end` if only that end is noisy. Keep one point of that run, so that `[0.02, 0, 2, 0]` becomes `[0, 2, 0]`.
+
+The lengths have three limits:
+- **Some shapes that are accepted still let a spike through,** such as one with a gentle rise, whose first step is too small to make its start noisy. With the shape `[0.02, 0, 0.1, 0.5, 2, 0]`, limit 1 and `shortest` 15, the samples 0.02, twenty 0s, 2, 0 give 0..23. So try your template on some recorded spikes.
 - **An alignment that's later given up may hide a dearer one that would have fitted,** since there's only one column. That happens only where a too-long stretch with the same end is closer, rounding aside. With the shape `[1, 0, 50, 0]`, limit 20 and `longest` 5, the samples 1, 0, 0, 0, 50, 0 give nothing: 0..6 is too long, and hides 3..6. A hidden stretch can also be reported with more than its best distance. Trimming the shape can help: `[0, 50, 0]` finds 3..6.
 - **`shortest` needs a shape with edges.** A flat shape fits one sample best, however long the stream stays at its level, so a `shortest` above 1 discards its matches. Put the rise and the fall in the shape.
 
@@ -79,7 +82,7 @@ These hold for any stream, any shapes and any number of templates. A *stretch* i
 
 **Every match that's announced**
 - Its distance is within the limit, and is the cost of a real alignment of its samples with the whole shape, added up in F64. That isn't always the cheapest alignment.
-- Its length is between `shortest` and `longest`. That counts any idle samples that it takes in, so it doesn't rule out a spike. If the shape has noisy idle points at its ends, many spikes get through.
+- Its length is between `shortest` and `longest`. That counts any idle samples that it takes in, so it doesn't rule out a spike.
 - It covers only samples that were fed after its template was registered, and never spans a flush.
 - It comes after its template's earlier matches and overlaps none of them, so none is repeated. No later call withdraws it.
 
@@ -115,6 +118,7 @@ Clear view or not, a candidate is only ever lost to a closer one that overlaps i
 - If a batch has no bad sample, `feed_all` gives the same matches as `feed` on each sample, and leaves the same state.
 - Between calls, a template keeps at most one cost for each of its points, one candidate and `backlog` waiting matches. After a flush, nothing is held or waiting.
 - Only the inputs that the table of calls names are refused, and a refusal changes nothing. So the same samples taken give the same announcements, whatever was refused in between.
+- A shape is refused as noisy just when nothing else is wrong with the template, `shortest` is above 1 and an end has such a run, and the start is named first. The arithmetic that compares a run with a tenth of its step is only tested.
 - No index or count goes out of range, short of 2^63 samples or registrations. A distance can overflow to infinity, and then only an infinite limit accepts it.
 
 The claims about stretches are in spring.stet, in the terms that warping.stet defines. Those in spotter.stet carry them to the public calls.
@@ -124,6 +128,7 @@ The claims about stretches are in spring.stet, in the terms that warping.stet de
 - **The order of one call's matches across templates,** and that the rival which a match waits for really wants one of its samples. Each call's answer is compared with a plain spotter's, with a dozen templates or more, and with shapes of up to 149 points.
 - **That a removal changes nothing that the others of the same or higher priority announce later, or when.** Random runs are compared, call by call, with the same runs without that removal.
 - **That a large backlog stays fast,** with streams of 200,000 samples behind a stalled rival, and that 100,000 removed templates don't slow the next one.
+- **That a run is compared rightly with a tenth of its step,** on every shape of up to five points at seven levels, scaled from the least F64 to near the greatest.
 - **What a refusal says,** and that noisy waves and kettles are found, by examples whose shapes have no noise.
 
 The bytes of memory that it takes were only measured by hand. bench/main.stet times long streams. A sample took about 5 ns for each template point that's partway through a match, and 15 ns for a template that the stream looks nothing like. Each match that's announced also takes a few nanoseconds for every template of lower priority.

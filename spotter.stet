@@ -6,6 +6,7 @@ pub module
 must only panic explicitly
 
 import ./lane { Lane, has_stretch }
+import ./noise { has_noisy_start, starts_with_noise }
 import ./spring { Matcher, Stretch, fits, is_real }
 import ./warping { are_finite }
 
@@ -23,7 +24,8 @@ pub data Template {
   // more pushes the oldest out, marked is_early. Without such a bound, memory could grow for ever.
   backlog: Size = 64,
   // The fewest samples that a match may have. A shorter stretch still competes within its template,
-  // so that it can't be padded with idle samples, and is discarded once it's settled.
+  // and is discarded once it's settled. If this is above 1, cut the shape to exactly one idle point
+  // at each end. A shape with a noisy end is then refused.
   shortest: Int = 1,
   // The most samples that a match may have. An alignment is given up at the sample that brings it
   // to this many, unless that sample completes it.
@@ -32,7 +34,14 @@ pub data Template {
 
 pub type Match = lane.Match
 
-pub type BadTemplate = empty_shape | point_not_finite(Int) | bad_limit | bad_shortest | bad_longest
+pub type BadTemplate =
+  | empty_shape
+  | point_not_finite(Int)
+  | bad_limit
+  | bad_shortest
+  | bad_longest
+  | noisy_start
+  | noisy_end
 
 BadTemplate is Shown {
   fn text(self) -> Text {
@@ -42,6 +51,8 @@ BadTemplate is Shown {
       :bad_limit => "a template's limit has to be a number that's at least 0"
       :bad_shortest => "a template's shortest has to be at least 1"
       :bad_longest => "a template's longest has to be at least its shortest"
+      :noisy_start => "the shape's start is a noisy run of points, so keep one point of that run"
+      :noisy_end => "the shape's end is a noisy run of points, so keep one point of that run"
     }
   }
 }
@@ -195,7 +206,16 @@ pub fn Spotter.new() -> Spotter {
 // Starts watching for a template, from the next sample on. Returns the number that its matches will
 // have, which counts up from 0 and is never given out again.
 pub fn Spotter.register(edit self, take template: Template) -> Int fails BadTemplate {
-  claim fails == not is_usable(old template)
+  claim if not is_usable(old template) {
+    fails and not (fails :noisy_start) and not (fails :noisy_end)
+  } else if old template.shortest > 1 and has_noisy_start(old template.shape) {
+    fails :noisy_start
+  } else if old template.shortest > 1 and has_noisy_start((old template.shape).reversed()) {
+    fails :noisy_end
+  } else {
+    succeeds
+  }
+
   claim if fails { identical(self, old self) }
   claim if succeeds {
     result == old @templates.size and identical(@templates, old @templates + [old template])
@@ -212,6 +232,10 @@ pub fn Spotter.register(edit self, take template: Template) -> Int fails BadTemp
   if template.limit.is_nan() or template.limit < 0.0 { fail :bad_limit }
   if template.shortest < 1 { fail :bad_shortest }
   if template.longest is some(longest) and longest < template.shortest { fail :bad_longest }
+  if template.shortest > 1 {
+    if starts_with_noise(template.shape) { fail :noisy_start }
+    if starts_with_noise(template.shape.reversed()) { fail :noisy_end }
+  }
 
   @templates = proof_only(@templates + [template])
   @registered_at = proof_only(@registered_at + [@position])

@@ -167,7 +167,7 @@ test "batches give the same announcements as single samples" (
 }
 
 type Length = Int where 1 <= it <= 4
-type Call = batch(Batch) | bad_batch(Batch, Batch) | bad_sample | bad_template
+type Call = batch(Batch) | bad_batch(Batch, Batch) | bad_sample | bad_template | noisy_template
 type Calls = List<Call> where it.size <= 16
 
 test "the same samples taken give the same announcements, whatever was refused in between" (
@@ -193,6 +193,10 @@ test "the same samples taken give the same announcements, whatever was refused i
       :bad_sample => expect troubled.feed(F64.infinity()) fails BadSample { .. }
       :bad_template =>
         expect troubled.register(Template { ..exactly([1.0], 9), longest: 0 }) fails :bad_longest
+      :noisy_template => {
+        noisy = Template { ..exactly([1.0, 0.0, 10.0], 9), shortest: 2 }
+        expect troubled.register(noisy) fails :noisy_start
+      }
     }
   }
 

@@ -1,11 +1,17 @@
 // How a shape that has lengths should be cut, and which shapes are refused for a noisy end.
 
 import random
-import spotter { Match, Spotter, Template }
+import spotter { BadTemplate, Match, Spotter, Template }
 
 // Feeds the samples singly, and then flushes.
 fn finish(take watcher: Spotter, stream: [F64]) -> List<Match> {
   stream.flat_map(sample => watcher.feed(sample)) + watcher.flush()
+}
+
+fn run(templates: [Template], stream: [F64]) -> List<Match> {
+  var watcher = Spotter.new()
+  for template in templates { _ = watcher.register(copy template) }
+  finish(watcher, stream)
 }
 
 fn found(template: Int, start: Int, end: Int, distance: F64 = 0.0) -> Match {
@@ -27,9 +33,95 @@ const blip_and_spike = [0.02] + steady(20, 0.0) + [2.0, 0.0]
 
 test "noise at a shape's start can't pad a spike, since the shape is refused" {
   var watcher = Spotter.new()
-  expect watcher.register(Template { ..kettle, shape: [0.02, 0.0, 2.0, 0.0] }) fails _
+  expect watcher.register(Template { ..kettle, shape: [0.02, 0.0, 2.0, 0.0] }) fails :noisy_start
   expect watcher.register(two) == 0
   expect finish(watcher, blip_and_spike) == [found(0, 21, 22)]
+}
+
+test "with one idle point at its start, that shape leaves the spike alone and finds a kettle" {
+  expect run([kettle, two], blip_and_spike) == [found(1, 21, 22)]
+  expect run([kettle], [0.02] + steady(60, 0.0) + steady(30, 2.0) + [0.0]) == [found(0, 60, 92)]
+}
+
+// README.md gives this limit.
+test "a shape with a gentle rise is accepted, and can still pad a spike" {
+  gentle = Template { ..kettle, shape: [0.02, 0.0, 0.1, 0.5, 2.0, 0.0] }
+  expect run([gentle], blip_and_spike).map(one => (one.start, one.end)) == [(0, 23)]
+}
+
+fn refusal(shape: [F64], shortest: Int = 2) -> BadTemplate? {
+  var watcher = Spotter.new()
+  _ = watcher.register(Template { shape, limit: 1.0, shortest }) catch problem { return problem }
+  none
+}
+
+test "a noisy end is refused by name, the start first, and only with a shortest above 1" {
+  shortest = each(1, 2)
+  start: BadTemplate? = if shortest == 1 { none } else { :noisy_start }
+  end: BadTemplate? = if shortest == 1 { none } else { :noisy_end }
+  expect refusal([1.0, 0.0, 10.0, 0.0], shortest) == start
+  expect refusal([1.0, 0.0, 10.0, 0.0, 1.0], shortest) == start
+  expect refusal([0.0, 10.0, 0.0, 0.0, 1.0], shortest) == end
+  expect refusal([1.0, 0.0, 9.0, 0.0], shortest) is none
+  expect refusal([0.0, 0.0, 0.0, 2.0, 0.0, 0.0], shortest) is none
+  expect refusal([0.0, 0.02], shortest) is none
+  expect refusal([2.0, 2.0, 2.0], shortest) is none
+}
+
+test "the refusal says what to do" {
+  expect "{BadTemplate.noisy_start}"
+    == "the shape's start is a noisy run of points, so keep one point of that run"
+  expect "{BadTemplate.noisy_end}"
+    == "the shape's end is a noisy run of points, so keep one point of that run"
+}
+
+test "every other refusal comes first" {
+  var watcher = Spotter.new()
+  noisy = Template { shape: [1.0, 0.0, 10.0, 0.0], limit: 1.0, shortest: 3 }
+  expect watcher.register(Template { ..noisy, longest: 2 }) fails :bad_longest
+  expect watcher.register(Template { ..noisy, limit: -1.0 }) fails :bad_limit
+  expect refusal([1.0, 0.0, F64.infinity()]) == :point_not_finite(2)
+}
+
+// The rule in NOTES.md, in whole numbers.
+fn is_noisy_from_the_start(points: [Int]) -> Bool {
+  for size in 2..points.size {
+    sorted = points[..size].sorted()
+    spread = sorted[size - 1] - sorted[0]
+    if spread > 0 and 10 * spread <= (points[size] - points[size - 1]).abs() { return true }
+  }
+
+  false
+}
+
+// Scaling by a power of two is exact. These units reach the least F64, and steps that overflow.
+test "every small shape is refused just when the rule says so, at any scale" {
+  levels = [-15, -14, -12, -6, -5, 6, 15]
+  unit = each(1.0, -1.0, 5e-324, 2.0.powi(1020))
+  size = each(1..=5)
+  for code in 0..levels.size.pow(size) {
+    points = List.filled_by(size, at => levels[code / levels.size.pow(at) % levels.size])
+    expected: BadTemplate? = if is_noisy_from_the_start(points) {
+      :noisy_start
+    } else if is_noisy_from_the_start(points.reversed()) {
+      :noisy_end
+    } else {
+      none
+    }
+
+    expect refusal(points.map(point => F64(point) * unit)) == expected
+  }
+}
+
+test "rounding can decide a run that's at just a tenth, and 0 is equal to -0" {
+  expect refusal([0.1, 0.0, 1.0]) == :noisy_start and refusal([0.07, 0.0, 0.7]) is none
+  expect refusal([0.0, -0.0, 2.0]) is none
+}
+
+test "a run may be of any length" {
+  idle = List.filled_by(500_000, at => F64(at % 2))
+  expect refusal(idle + [11.0]) == :noisy_start and refusal([10.0] + idle) == :noisy_end
+  expect refusal(idle + [10.0]) is none
 }
 
 // What a meter reads while something draws 2 kW, with idle samples before and after.
