@@ -39,8 +39,10 @@ A `Match` has its `template`'s number, a `start`, an `end`, a `distance` and `is
 ## Writing a template
 - **`limit`** is the greatest distance that counts as a match. The distance is the sum of the squared differences between samples and the points that they're aligned with. It isn't normalized, so a slow, noisy copy costs more than a quick one, and offset and scale matter. To choose a limit, try a generous one on a recording and look at the distances.
 - **`shape`** can stretch or shrink by any amount, unless you set the lengths below, so a flat one matches a single sample. A match leaves out most of a flat lead-in or tail.
-- **Trim the idle samples, and a few more points, off both ends of the shape.** Otherwise neighboring cycles can want the same samples, and some go unannounced, with no warning. On a noisy sine wave with no pauses, a template of one whole turn misses about half of the turns, and a trimmed one finds them all. If each cycle is closer than the one before, all but the last can be lost.
-- **A pause doesn't always keep two cycles apart.** If the stream rests exactly at a level that's inside the shape, an alignment can stretch across the whole pause. The first cycle is then held for that long, and one of the two can be lost, or both, to a false match that spans the pause. That's a limit of keeping one column. If trimming doesn't help, set a `longest` that's shorter than the pauses, or call `flush` when you know that the device is idle.
+- **If it has a `shortest` or a `longest`, keep exactly one idle point at each end of the shape.** That point makes a match begin and end at rest, so the lengths measure the whole cycle. More would only add noise, which can pad a spike, and may be refused (see below). It's also the way to start with any other template whose cycles have pauses between them.
+- **Trim further only for cycles that come back to back, in a template with no lengths.** Take off the idle points and a few more. Otherwise neighboring cycles can want the same samples, and some go unannounced, with no warning. On a noisy sine wave with no pauses, a template of one whole turn misses about half of the turns, and a trimmed one finds them all. If each cycle is closer than the one before, all but the last can be lost.
+- **The risk is that a trimmed shape fits part of something longer,** which the lengths then can't rule out. Trimmed from `[0, 1.5, 2.1, 2, 1.5, 0]` to `[1.5, 2.1, 2, 1.5]`, a kettle with a `longest` of 60 matches parts of a heater run of 500 samples, and those silence a heater of lower priority. A shape that's trimmed until it's flat fits single samples.
+- **A pause doesn't always keep two cycles apart.** If the stream rests at or near a level that's inside the shape, an alignment can stretch across the whole pause. The first cycle is then held for that long, and one of the two can be lost, or both, to a false match that spans the pause. That's a limit of keeping one column. If cutting the shape as above doesn't help, set a `longest` that's shorter than the pauses, or call `flush` when you know that the device is idle.
 
 ## How long a match may be
 A kettle's template also fits a brief spike and a long heater run. To rule those out, give it a `shortest` and a `longest`, as in `Template { shape, limit: 1.0, shortest: 15, longest: 60 }`. They count a match's samples, which is `end - start`, and both are inclusive. By default `shortest` is 1 and there's no `longest`. Unlike a filter on the matches, they act before priorities do, so a stretch of the wrong length silences nothing.
@@ -55,7 +57,7 @@ A kettle's template also fits a brief spike and a long heater run. To rule those
 
 The lengths have three limits:
 - **Some shapes that are accepted still let a spike through,** such as one with a gentle rise, whose first step is too small to make its start noisy. With the shape `[0.02, 0, 0.1, 0.5, 2, 0]`, limit 1 and `shortest` 15, the samples 0.02, twenty 0s, 2, 0 give 0..23. So try your template on some recorded spikes.
-- **An alignment that's later given up may hide a dearer one that would have fitted,** since there's only one column. That happens only where a too-long stretch with the same end is closer, rounding aside. With the shape `[1, 0, 50, 0]`, limit 20 and `longest` 5, the samples 1, 0, 0, 0, 50, 0 give nothing: 0..6 is too long, and hides 3..6. A hidden stretch can also be reported with more than its best distance. Trimming the shape can help: `[0, 50, 0]` finds 3..6.
+- **An alignment that's later given up may hide a dearer one that would have fitted,** since there's only one column. That happens only where a too-long stretch with the same end is closer, rounding aside. With the shape `[1, 0, 50, 0]`, limit 20 and `longest` 5, the samples 1, 0, 0, 0, 50, 0 give nothing: 0..6 is too long, and hides 3..6. A hidden stretch can also be reported with more than its best distance. Keeping just one idle point can help: `[0, 50, 0]` finds 3..6.
 - **`shortest` needs a shape with edges.** A flat shape fits one sample best, however long the stream stays at its level, so a `shortest` above 1 discards its matches. Put the rise and the fall in the shape.
 
 ## What "settled" means
@@ -129,6 +131,7 @@ The claims about stretches are in spring.stet, in the terms that warping.stet de
 - **That a removal changes nothing that the others of the same or higher priority announce later, or when.** Random runs are compared, call by call, with the same runs without that removal.
 - **That a large backlog stays fast,** with streams of 200,000 samples behind a stalled rival, and that 100,000 removed templates don't slow the next one.
 - **That a run is compared rightly with a tenth of its step,** on every shape of up to five points at seven levels, scaled from the least F64 to near the greatest.
-- **What a refusal says,** and that noisy waves and kettles are found, by examples whose shapes have no noise.
+- **That one idle point at each end tells kettles, spikes and heaters apart,** on drawn recordings with noise in both the shapes and the stream.
+- **What a refusal says,** and that noisy waves are found, by examples whose shapes have no noise.
 
 The bytes of memory that it takes were only measured by hand. bench/main.stet times long streams. A sample took about 5 ns for each template point that's partway through a match, and 15 ns for a template that the stream looks nothing like. Each match that's announced also takes a few nanoseconds for every template of lower priority.

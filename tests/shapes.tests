@@ -152,3 +152,45 @@ test "however a kettle is cut from a noisy recording, it's refused or it matches
 
   expect watcher.flush().is_empty()
 }
+
+const heater = Template { shape: [0.0, 2.0, 0.0], limit: 1.0, shortest: 200 }
+
+test "one idle point at each end keeps a kettle out of a heater run, and trimming them doesn't" {
+  shape = [0.0, 1.5, 2.1, 2.0, 1.5, 0.0]
+  whole = Template { ..kettle, shape, limit: 0.3, longest: 60 }
+  stream = [0.0, 1.5] + steady(20, 2.1) + steady(480, 2.0) + [1.5, 0.0]
+  [only] = run([whole, heater], stream) else panic("there should be just one match")
+  expect only == found(1, 0, 504, only.distance) and (only.distance - 0.7).abs() < 1e-12
+  expect run([Template { ..whole, shape: shape[1..5] }, heater], stream) == [found(0, 1, 23, 0.25)]
+}
+
+// A recording in which the power may take a sample to rise, and one to fall.
+fn cycle(idle: Size, on_for: Size, has_ramps: Bool, edit rng: random.Rng) -> List<F64> {
+  var readings = recording(idle, on_for, idle, edit rng)
+  if has_ramps and on_for > 3 {
+    readings[idle] -= 0.5
+    readings[idle + on_for - 1] -= 0.5
+  }
+
+  readings
+}
+
+// README.md's rule for cutting a shape that has lengths.
+test "cut to one idle point at each end, noisy shapes tell kettles, spikes and heaters apart" (
+  seed: u32,
+  has_ramps: Bool,
+) {
+  var rng = random.new(seed), watcher = Spotter.new()
+  _ = watcher.register(Template { ..kettle, shape: cycle(1, 22, has_ramps, edit rng), longest: 60 })
+  _ = watcher.register(Template { ..heater, shape: cycle(1, 22, has_ramps, edit rng) })
+  for _ in 0..4 {
+    for (on_for, template) in [(14 + rng.below(30), 0), (1 + rng.below(3), -1), (500, 1)] {
+      start = watcher.position + 39
+      announced = watcher.feed_all(cycle(40, on_for, has_ramps, edit rng))
+      expect announced.map(one => (one.template, one.start, one.end))
+        == if template < 0 { [] } else { [(template, start, start + on_for + 2)] }
+    }
+  }
+
+  expect watcher.flush().is_empty()
+}
