@@ -37,8 +37,9 @@ That prints `bump at 1..10, distance 0.25`. demo/main.stet shows two templates c
 A `Match` has its `template`'s number, a `start`, an `end`, a `distance` and `is_early`. Positions count from 0, and `end` is just past the last sample.
 
 ## Writing a template
-- **`limit`** is the greatest distance that counts as a match. The distance is the sum of the squared differences between samples and the points that they're aligned with. It isn't normalized, so a slow, noisy copy costs more than a quick one, and offset and scale matter. To choose a limit, try a generous one on a recording and look at the distances.
-- **`shape`** can stretch or shrink by any amount, unless you set the lengths below, so a flat one matches a single sample. A match leaves out most of a flat lead-in or tail.
+- **`limit`** is the greatest distance that counts as a match. The distance is the sum of the squared differences between samples and the points that they're aligned with. It isn't normalized, so offset and scale matter, and so does speed. A slow copy adds up the noise of more samples. **A quick copy can cost far more,** since every point has to be aligned with some sample, even a point that the copy skipped. The bump above at twice its speed, 1, 5, 1, costs 8 and is missed, while the slow, noisy one costs 0.25.
+- **To choose a limit,** try a generous one on recordings of both your quickest and your slowest cycles, and put it comfortably above the greatest of their distances. If that lets in things that you don't want, give the quick cycles a template of their own, cut from a quick recording.
+- **`shape`** can stretch or shrink by any amount, within the limit and any lengths that you set, so a flat one matches a single sample. A match leaves out most of a flat lead-in or tail.
 - **If it has a `shortest` or a `longest`, keep exactly one idle point at each end of the shape.** That point makes a match begin and end at rest, so the lengths measure the whole cycle. More would only add noise, which can pad a spike, and may be refused (see below). It's also the way to start with any other template whose cycles have pauses between them.
 - **Trim further only for cycles that come back to back, in a template with no lengths.** Take off the idle points and a few more. Otherwise neighboring cycles can want the same samples, and some go unannounced, with no warning. On a noisy sine wave with no pauses, a template of one whole turn misses about half of the turns, and a trimmed one finds them all. If each cycle is closer than the one before, all but the last can be lost.
 - **The risk is that a trimmed shape fits part of something longer,** which the lengths then can't rule out. Trimmed from `[0, 1.5, 2.1, 2, 1.5, 0]` to `[1.5, 2.1, 2, 1.5]`, a kettle with a `longest` of 60 matches parts of a heater run of 500 samples, and those silence a heater of lower priority. A shape that's trimmed until it's flat fits single samples.
@@ -132,6 +133,6 @@ The claims about stretches are in spring.stet, in the terms that warping.stet de
 - **That a large backlog stays fast,** with streams of 200,000 samples behind a stalled rival, and that 100,000 removed templates don't slow the next one.
 - **That a run is compared rightly with a tenth of its step,** on every shape of up to five points at seven levels, scaled from the least F64 to near the greatest.
 - **That one idle point at each end tells kettles, spikes and heaters apart,** on drawn recordings with noise in both the shapes and the stream.
-- **What a refusal says,** and that noisy waves are found, by examples whose shapes have no noise.
+- **What a refusal says,** and that noisy waves are found with a limit that's chosen as above, by examples whose shapes have no noise.
 
 The bytes of memory that it takes were only measured by hand. bench/main.stet times long streams. A sample took about 5 ns for each template point that's partway through a match, and 15 ns for a template that the stream looks nothing like. Each match that's announced also takes a few nanoseconds for every template of lower priority.

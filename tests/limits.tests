@@ -10,9 +10,13 @@ fn watching(templates: [Template]) -> Spotter {
 
 fn spans(matches: [Match]) -> List<(Int, Int)> { matches.map(found => (found.start, found.end)) }
 
-fn spans_in(stream: [F64], templates: [Template]) -> List<(Int, Int)> {
+fn matches_in(stream: [F64], templates: [Template]) -> List<Match> {
   var watcher = watching(templates)
-  spans(watcher.feed_all(stream) + watcher.flush())
+  stream.flat_map(sample => watcher.feed(sample)) + watcher.flush()
+}
+
+fn spans_in(stream: [F64], templates: [Template]) -> List<(Int, Int)> {
+  spans(matches_in(stream, templates))
 }
 
 // The shape has a blip before its idle level, and so does the end of the first cycle. An alignment
@@ -67,4 +71,14 @@ test "a bad sample costs a batch its good ones, until they're fed again" {
   batch = [1.0, 0.0 / 0.0, 2.0]
   expect watcher.feed_all(batch) fails BadSample { position: 2 }
   expect spans(watcher.feed_all(batch.filter(sample => sample.is_finite()))) == [(1, 3)]
+}
+
+test "a quick copy can cost far more than a slow, noisy one" {
+  bump = Template { shape: [1.0, 3.0, 5.0, 3.0, 1.0], limit: 1.0 }
+  quick = [0.0, 1.0, 5.0, 1.0, 0.0]
+  expect matches_in([1.0, 3.0, 3.0, 5.0, 5.5, 5.0, 3.0, 3.0, 1.0], [bump])
+    == [Match { template: 0, start: 0, end: 9, distance: 0.25 }]
+  expect matches_in(quick, [bump]).is_empty()
+  expect matches_in(quick, [Template { ..bump, limit: 8.0 }])
+    == [Match { template: 0, start: 1, end: 4, distance: 8.0 }]
 }

@@ -40,6 +40,25 @@ test "back-to-back turns are all found once the template's ends are trimmed" {
   expect finds_each_turn_once(turn(30)[3..28], pause: 0)
 }
 
+// The distance of the closest match in a noisy recording of one turn, if there is one.
+fn closest(size: Size, limit: F64, edit rng: random.Rng) -> F64? {
+  var watcher = Spotter.new()
+  _ = watcher.register(Template { shape: turn(100), limit })
+  recording = turn(size).map(value => value + (rng.float() - 0.5) * 0.07)
+  (watcher.feed_all(recording) + watcher.flush()).map(one => one.distance).min()
+}
+
+// README.md gives this advice.
+test "a limit has to be chosen on the quickest cycles as well as the slowest" (seed: u32) {
+  var rng = random.new(seed)
+  quickest = closest(10, 100.0, edit rng) else panic("a generous limit finds it")
+  slowest = closest(500, 100.0, edit rng) else panic("a generous limit finds it")
+  expect closest(10, 1.5 * slowest, edit rng) is none
+  for size in [10, 11 + rng.below(20), 31 + rng.below(469), 500] {
+    expect closest(size, 1.5 * max(quickest, slowest), edit rng) is not none
+  }
+}
+
 // A kettle is on for about 20 samples. A spike and a heater draw the same power.
 test "with lengths, a kettle's template finds every kettle, and no spike or heater" {
   var rng = random.new(1), stream = List<F64>(), kettles = List<Int>()
