@@ -53,7 +53,7 @@ On removing a template:
 - A number that was never given out is refused, and so is one that's already been removed, even if its matches are still waiting. The message says which.
 
 And the rest:
-- If two overlapping stretches are equally close, the one that ends first wins. Of those that end together, the one that starts last wins.
+- If two overlapping stretches are equally close, the one that ends first wins. Of those that end together, the one that starts last wins. But rounding can decide a tie either way, even if both distances come out the same in F64, and so can decide whether a match is long enough.
 - A match is announced by the very sample that settles it, which may be its own last sample. The paper waits for at least one more.
 - Matches that one sample, flush or removal releases come highest priority first, then in the order that their templates were registered. So across templates they needn't be in stream order.
 - A match that was dropped doesn't silence any other. An early one does.

@@ -56,9 +56,10 @@ A kettle's template also fits a brief spike and a long heater run. To rule those
 
 **A noisy end is refused** if `shortest` is above 1, since noise in a shape's idle points lets idle samples pad a spike until it's long enough. An end is *noisy* if it has a run of two or more points, counted from that end, that aren't all equal, and whose highest less their lowest is at most a tenth of the step from the run's innermost point to the next point. `register` then fails with `:noisy_start`, or with `:noisy_end` if only that end is noisy. Keep one point of that run, so that `[0.02, 0, 2, 0]` becomes `[0, 2, 0]`.
 
-The lengths have three limits:
+The lengths have four limits:
 - **Some shapes that are accepted still let a spike through,** such as one with a gentle rise, whose first step is too small to make its start noisy. With the shape `[0.02, 0, 0.1, 0.5, 2, 0]`, limit 1 and `shortest` 15, the samples 0.02, twenty 0s, 2, 0 give 0..23. So try your template on some recorded spikes.
 - **An alignment that's later given up may hide a dearer one that would have fitted,** since there's only one column. That happens only where a too-long stretch with the same end is closer, rounding aside. With the shape `[1, 0, 50, 0]`, limit 20 and `longest` 5, the samples 1, 0, 0, 0, 50, 0 give nothing: 0..6 is too long, and hides 3..6. A hidden stretch can also be reported with more than its best distance. Keeping just one idle point can help: `[0, 50, 0]` finds 3..6.
+- **Rounding can decide a tie, and so whether a match is long enough.** Of equally close stretches that end together, the last to start wins. But costs are compared as they're added up in F64, where two that are equal on paper can differ along the way. With the shape `[0.2, 0.1, 1, 0.1]`, limit 1 and `shortest` 15, the samples 0.3, twenty 0.1s, 1.5, 0.1 give 0..23. With every value times 10 and limit 100, the tie goes to 20..23, which is too short.
 - **`shortest` needs a shape with edges.** A flat shape fits one sample best, however long the stream stays at its level, so a `shortest` above 1 discards its matches. Put the rise and the fall in the shape.
 
 ## What "settled" means
@@ -127,7 +128,7 @@ Clear view or not, a candidate is only ever lost to a closer one that overlaps i
 The claims about stretches are in spring.stet, in the terms that warping.stet defines. Those in spotter.stet carry them to the public calls.
 
 ## What's only tested
-- **What becomes of a stretch that starts before the previous match was settled** (rules 8 and 9 in NOTES.md), and **which of two equally close stretches wins.** Both are compared with the textbook distance of every stretch of small streams, with and without a `longest`. The steps of SPRING's update are each proved to drop only the alignments that they should. That nothing else drops one of these early alignments is only tested.
+- **What becomes of a stretch that starts before the previous match was settled** (rules 8 and 9 in NOTES.md), and **which of two equally close stretches wins,** rounding aside. Both are compared with the textbook distance of every stretch of small streams, with and without a `longest`. The steps of SPRING's update are each proved to drop only the alignments that they should. That nothing else drops one of these early alignments is only tested.
 - **The order of one call's matches across templates,** and that the rival which a match waits for really wants one of its samples. Each call's answer is compared with a plain spotter's, with a dozen templates or more, and with shapes of up to 149 points.
 - **That a removal changes nothing that the others of the same or higher priority announce later, or when.** Random runs are compared, call by call, with the same runs without that removal.
 - **That a large backlog stays fast,** with streams of 200,000 samples behind a stalled rival, and that 100,000 removed templates don't slow the next one.

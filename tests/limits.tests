@@ -82,3 +82,20 @@ test "a quick copy can cost far more than a slow, noisy one" {
   expect matches_in(quick, [Template { ..bump, limit: 8.0 }])
     == [Match { template: 0, start: 1, end: 4, distance: 8.0 }]
 }
+
+// On paper, 0..23 and 20..23 are equally close in both.
+test "rounding can decide a tie, and so whether a match is long enough" {
+  tenths = Template { shape: [0.2, 0.1, 2.0, 0.1], limit: 1.0 }
+  expect matches_in([0.3] + List.filled(20, 0.1) + [2.5, 0.1], [tenths])
+    == [Match { template: 0, start: 0, end: 23, distance: 0.26 }]
+
+  whole = Template { shape: [2.0, 1.0, 20.0, 1.0], limit: 100.0 }
+  expect matches_in([3.0] + List.filled(20, 1.0) + [25.0, 1.0], [whole])
+    == [Match { template: 0, start: 20, end: 23, distance: 26.0 }]
+
+  // Those two starts are noisy, so a `shortest` needs a smaller rise.
+  low_tenths = Template { shape: [0.2, 0.1, 1.0, 0.1], limit: 1.0, shortest: 15 }
+  low_whole = Template { shape: [2.0, 1.0, 10.0, 1.0], limit: 100.0, shortest: 15 }
+  expect spans_in([0.3] + List.filled(20, 0.1) + [1.5, 0.1], [low_tenths]) == [(0, 23)]
+  expect spans_in([3.0] + List.filled(20, 1.0) + [15.0, 1.0], [low_whole]).is_empty()
+}
