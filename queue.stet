@@ -29,6 +29,12 @@ pub fn Queue.first(self) -> Stretch? {
   @by_end.first()?.value
 }
 
+pub fn Queue.last(self) -> Stretch? {
+  claim identical(result, @items().last())
+
+  @by_end.last()?.value
+}
+
 pub fn Queue.push(edit self, stretch: Stretch) {
   proved require stretch.start < stretch.end
   proved require every queued in @items() { queued.end <= stretch.start }

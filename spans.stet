@@ -119,6 +119,7 @@ fn split(take tree: Tree, cut: Key) -> (Tree, Tree) {
 }
 
 // The heavier root goes on top. Weights are as good as random, which keeps the tree shallow.
+// allow(deep-input): it goes no deeper than the two trees do.
 fn merge(take before: Tree, take after: Tree) -> Tree {
   claim terminates
 
