@@ -1,14 +1,14 @@
 # Notes
 
 ## Open questions about the spec
-1. **May a removed template's matches go on waiting?** The ticket doesn't say what happens if a higher template is still partway through their samples. Dropping them would break rule 6, and announcing them at once would break rule 11. So they wait as usual, and a later call may return a match with a removed number. Until the last is decided, that template counts as one of mine in rules 4 and 13: it keeps its memory, and takes a little of each call's time. So if I keep registering and removing templates behind a rival that has stalled, those with matches waiting add up. A `longest` on the rival, or a flush, clears them.
-2. **Does a removed template count toward a deadline (rule 16)?** It has to for the matches that it may already have held back. So it counts for those that had ended by its removal, and for no later one.
+1. **Is a tenth measured in F64 (rule 21)?** The ticket doesn't say, and decimal readings aren't exact. Ten times the run's spread is compared with the step in F64, so rounding can decide a run that's at just a tenth on paper: the start of [0.1, 0, 1] is noisy, and that of [0.07, 0, 0.7] isn't.
+2. **May a call look at a removed template that it comes close to deciding (rule 22)?** There are two such cases, and each takes a lookup for every template concerned. One is a call that announces a higher match between two of the template's waiting ones. Ruling that out would mean going through its matches at its removal, against rule 13. The other is a call in which a rival lets go of its oldest match's samples, while a removed template still holds them.
 
 ## Rules that must always hold
 1. Two matches for one template never overlap.
 2. A match that I've been told about is never withdrawn, changed or repeated.
 3. The same samples taken give exactly the same announcements, however I cut them into batches, and whatever was refused in between.
-4. Memory depends on my templates, and never grows with the stream.
+4. Memory depends on my templates, and never grows with the stream. A removed template counts as one of mine until its matches are decided.
 5. A match really is within my template's limit: its distance is the cost of an alignment of its samples with the whole shape. It isn't announced until it's *settled*, when no overlapping alignment that the column holds could still beat it. That promises the following, of every stretch in sight (rule 17) that starts after the sample that settled the template's previous match, after its registration and after the last flush:
    - If the stretch ended before the sample, flush or removal that settled this match, it isn't closer than this match.
    - If it ends later, overlaps this match and is closer, then it doesn't need this match's samples: a stretch with the same end starts after this match and is at least as close. That's so whatever I feed next, unless it was a flush or its template's removal that settled the match.
@@ -30,6 +30,9 @@
 19. A number never stands for two templates.
 20. Removing a template changes nothing that the others of the same or higher priority announce, or when they do.
 21. A shape is refused as noisy just when its `shortest` is above 1, it has a noisy end as README.md defines that, and there's no other reason to refuse the template.
+22. Removed templates don't slow a call that leaves their matches waiting.
+23. A removed template's contested matches go on waiting, so a later call may return a match with its number.
+24. A removed template counts toward the deadlines (rule 16) of just the matches that had ended by its removal.
 
 ## Other rules
 The owner has settled these five, and tests/limits.tests has examples of most.
@@ -41,7 +44,7 @@ The owner has settled these five, and tests/limits.tests has examples of most.
 
 On a match's length:
 - By default `shortest` is 1 and there's no `longest`. A `shortest` below 1, or a `longest` below `shortest`, is refused with a message that says which, and if both are wrong it names `shortest`. Neither depends on the shape's size, and a huge value costs no memory or time.
-- For a noisy end, the step may be up or down, and a run that's the whole shape has none. Ten times the run's spread is compared with the step in F64, so rounding can decide a run that's at just a tenth on paper: [0.1, 0, 1] is refused, and [0.07, 0, 0.7] isn't.
+- For a noisy end, the step may be up or down, and a run that's the whole shape has none.
 - An alignment is given up at the sample that brings it to `longest` samples, unless that sample completes it. From that very sample it holds nothing back, in its own template or a lower one, though that sample is the last at which it can hide another. It isn't cut down to fit, but a shorter stretch among its samples may match on its own.
 - A stretch that's too short competes within its template like any other. It can become the candidate, replace a dearer one, and hold lower priorities back while it's held. When a sample, a flush or its template's removal settles it, it's discarded, and takes no room in the backlog.
 - The deadline holds on either reading of "the higher ones'": their `longest`, or their `longest` less 1. It counts the templates that are registered by the time that the match is decided, so registering a higher one can put off the deadline of a match that's already waiting.

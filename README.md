@@ -77,7 +77,7 @@ So a settled match waits while a template of higher priority is partway through 
 
 **A later call can still return a match with the removed number,** so keep whatever you look up by that number. The template's settled matches compete as usual, and wait while a higher template is partway through their samples. None includes a sample that was fed after the removal, and none comes after the next flush. If the candidate overflows the backlog, the removal pushes out the oldest match as early.
 
-A removed template keeps its memory, and takes a little of each call's time, until none of its matches is waiting. It counts toward the deadlines of the matches that had ended by its removal, and no others.
+A removed template keeps the memory for its waiting matches until they're decided, but doesn't slow the calls that leave them waiting. A call only looks it up if a rival has let go of its oldest match's samples, or has announced a match among its own. So behind a rival that has stalled, removed templates add up in memory alone, until a `longest` on the rival or a flush clears them. A removed template counts toward the deadlines of the matches that had ended by its removal, and no others.
 
 ## What's proved
 These hold for any stream, any shapes and any number of templates. A *stretch* is a run of consecutive samples, and an *alignment* pairs them with the shape's points, in order.
@@ -131,7 +131,7 @@ The claims about stretches are in spring.stet, in the terms that warping.stet de
 - **What becomes of a stretch that starts before the previous match was settled** (rules 8 and 9 in NOTES.md), and **which of two equally close stretches wins,** rounding aside. Both are compared with the textbook distance of every stretch of small streams, with and without a `longest`. The steps of SPRING's update are each proved to drop only the alignments that they should. That nothing else drops one of these early alignments is only tested.
 - **The order of one call's matches across templates,** and that the rival which a match waits for really wants one of its samples. Each call's answer is compared with a plain spotter's, with a dozen templates or more, and with shapes of up to 149 points.
 - **That a removal changes nothing that the others of the same or higher priority announce later, or when.** Random runs are compared, call by call, with the same runs without that removal.
-- **That a large backlog stays fast,** with streams of 200,000 samples behind a stalled rival, and that 100,000 removed templates don't slow the next one.
+- **That a large backlog stays fast,** with streams of 200,000 samples behind a stalled rival, and **that removed templates slow no call,** with up to 100,000 of them waiting, in any order of priority.
 - **That a run is compared rightly with a tenth of its step,** on every shape of up to five points at seven levels, scaled from the least F64 to near the greatest.
 - **That one idle point at each end tells kettles, spikes and heaters apart,** on drawn recordings with noise in both the shapes and the stream.
 - **What a refusal says,** and that noisy waves are found with a limit that's chosen as above, by examples whose shapes have no noise.

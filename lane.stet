@@ -2,6 +2,7 @@
 // higher priority, wants the same samples.
 
 import ./queue { Queue }
+import ./spans { Rank }
 import ./spring { Matcher, Stretch, are_in_order, fits, is_real }
 
 // The samples from start up to but not including end. The stream's first sample is at 0.
@@ -22,10 +23,10 @@ pub type Lane {
   pub readonly backlog: Size,
   pub readonly shortest: Int,
   pub readonly matcher: Matcher,
-  // Its template has been removed, so it only has its waiting matches left to see through.
-  pub readonly is_removed: Bool = false,
   // Settled matches that are long enough, and that no rival has overlapped yet, oldest first.
   pub readonly waiting: Queue = Queue.new(),
+  // What `undecided_from` was at the end of the lane's last turn.
+  pub readonly cleared_to: Int,
   // These two stand in for the list of the rivals' matches, which would grow with the stream. A
   // match that ends later than all of those overlaps one just if it starts before rivals_end. Only
   // a candidate that was already being held can end sooner, and it's spared if it overlaps none.
@@ -41,7 +42,6 @@ pub type Lane {
   claim every stretch in @waiting.items() { fits(stretch.end - stretch.start, @matcher.longest) }
   claim every stretch in @waiting.items() { is_real(stretch, @matcher.stream, @matcher.shape) }
   claim @matcher.is_between_samples()
-  claim if @is_removed { @matcher.undecided_from() == @matcher.position }
 
   // The stand-ins never blame a rival's match that doesn't exist.
   claim @rivals_end <= @matcher.position
@@ -68,17 +68,18 @@ pub fn Lane.new(
   claim result.shortest == shortest
     and identical(result.matcher, old matcher)
     and result.waiting.count() == 0
-  claim result.rivals.size == 0 and result.released.size == 0 and not result.is_removed
+  claim result.rivals.size == 0 and result.released.size == 0
+  claim result.cleared_to == result.undecided_from()
 
-  Lane { template, priority, backlog, shortest, matcher }
+  Lane { template, priority, backlog, shortest, cleared_to: matcher.position, matcher }
 }
 
 pub fn Lane.step(edit self, sample: F64) {
-  proved require sample.is_finite() and not @is_removed
+  proved require sample.is_finite()
 
   claim @continues(old self) and @matcher.position == old @matcher.position + 1
   claim identical(@matcher.stream, old @matcher.stream + [sample])
-  claim @matcher.opened_at == old @matcher.opened_at
+  claim @matcher.opened_at == old @matcher.opened_at and @cleared_to == old @cleared_to
   claim identical(@rivals, old @rivals) and identical(@released, old @released)
 
   settled = @matcher.step(sample)
@@ -103,38 +104,22 @@ pub fn Lane.step(edit self, sample: F64) {
 
 pub fn Lane.flush(edit self) {
   claim @continues(old self) and @matcher.position == old @matcher.position
-  claim @matcher.undecided_from() == @matcher.position
-  claim if @is_removed { identical(@matcher.settled, old @matcher.settled) }
+  claim @matcher.undecided_from() == @matcher.position and @cleared_to == old @cleared_to
   claim identical(@matcher.stream, old @matcher.stream) and @matcher.opened_at == @matcher.position
   claim identical(@rivals, old @rivals) and identical(@released, old @released)
 
   if @matcher.flush() is some(stretch) and @keeps(stretch) { @waiting.push(stretch) }
 }
 
-// Settles the candidate for the last time. The matches that are waiting carry on as before.
-pub fn Lane.remove(edit self) {
-  @flush()
-  @is_removed = true
-}
-
-// Takes the place of `step` once the template has been removed.
-pub fn Lane.skip(edit self, sample: ProofOnly<F64>) {
-  proved require sample.is_finite() and @is_removed
-
-  claim @continues(old self) and @matcher.position == old @matcher.position + 1
-  claim identical(@matcher.stream, old @matcher.stream + [sample])
-  claim identical(@matcher.settled, old @matcher.settled)
-  claim identical(self, Lane { ..old self, matcher: @matcher })
-
-  @matcher.skip(sample)
-}
+// Ends the lane of a removed template, and returns the matches that still have to wait.
+pub fn Lane.into_waiting(take self) -> Queue { take @waiting }
 
 // Gives up every match, settled or still to come, that overlaps one which a rival has announced.
 pub fn Lane.yield_to(edit self, rival: Match) {
   proved require rival.start < rival.end <= @matcher.position
 
   claim @continues(old self) and identical(@matcher, old @matcher)
-  claim @avoids(rival)
+  claim @avoids(rival) and @cleared_to == old @cleared_to
   claim identical(@rivals, old @rivals + [rival]) and identical(@released, old @released)
 
   @rivals = proof_only(@rivals + [rival])
@@ -155,6 +140,7 @@ pub fn Lane.release(edit self, contested_from: Int) -> List<Match> {
   claim identical(@rivals, old @rivals) and identical(@released, old @released + result)
   claim @waiting.count() <= @backlog
   claim if @waiting.first() is some(oldest) { oldest.end > contested_from }
+  claim @cleared_to == old @cleared_to
   claim if result.is_empty() { identical(self, old self) }
   claim if (old @waiting).count() <= @backlog
       and (if (old @waiting).first() is some(oldest) { oldest.end > contested_from }) {
@@ -205,6 +191,8 @@ pub fn Lane.release(edit self, contested_from: Int) -> List<Match> {
   released
 }
 
+pub fn Lane.end_turn(edit self) { @cleared_to = @undecided_from() }
+
 // No match that this lane releases from now on starts before this position.
 pub fn Lane.undecided_from(self) -> Int {
   // And that's no sooner than it has to be.
@@ -214,8 +202,7 @@ pub fn Lane.undecided_from(self) -> Int {
   if @waiting.first() is some(oldest) { oldest.start } else { @matcher.undecided_from() }
 }
 
-// Whether it will never release another match.
-pub fn Lane.is_finished(self) -> Bool { @is_removed and @waiting.count() == 0 }
+pub fn Lane.rank(self) -> Rank { Rank { priority: @priority, template: @template } }
 
 // Whether a match that has just been settled joins the queue.
 fn Lane.keeps(self, stretch: Stretch) -> Bool {
@@ -287,7 +274,6 @@ pub spec fn Lane.continues(self, earlier: Lane) -> Bool {
     and @priority == earlier.priority
     and @backlog == earlier.backlog
     and @shortest == earlier.shortest
-    and @is_removed == earlier.is_removed
     and @matcher.seeks_same_as(earlier.matcher)
     and @undecided_from() >= earlier.undecided_from()
     and @earliest_end() >= earlier.earliest_end()

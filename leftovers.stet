@@ -1,7 +1,7 @@
 // Holds the matches that removed templates have left waiting. There may be very many such
 // templates, so each call here looks up those that it affects, and visits no others.
 
-import ./lane { Match }
+import ./lane { Match, has_stretch }
 import ./queue { Queue }
 import ./spans { Rank, Span, Spans }
 import ./spring { Stretch }
@@ -78,4 +78,25 @@ fn span_of(rank: Rank, waiting: Queue) -> Span? {
   oldest = try waiting.first()
   newest = try waiting.last()
   Span { rank, start: oldest.start, end: oldest.end, last_end: newest.end }
+}
+
+// The rest of this file defines the terms that the claims use.
+
+// One waiting match, and its template's priority.
+pub data Leftover { priority: Int, found: Match }
+
+pub spec fn Leftover.rank(self) -> Rank { Rank { priority: @priority, template: @found.template } }
+
+pub spec fn Leftovers.has(self, leftover: Leftover) -> Bool {
+  opaque
+  @by_template.get(leftover.found.template) is some(remains)
+    and remains.span.rank.priority == leftover.priority
+    and not leftover.found.is_early
+    and has_stretch(remains.waiting.items(), leftover.found.stretch())
+}
+
+// How many of a template's matches are here.
+pub spec fn Leftovers.count(self, template: Int) -> Int {
+  opaque
+  if @by_template.get(template) is some(remains) { remains.waiting.items().size } else { 0 }
 }

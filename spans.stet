@@ -63,27 +63,33 @@ pub fn Spans.overlapping_below(self, priority: Int, start: Int, end: Int) -> Lis
   found
 }
 
-fn earliest_above(tree: Tree, priority: Int, bound: Int) -> Int {
+// This and `first_ending_in` run for every sample, so the test that skips a tree isn't in the part
+// that recurses.
+inline fn earliest_above(tree: Tree, priority: Int, bound: Int) -> Int {
   node = tree else return bound
   if node.bounds.first.rank.priority <= priority or node.bounds.earliest_start >= bound {
     return bound
   }
 
-  var earliest = earliest_above(node.left, priority, bound)
-  if node.span.rank.priority > priority { earliest = min(earliest, node.span.start) }
-  earliest_above(node.right, priority, earliest)
+  node.earliest_above(priority, bound)
 }
 
-fn first_ending_in(tree: Tree, after: Int, by: Int) -> Span? {
+fn Node.earliest_above(self, priority: Int, bound: Int) -> Int {
+  var earliest = earliest_above(@left, priority, bound)
+  if @span.rank.priority > priority { earliest = min(earliest, @span.start) }
+  earliest_above(@right, priority, earliest)
+}
+
+inline fn first_ending_in(tree: Tree, after: Int, by: Int) -> Span? {
   node = tree else return none
   if node.bounds.latest_end <= after or node.bounds.earliest_end > by { return none }
-  if after < node.bounds.first.end <= by { return node.bounds.first }
+  node.first_ending_in(after, by)
+}
 
-  own: Span? = if after < node.span.end <= by { node.span } else { none }
-  first_of(
-    own,
-    first_of(first_ending_in(node.left, after, by), first_ending_in(node.right, after, by)),
-  )
+fn Node.first_ending_in(self, after: Int, by: Int) -> Span? {
+  if after < @bounds.first.end <= by { return @bounds.first }
+  own: Span? = if after < @span.end <= by { @span } else { none }
+  first_of(own, first_of(first_ending_in(@left, after, by), first_ending_in(@right, after, by)))
 }
 
 fn first_of(one: Span?, other: Span?) -> Span? {

@@ -6,7 +6,9 @@ pub module
 must only panic explicitly
 
 import ./lane { Lane, has_stretch }
+import ./leftovers { Leftover, Leftovers }
 import ./noise { has_noisy_start, starts_with_noise }
+import ./spans { Rank }
 import ./spring { Matcher, Stretch, fits, is_real }
 import ./warping { are_finite }
 
@@ -77,9 +79,10 @@ BadNumber is Shown {
 }
 
 pub type Spotter {
-  // Highest priority first, and otherwise in the order that they were registered. A removed
-  // template keeps its lane until none of its matches is waiting.
+  // Highest priority first, and otherwise in the order that they were registered.
   lanes: List<Lane>,
+  // A removed template has no lane, but any of its matches that are still waiting are here.
+  leftovers: Leftovers = Leftovers.new(),
   // A lower number that has no lane is one that was removed, so there's no list of those to grow.
   next_number: Int = 0,
   // The position of the next sample, which is also how many have been taken.
@@ -105,9 +108,6 @@ pub type Spotter {
     if (old self).is_within_backlogs() { @is_within_backlogs() }
   }
   claim every pub method {
-    if (old self).has_no_finished_lane() { @has_no_finished_lane() }
-  }
-  claim every pub method {
     if (old self).is_prompt() { @is_prompt() }
   }
   claim every pub method {
@@ -131,7 +131,9 @@ pub type Spotter {
     lane.loses_nothing() and is_on_record(lane, @history, @templates)
   }
   claim every lane in @lanes {
-    every stretch in lane.matcher.settled { is_accounted_for(stretch, lane, @history, @templates) }
+    every stretch in lane.matcher.settled {
+      has_stretch(lane.waiting.items(), stretch) or is_decided(stretch, lane, @history, @templates)
+    }
   }
   claim every lane in @lanes {
     every found in @history {
@@ -161,10 +163,7 @@ pub type Spotter {
     if removal is some(at) { at <= @position }
   }
   claim every found in @history { ends_in_time(found.template, found.end, @removed_at) }
-  claim every lane in @lanes { lane.is_removed == was_removed(lane.template, @removed_at) }
-  claim every lane in @lanes {
-    every stretch in lane.matcher.settled { ends_in_time(lane.template, stretch.end, @removed_at) }
-  }
+  claim every lane in @lanes { not was_removed(lane.template, @removed_at) }
 
   // Rule 19. A number keeps its template, and a removal is final.
   claim every pub method {
@@ -176,18 +175,19 @@ pub type Spotter {
     }
   }
 
-  // A lane is only dropped once its template is removed and each of its matches is accounted for.
+  // A lane is only dropped when its template is removed, and each of its matches is accounted for.
   claim every number in 0..@templates.size {
     has_lane(@lanes, number) or has_lane(@dropped, number)
   }
   claim every lane in @dropped {
     serves(lane, @templates)
-      and lane.is_finished()
+      and lane.matcher.undecided_from() == lane.matcher.position
       and was_removed(lane.template, @removed_at)
-      and not has_lane(@lanes, lane.template)
   }
   claim every lane in @dropped {
-    every stretch in lane.matcher.settled { is_accounted_for(stretch, lane, @history, @templates) }
+    every stretch in lane.matcher.settled {
+      @leftovers.has(leftover_of(lane, stretch)) or is_decided(stretch, lane, @history, @templates)
+    }
   }
   claim every lane in @dropped {
     every found in @history {
@@ -195,10 +195,41 @@ pub type Spotter {
     }
   }
 
+  // A leftover is a settled match of a removed template, and keeps all the rules above if it's
+  // announced now.
+  claim every leftover: Leftover {
+    if @leftovers.has(leftover) {
+      is_sound(leftover.found, @templates, @position)
+        and has_real_distance(leftover.found, @templates, @stream)
+        and leftover.priority == priority_of(leftover.found, @templates)
+        and was_removed(leftover.found.template, @removed_at)
+        and ends_in_time(leftover.found.template, leftover.found.end, @removed_at)
+        and (@registered_at.get(leftover.found.template) is some(since)
+          and since <= leftover.found.start)
+        and (every gap in @flushed_at { gap <= leftover.found.start })
+        and (every found in @history { may_follow(leftover.found, found, @templates) })
+        and every lane in @dropped {
+          if lane.template == leftover.found.template {
+            has_stretch(lane.matcher.settled, leftover.found.stretch())
+          }
+        }
+    }
+  }
+
+  // A leftover that `first_due` passes over had a reason to wait at its rivals' last turns.
+  claim every leftover: Leftover {
+    if @leftovers.has(leftover) and leftover.found.end <= @leftovers.checked_to {
+      is_held_by_leftover(leftover.found.end, leftover.priority, @leftovers)
+        or any rival in @lanes {
+          rival.priority > leftover.priority and rival.cleared_to < leftover.found.end
+        }
+    }
+  }
+
 pub fn Spotter.new() -> Spotter {
   claim result.position == 0 and result.templates.size == 0 and result.history.size == 0
   claim result.flushed_at.size == 0 and result.is_within_backlogs() and result.is_prompt()
-  claim result.breaks_only_when_told() and result.has_no_finished_lane()
+  claim result.breaks_only_when_told()
 
   Spotter { lanes: [], position: 0 }
 }
@@ -287,6 +318,11 @@ pub fn Spotter.remove(edit self, number: Int) -> List<Match> fails BadNumber {
           any lane in @lanes { identical(lane, before) }
         }
       }
+      and every leftover: Leftover {
+        if (old @leftovers).has(leftover) and leftover.priority >= @templates[number].priority {
+          @leftovers.has(leftover)
+        }
+      }
   }
 
   claim if succeeds {
@@ -301,44 +337,12 @@ pub fn Spotter.remove(edit self, number: Int) -> List<Match> fails BadNumber {
 
   proof prompt_is_never_overdue(self)
   if not (0 <= number < @next_number) { fail :never_given_out(number) }
-  place = @lanes.find_where(lane => lane.template == number and not lane.is_removed)
-    else fail :already_removed(number)
+  place = @lanes.find_where(lane => lane.template == number) else fail :already_removed(number)
 
-  @lanes[place].remove()
-  @removed_at = proof_only(@removed_at[..number] + [some(@position)] + @removed_at[number + 1..])
-  prove every lane in @lanes {
-    any before in old @lanes {
-      before.template == lane.template and before.earliest_end() <= lane.earliest_end()
-    }
-  }
-
-  // Only the lanes below it have lost a reason to wait.
-  prove if (old self).is_at_rest() {
-    every i in 0..@lanes.size {
-      if i != place and @lanes[i].priority >= @lanes[place].priority {
-        is_undisturbed(@lanes[i], @lanes)
-      }
-    }
-  }
-
+  // It keeps its lane for one more turn, in case its candidate overflows the backlog.
+  @lanes[place].flush()
   announced = @resolve()
-  prove every i in 0..@lanes.size { carries_on(@lanes[i], (old @lanes)[i], number) }
-  prove if (old self).is_at_rest() {
-    every i in 0..@lanes.size {
-      if i != place and @lanes[i].priority >= @lanes[place].priority {
-        identical(@lanes[i], (old @lanes)[i])
-      }
-    }
-  }
-
-  // The template still counts toward these matches' deadlines, since they have all ended.
-  prove every found in announced {
-    if (old self).is_prompt() { @is_on_time(found) }
-  } by {
-    deadline_stays(found.template, found.end, @templates, old @removed_at, @removed_at)
-  }
-
-  @drop_finished_lanes()
+  @retire(place)
   announced
 }
 
@@ -388,6 +392,7 @@ pub fn Spotter.flush(edit self) -> List<Match> {
   claim @has_announced(result, old self, []) and @flushed_at == old @flushed_at + [@position]
   claim @removed_at == old @removed_at
   claim every lane in @lanes { lane.undecided_from() == @position }
+  claim every leftover: Leftover { not @leftovers.has(leftover) }
   claim every found in result { not found.is_early }
   claim if (old self).is_prompt() {
     every found in result { @is_on_time(found) }
@@ -404,16 +409,13 @@ pub fn Spotter.flush(edit self) -> List<Match> {
         and identical(@lanes[i].matcher.stream, @stream)
         and @lanes[i].loses_nothing()
         and is_on_record(@lanes[i], @history, @templates)
-        and if @lanes[i].is_removed {
-          identical(@lanes[i].matcher.settled, (old @lanes)[i].matcher.settled)
-        }
+        and @lanes[i].cleared_to == (old @lanes)[i].cleared_to
     }
 
     lane.flush()
   }
 
   announced = @resolve()
-  @drop_finished_lanes()
   @flushed_at = proof_only(@flushed_at + [@position])
   announced
 }
@@ -424,25 +426,13 @@ fn Spotter.step(edit self, sample: F64) -> List<Match> {
   claim @has_announced(result, old self, [sample]) and @is_within_backlogs() and @is_prompt()
   claim every found in result { @has_marked_rightly(found) }
   claim @flushed_at == old @flushed_at and @removed_at == old @removed_at
-  claim @has_no_finished_lane()
   claim if (old self).breaks_only_when_told() { @breaks_only_when_told() }
   claim if (old self).is_prompt() {
     every found in result { @is_on_time(found) }
   }
 
   proof prompt_is_never_overdue(self)
-  var has_removed = false
-  for index, edit lane in @lanes {
-    invariant has_removed or every i in 0..index { not @lanes[i].is_removed }
-
-    if lane.is_removed {
-      lane.skip(proof_only(sample))
-      has_removed = true
-    } else {
-      lane.step(sample)
-    }
-  }
-
+  for edit lane in @lanes { lane.step(sample) }
   @position += 1
   @stream = proof_only(@stream + [sample])
   prove every lane in @lanes {
@@ -451,189 +441,96 @@ fn Spotter.step(edit self, sample: F64) -> List<Match> {
     }
   }
 
-  announced = @resolve()
-  if has_removed { @drop_finished_lanes() }
-  announced
+  @resolve()
 }
 
-fn Spotter.drop_finished_lanes(edit self) {
-  claim identical(self, Spotter { ..old self, lanes: @lanes, dropped: @dropped })
-  claim @has_no_finished_lane()
-  claim every lane in @lanes {
-    any before in old @lanes { identical(lane, before) }
-  }
+// Drops a removed template's lane, and keeps its waiting matches as leftovers.
+fn Spotter.retire(edit self, place: Int) {
+  proved require 0 <= place < @lanes.size
 
-  claim every before in old @lanes {
-    if before.is_finished() {
-      any lane in @dropped { identical(lane, before) }
-    } else {
-      any lane in @lanes { identical(lane, before) }
-    }
-  }
-
-  claim if (old self).is_prompt() { @is_prompt() }
-  claim every found: Match {
-    if found.end <= @position and is_marked_rightly(found, old @lanes) {
-      @has_marked_rightly(found)
-    }
-  }
-
-  @dropped = proof_only(@dropped + @lanes.filter(lane => lane.is_finished()))
-  @lanes.retain(lane => not lane.is_finished())
-
-  // A finished lane holds nothing back.
-  prove every lane in old @lanes {
-    lane.undecided_from() == @position or any kept in @lanes { identical(kept, lane) }
-  }
-
-  prove every end: Int {
-    every priority: Int {
-      if end <= @position {
-        is_contested(end, priority, @lanes) == is_contested(end, priority, old @lanes)
-      }
-    }
-  }
+  lane = @lanes.remove(place)
+  @removed_at = proof_only(@removed_at.with_item_at(lane.template, some(@position)))
+  @dropped = proof_only(@dropped + [lane])
+  @leftovers.add(lane.rank(), lane.into_waiting())
 }
 
 // Goes down the priorities, and returns the matches that no higher one has overlapped or still can.
+// Every lane has a turn, but a removed template only has one if its oldest match may be due.
 fn Spotter.resolve(edit self) -> List<Match> {
-  spec is_flushed = every lane in old @lanes { lane.matcher.undecided_from() == old @position }
+  var announced = List<Match>(), index = 0
 
-  claim @has_announced(result, old self, []) and @is_within_backlogs() and @is_prompt()
-  claim every found in result { is_marked_rightly(found, @lanes) }
-  claim @flushed_at == old @flushed_at and @removed_at == old @removed_at
-  claim every found in result {
-    any lane in old @lanes {
-      lane.template == found.template and lane.earliest_end() <= found.end
-    }
-  }
+  // The lanes before index will announce nothing more that starts before this.
+  var undecided_from = @position
 
-  claim @lanes.size == old @lanes.size and every i in 0..@lanes.size {
-    @lanes[i].template == (old @lanes)[i].template
-      and @lanes[i].is_removed == (old @lanes)[i].is_removed
-      and identical(@lanes[i].matcher, (old @lanes)[i].matcher)
-  }
-
-  claim every i in 0..@lanes.size {
-    if is_undisturbed((old @lanes)[i], old @lanes) {
-      identical(@lanes[i], (old @lanes)[i])
-        and every found in result { found.template != @lanes[i].template }
-    }
-  }
-
-  claim if is_flushed {
-    every lane in @lanes { lane.undecided_from() == @position }
-  }
-
-  var announced = List<Match>(), undecided_from = @position
-
-  // What those two were after the last lane of a higher priority than the current one.
-  var rival_matches = 0, contested_from = @position
-  for index in 0..@lanes.size {
-    // Each lane that's done is within its backlog, and has lowered the two bounds.
-    invariant every i in index..@lanes.size { identical(@lanes[i], (old @lanes)[i]) }
-    invariant every i in 0..index {
-      @lanes[i].continues((old @lanes)[i])
-        and @lanes[i].matcher.position == @position
-        and identical(@lanes[i].matcher, (old @lanes)[i].matcher)
-        and @lanes[i].waiting.count() <= @lanes[i].backlog
-        and undecided_from <= @lanes[i].undecided_from()
-        and if @lanes[i].priority > @lanes[index - 1].priority {
-          contested_from <= @lanes[i].undecided_from()
-        }
-    }
-
-    // Neither bound is lower than some lane needs, so nothing waits or is early without cause.
-    invariant undecided_from == @position
-      or any i in 0..index { @lanes[i].undecided_from() == undecided_from }
-    invariant contested_from == @position or any i in 0..index {
-      @lanes[i].priority > @lanes[index - 1].priority
-        and @lanes[i].undecided_from() == contested_from
-    }
-
-    invariant every i in 0..index { waits_with_cause(@lanes[i], @lanes[..i]) }
-    invariant every found in announced {
-      any i in 0..index {
-        @lanes[i].template == found.template and is_mark_right(found, @lanes[i], @lanes[..i])
+  // Nor will any template above this priority, removed or not, before contested_from.
+  var priority = Int.max_value(), contested_from = @position
+  loop {
+    if @leftovers.first_due(contested_from) is some(due)
+        and (index == @lanes.size or due.precedes(@lanes[index].rank())) {
+      if due.priority < priority {
+        // That lowers the bound, so it may not be due after all.
+        priority = due.priority
+        contested_from = @leftovers.undecided_from(priority, undecided_from)
+      } else {
+        announced.push(@release_leftover(due))
       }
+
+      continue
     }
 
-    // The new matches come from those lanes, with the rivals' first.
-    invariant every found in announced { is_sound(found, @templates, @position) }
-    invariant every found in announced {
-      any i in 0..index {
-        (old @lanes)[i].template == found.template
-          and (old @lanes)[i].undecided_from() <= found.start
-          and (old @lanes)[i].earliest_end() <= found.end
-      }
+    if index == @lanes.size { break }
+    if @lanes[index].priority < priority {
+      priority = @lanes[index].priority
+      contested_from = @leftovers.undecided_from(priority, undecided_from)
     }
 
-    invariant every at, found in announced {
-      index > 0
-        and priority_of(found, @templates) >= @lanes[index - 1].priority
-        and (at < rival_matches) == (priority_of(found, @templates) > @lanes[index - 1].priority)
+    if @lanes[index].waiting.count() > 0 {
+      announced.append(@release_from_lane(index, contested_from))
     }
 
-    // They don't clash with each other, or with anything that those lanes release later.
-    invariant are_compatible(announced, @templates)
-    invariant every i in 0..index {
-      every found in announced { honors(@lanes[i], found, @templates) }
-    }
-
-    invariant every i in 0..index {
-      @lanes[i].loses_nothing() and is_on_record(@lanes[i], @history + announced, @templates)
-    }
-
-    // A lane only changes if it, or one above it, has a match that's due.
-    invariant every i in 0..index {
-      if is_undisturbed((old @lanes)[i], old @lanes) {
-        identical(@lanes[i], (old @lanes)[i])
-          and every found in announced { found.template != @lanes[i].template }
-      }
-    }
-
-    invariant if is_flushed { undecided_from == @position and contested_from == @position }
-
-    if index > 0 and @lanes[index].priority < @lanes[index - 1].priority {
-      (rival_matches, contested_from) = (announced.size, undecided_from)
-    }
-
-    // An undisturbed lane has no rival's match to yield to, and its oldest is still contested.
-    spec is_quiet = is_undisturbed((old @lanes)[index], old @lanes)
-    prove if is_quiet and rival_matches > 0 {
-      priority_of(announced[0], @templates) > @lanes[index].priority
-    }
-
-    prove if is_quiet { rival_matches == 0 }
-    prove if is_quiet and @lanes[index].waiting.first() is some(oldest) {
-      contested_from < oldest.end
-    }
-
-    edit current = @lanes[index]
-    for at, rival in announced[..rival_matches] {
-      invariant current.continues((old @lanes)[index])
-        and identical(current.matcher, (old @lanes)[index].matcher)
-      invariant if at == 0 { identical(current, (old @lanes)[index]) }
-      invariant every i in 0..at { current.avoids(announced[i]) }
-      invariant current.loses_nothing() and is_on_record(current, @history + announced, @templates)
-
-      current.yield_to(rival)
-    }
-
-    announced.append(current.release(contested_from))
-    undecided_from = min(undecided_from, current.undecided_from())
+    @end_turn(index)
+    undecided_from = min(undecided_from, @lanes[index].cleared_to)
+    index += 1
   }
 
-  @history = proof_only(@history + announced)
-
-  // The prover can find this by itself, but only after a long search.
-  prove every lane in @lanes {
-    every stretch in lane.matcher.settled { is_accounted_for(stretch, lane, @history, @templates) }
-  } by {
-    record_accounts_for_all(lane, @history, @templates)
-  }
-
+  @leftovers.mark_checked(@position)
   announced
+}
+
+fn Spotter.release_from_lane(edit self, index: Int, contested_from: Int) -> List<Match> {
+  proved require 0 <= index < @lanes.size
+
+  priority = @lanes[index].priority
+  released = @lanes[index].release(contested_from)
+  for found in released { silence_below(priority, found, edit @lanes, edit @leftovers) }
+  @history = proof_only(@history + released)
+  released
+}
+
+// If the lane has moved on since its last turn, the leftovers that it held back may now be due.
+fn Spotter.end_turn(edit self, index: Int) {
+  proved require 0 <= index < @lanes.size
+
+  before = @lanes[index].cleared_to
+  @lanes[index].end_turn()
+  if @lanes[index].cleared_to != before { @leftovers.recheck_after(before) }
+}
+
+fn Spotter.release_leftover(edit self, rank: Rank) -> Match {
+  found = @leftovers.release(rank)
+  silence_below(rank.priority, found, edit @lanes, edit @leftovers)
+  @history = proof_only(@history + [found])
+  found
+}
+
+// Has every template of a lower priority give up the matches that overlap this one.
+fn silence_below(priority: Int, found: Match, edit lanes: List<Lane>, edit leftovers: Leftovers) {
+  for index in reverse 0..lanes.size {
+    if lanes[index].priority >= priority { break }
+    lanes[index].yield_to(found)
+  }
+
+  leftovers.yield_to(found, priority)
 }
 
 fn first_not_finite(numbers: [F64]) -> Int? { numbers.find_where(number => not number.is_finite()) }
@@ -658,12 +555,16 @@ spec fn Spotter.has_announced(self, matches: [Match], before: Spotter, samples: 
 }
 
 spec fn Spotter.is_within_backlogs(self) -> Bool {
-  every lane in @lanes { lane.waiting.count() <= lane.backlog }
+  (every lane in @lanes { lane.waiting.count() <= lane.backlog })
+    and every number, template in @templates { @leftovers.count(number) <= template.backlog }
 }
 
-// A removed template only keeps its lane while it has a match waiting.
-spec fn Spotter.has_no_finished_lane(self) -> Bool {
-  every lane in @lanes { not lane.is_removed or lane.waiting.count() > 0 }
+spec fn leftover_of(lane: Lane, stretch: Stretch) -> Leftover {
+  Stretch { start, end, distance } = stretch
+  Leftover {
+    priority: lane.priority,
+    found: Match { template: lane.template, start, end, distance },
+  }
 }
 
 spec fn has_lane(lanes: [Lane], number: Int) -> Bool {
@@ -679,44 +580,42 @@ spec fn ends_in_time(number: Int, end: Int, removed_at: [Int?]) -> Bool {
   if removed_at.get(number) is some(some(at)) { end <= at }
 }
 
-// No matcher has given up its alignments, except when the caller flushed or removed it.
+// No matcher has given up its alignments, except when the caller flushed.
 spec fn Spotter.breaks_only_when_told(self) -> Bool {
   every lane in @lanes {
     @registered_at.get(lane.template) == lane.matcher.opened_at
       or @flushed_at.has(lane.matcher.opened_at)
-      or was_removed(lane.template, @removed_at)
   }
 }
 
 // Whether a template of higher priority holds something that starts before this position.
-spec fn is_contested(end: Int, priority: Int, lanes: [Lane]) -> Bool {
-  any rival in lanes { rival.priority > priority and rival.undecided_from() < end }
+spec fn Spotter.is_contested(self, end: Int, priority: Int) -> Bool {
+  (any rival in @lanes { rival.priority > priority and rival.undecided_from() < end })
+    or is_held_by_leftover(end, priority, @leftovers)
+}
+
+spec fn is_held_by_leftover(end: Int, priority: Int, leftovers: Leftovers) -> Bool {
+  any rival: Leftover {
+    leftovers.has(rival) and rival.priority > priority and rival.found.start < end
+  }
 }
 
 // Every match that's free to be announced has been.
 spec fn Spotter.is_prompt(self) -> Bool {
-  every lane in @lanes { waits_with_cause(lane, @lanes) }
+  (every lane in @lanes {
+    @waits_with_cause(lane) and lane.cleared_to == lane.undecided_from()
+  })
+    and every leftover: Leftover {
+      if @leftovers.has(leftover) { @is_contested(leftover.found.end, leftover.priority) }
+    }
 }
 
-spec fn waits_with_cause(lane: Lane, lanes: [Lane]) -> Bool {
-  if lane.waiting.first() is some(oldest) { is_contested(oldest.end, lane.priority, lanes) }
+spec fn Spotter.waits_with_cause(self, lane: Lane) -> Bool {
+  if lane.waiting.first() is some(oldest) { @is_contested(oldest.end, lane.priority) }
 }
 
 // Every spotter is like this between calls, by the claims on `new` and on the type.
-spec fn Spotter.is_at_rest(self) -> Bool {
-  @is_prompt() and @is_within_backlogs() and @has_no_finished_lane()
-}
-
-// Neither this lane nor any above it has a match that's free to go, or that overflows its backlog.
-spec fn is_undisturbed(lane: Lane, lanes: [Lane]) -> Bool {
-  has_nothing_due(lane, lanes) and every rival in lanes {
-    if rival.priority > lane.priority { has_nothing_due(rival, lanes) }
-  }
-}
-
-spec fn has_nothing_due(lane: Lane, lanes: [Lane]) -> Bool {
-  waits_with_cause(lane, lanes) and lane.waiting.count() <= lane.backlog
-}
+spec fn Spotter.is_at_rest(self) -> Bool { @is_prompt() and @is_within_backlogs() }
 
 // What removing the template with this number does to a lane's matcher.
 spec fn carries_on(lane: Lane, before: Lane, number: Int) -> Bool {
@@ -782,32 +681,32 @@ spec fn Spotter.is_on_time(self, found: Match) -> Bool {
 
 // No match that's still held or waiting has reached its deadline.
 spec fn Spotter.has_nothing_overdue(self) -> Bool {
-  every lane in @lanes {
-    every end in lane.earliest_end()..=@position {
-      if deadline(lane.template, end, @templates, @removed_at) is some(wait) {
-        @position < end + wait
-      }
+  (every lane in @lanes {
+    every end in lane.earliest_end()..=@position { @has_time_left(lane.template, end) }
+  })
+    and every leftover: Leftover {
+      if @leftovers.has(leftover) { @has_time_left(leftover.found.template, leftover.found.end) }
     }
-  }
+}
+
+spec fn Spotter.has_time_left(self, number: Int, end: Int) -> Bool {
+  if deadline(number, end, @templates, @removed_at) is some(wait) { @position < end + wait }
 }
 
 // A match is early just if it's still contested, and then only because its backlog is full.
-spec fn is_marked_rightly(found: Match, lanes: [Lane]) -> Bool {
-  any lane in lanes {
-    lane.template == found.template and is_mark_right(found, lane, lanes)
-  }
-}
-
-// The same, where the call may also have dropped the match's lane.
 spec fn Spotter.has_marked_rightly(self, found: Match) -> Bool {
-  is_marked_rightly(found, @lanes) or any lane in @dropped {
-    lane.template == found.template and is_mark_right(found, lane, @lanes)
-  }
+  found.is_early == @is_contested(found.end, priority_of(found, @templates))
+    and if found.is_early { @has_full_backlog(found.template) }
 }
 
-spec fn is_mark_right(found: Match, lane: Lane, lanes: [Lane]) -> Bool {
-  found.is_early == is_contested(found.end, lane.priority, lanes)
-    and if found.is_early { lane.waiting.count() == lane.backlog }
+spec fn Spotter.has_full_backlog(self, number: Int) -> Bool {
+  if was_removed(number, @removed_at) {
+    @templates.get(number) is some(template) and @leftovers.count(number) == template.backlog
+  } else {
+    any lane in @lanes {
+      lane.template == number and lane.waiting.count() == lane.backlog
+    }
+  }
 }
 
 // The match covers some samples that were fed, and is within its template's limit and lengths.
@@ -852,14 +751,9 @@ spec fn honors(lane: Lane, found: Match, templates: [Template]) -> Bool {
     }
 }
 
-spec fn is_accounted_for(
-  stretch: Stretch,
-  lane: Lane,
-  history: [Match],
-  templates: [Template],
-) -> Bool {
-  if stretch.end - stretch.start < lane.shortest { return true }
-  has_stretch(lane.waiting.items(), stretch) or any found in history {
+// The settled match is too short, has been announced, or overlaps an announced one that's higher.
+spec fn is_decided(stretch: Stretch, lane: Lane, history: [Match], templates: [Template]) -> Bool {
+  stretch.end - stretch.start < lane.shortest or any found in history {
     if found.template == lane.template {
       identical(found.stretch(), stretch)
     } else {

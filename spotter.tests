@@ -243,7 +243,8 @@ test "a removed template is forgotten by the very call that decides its last mat
   var spotter = watching([exactly([0.0, 5.0, 9.0], priority: 1), exactly([5.0]), exactly([7.0])])
   expect spotter.feed_all([0.0, 5.0]).is_empty()
   expect spotter.remove(2).is_empty() and spotter.remove(1).is_empty()
-  expect spotter.lanes.map(lane => lane.template) == [0, 1]
+  expect spotter.lanes.map(lane => lane.template) == [0]
+  expect spotter.leftovers.undecided_from(-1, 99) == 1
   _ = match each(0..4) {
     0 => spotter.feed(9.0)
     1 => spotter.feed_all([99.0])
@@ -252,6 +253,7 @@ test "a removed template is forgotten by the very call that decides its last mat
   }
 
   expect spotter.lanes.all(lane => lane.template == 0)
+  expect spotter.leftovers.undecided_from(-1, 99) == 99
   expect spotter.remove(1) fails :already_removed(1)
   expect spotter.register(exactly([5.0])) == 3
 }

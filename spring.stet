@@ -34,7 +34,7 @@ pub type Matcher {
   // The rest exist only in proofs. These are every sample so far, and every match that it returned.
   pub readonly stream: ProofOnly<List<F64>>,
   pub readonly settled: ProofOnly<List<Stretch>> = proof_only([]),
-  // Its position when it was made, or was last flushed or skipped a sample.
+  // Its position when it was made, or was last flushed.
   pub readonly opened_at: ProofOnly<Int>,
   // The same, or its position when it last settled a match if that's later. An alignment that
   // started before that may have been hidden by one which then lost.
@@ -214,20 +214,6 @@ pub fn Matcher.flush(edit self) -> Stretch? {
   @opened_at = proof_only(@position)
   @clear_from = proof_only(@position)
   @take_settled()
-}
-
-// Lets a sample go by without looking at it. Only proofs are told what it was.
-pub fn Matcher.skip(edit self, sample: ProofOnly<F64>) {
-  proved require sample.is_finite() and @undecided_from() == @position
-
-  claim @position == old @position + 1 and @seeks_same_as(old self) and @is_between_samples()
-  claim @undecided_from() == @position and @opened_at == @position
-  claim identical(@stream, old @stream + [sample]) and identical(@settled, old @settled)
-
-  @position += 1
-  @stream = proof_only(@stream + [sample])
-  @opened_at = proof_only(@position)
-  @clear_from = proof_only(@position)
 }
 
 // No match that's returned from now on starts before this position.

@@ -3,7 +3,9 @@
 import random
 import spotter { Spotter, Template }
 
-type Scene = quiet | busy | stalled
+type Scene = quiet | busy | stalled | alone | piled
+
+const pile = 100_000
 
 fn wave(size: Size, turns: F64) -> List<F64> {
   List.filled_by(size, at => (F64(at) / F64(size) * turns * 6.28).cos() + 2.0)
@@ -22,6 +24,9 @@ fn templates(scene: Scene) -> List<Template> {
       Template { shape: [0.0, 5.0, 9.0], limit: 0.0, priority: 1 },
       Template { shape: [5.0], limit: 0.0 },
     ]
+    // Just that first one. For a pile, each of the first samples has a template that's then
+    // removed.
+    :alone | :piled => [Template { shape: [0.0, 5.0, 9.0], limit: 0.0, priority: 1 }]
   }
 }
 
@@ -29,7 +34,7 @@ fn sample(scene: Scene, position: Int, edit rng: random.Rng) -> F64 {
   match scene {
     :quiet => rng.float()
     :busy => (F64(position) / 20.0).cos() + 1.5 + rng.float()
-    :stalled => if position == 0 { 0.0 } else { 5.0 }
+    :stalled | :alone | :piled => if position == 0 { 0.0 } else { 5.0 }
   }
 }
 
@@ -41,7 +46,7 @@ fn main() -> u8 {
     return 0
   }
 
-  Log.line("usage: bench quiet|busy|stalled SAMPLES")
+  Log.line("usage: bench quiet|busy|stalled|alone|piled SAMPLES")
   2
 }
 
@@ -51,7 +56,10 @@ fn run(scene: Scene, count: Int) {
 
   start = Clock.monotonic()
   for position in 0..count {
+    is_round = scene is :piled and 0 < position <= pile
+    if is_round { _ = watcher.register(Template { shape: [5.0], limit: 0.0 }) }
     matches += watcher.feed(sample(scene, position, edit rng)).size
+    if is_round { matches += watcher.remove(position).size }
   }
 
   matches += watcher.flush().size

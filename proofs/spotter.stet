@@ -6,7 +6,7 @@ proof fn record_accounts_for_all(lane: Lane, history: [Match], templates: [Templ
   require serves(lane, templates), lane.loses_nothing(), is_on_record(lane, history, templates)
 
   claim every stretch in lane.matcher.settled {
-    is_accounted_for(stretch, lane, history, templates)
+    has_stretch(lane.waiting.items(), stretch) or is_decided(stretch, lane, history, templates)
   }
 }
 

@@ -220,6 +220,50 @@ test "the crowds have plenty of matches, early and not, far down the list of tem
   expect far_down.count(found => not found.is_early) > 200
 }
 
+// Templates are removed as fast as they come, while rivals stall for a while at any priority. So
+// removed ones wait for those rivals and for each other. Returns the most that waited at once.
+fn run_a_pileup(seed: u32) -> Int {
+  var rng = random.new(seed), both = Both.new(), present = List<Int>(), height = 1e15, most = 0
+  priorities = 2 + rng.below(12)
+  for _ in 0..60 {
+    present.push(both.plain.watches.size)
+    both.register(Template {
+      shape: List.filled_by(1 + rng.below(3), _ => F64(rng.below(4))),
+      limit: F64(rng.below(2)),
+      priority: rng.below(priorities),
+      backlog: if rng.below(4) == 0 { rng.below(3) } else { 64 },
+    })
+
+    // This stalls until it reaches its longest, or a sample of its own height completes it. Each is
+    // so much lower than the last that the older ones stall right through its samples.
+    if rng.below(8) == 0 and height > 1000.0 {
+      height /= 10.0
+      both.register(Template {
+        shape: [-height, 0.0, height],
+        limit: height * height / 4.0,
+        priority: rng.below(2 * priorities),
+        longest: 10 + rng.below(120),
+      })
+
+      both.feed(-height)
+    }
+
+    if rng.below(30) == 0 { both.feed(height) }
+    for _ in 0..rng.below(5) { both.feed(F64(rng.below(4))) }
+    if present.size > rng.below(6) { both.remove(present.remove(rng.below(present.size))) }
+    most = max(most, both.plain.watches.count(watch => watch.is_removed and watch.waiting.size > 0))
+  }
+
+  both.flush()
+  most
+}
+
+test "and so it does when many removed templates are waiting" (seed: u32) { _ = run_a_pileup(seed) }
+
+test "plenty of those runs have ten or more of them waiting at once" {
+  expect List.filled_by(20, seed => run_a_pileup(u32(seed))).count(most => most >= 10) >= 10
+}
+
 // Copies of a few long shapes, each at a speed that wanders, with noise and scraps between them.
 test "and so it does for long templates on a noisy stream" (seed: u32) {
   var rng = random.new(seed), both = Both.new(), shapes = List<List<F64>>()
