@@ -71,7 +71,7 @@ pub fn Lane.new(
   claim result.rivals.size == 0 and result.released.size == 0
   claim result.cleared_to == result.undecided_from()
 
-  Lane { template, priority, backlog, shortest, cleared_to: matcher.position, matcher }
+  Lane { template, priority, backlog, shortest, cleared_to: matcher.undecided_from(), matcher }
 }
 
 pub fn Lane.step(edit self, sample: F64) {
@@ -106,6 +106,14 @@ pub fn Lane.flush(edit self) {
   claim @continues(old self) and @matcher.position == old @matcher.position
   claim @matcher.undecided_from() == @matcher.position and @cleared_to == old @cleared_to
   claim identical(@matcher.stream, old @matcher.stream) and @matcher.opened_at == @matcher.position
+  claim identical(
+    @matcher.settled,
+    if old @matcher.candidate is some(held) {
+      old @matcher.settled + [held]
+    } else {
+      old @matcher.settled
+    },
+  )
   claim identical(@rivals, old @rivals) and identical(@released, old @released)
 
   if @matcher.flush() is some(stretch) and @keeps(stretch) { @waiting.push(stretch) }
@@ -191,7 +199,11 @@ pub fn Lane.release(edit self, contested_from: Int) -> List<Match> {
   released
 }
 
-pub fn Lane.end_turn(edit self) { @cleared_to = @undecided_from() }
+pub fn Lane.end_turn(edit self) {
+  claim identical(self, Lane { ..old self, cleared_to: @undecided_from() })
+
+  @cleared_to = @undecided_from()
+}
 
 // No match that this lane releases from now on starts before this position.
 pub fn Lane.undecided_from(self) -> Int {

@@ -6,13 +6,13 @@ pub module
 must only panic explicitly
 
 import ./lane { Lane, has_stretch }
-import ./leftovers { Leftover, Leftovers }
+import ./leftovers { Leftover, Leftovers, leftover_of }
 import ./noise { has_noisy_start, starts_with_noise }
 import ./spans { Rank }
 import ./spring { Matcher, Stretch, fits, is_real }
 import ./warping { are_finite }
 
-part proofs/spotter
+part proofs/spotter, proofs/turns
 
 pub data Template {
   shape: List<F64>,
@@ -186,7 +186,8 @@ pub type Spotter {
   }
   claim every lane in @dropped {
     every stretch in lane.matcher.settled {
-      @leftovers.has(leftover_of(lane, stretch)) or is_decided(stretch, lane, @history, @templates)
+      @leftovers.has(leftover_of(lane.rank(), stretch))
+        or is_decided(stretch, lane, @history, @templates)
     }
   }
   claim every lane in @dropped {
@@ -214,6 +215,10 @@ pub type Spotter {
           }
         }
     }
+  }
+
+  claim every number: Int {
+    @leftovers.count(number) == 0 or was_removed(number, @removed_at)
   }
 
   // A leftover that `first_due` passes over had a reason to wait at its rivals' last turns.
@@ -341,8 +346,29 @@ pub fn Spotter.remove(edit self, number: Int) -> List<Match> fails BadNumber {
 
   // It keeps its lane for one more turn, in case its candidate overflows the backlog.
   @lanes[place].flush()
+  prove if (old self).is_at_rest() { @is_calm_around(place) }
   announced = @resolve()
+  prove every i in 0..@lanes.size { carries_on(@lanes[i], (old @lanes)[i], number) }
+  prove every found in announced { found.end <= @position and @has_marked_rightly(found) }
+  prove every i in 0..@lanes.size {
+    if i != place { identical(@lanes[i].matcher, (old @lanes)[i].matcher) }
+  }
+
   @retire(place)
+  prove every lane in @lanes {
+    any before in old @lanes {
+      before.template == lane.template and identical(before.matcher, lane.matcher)
+    }
+  }
+
+  // The template still counts toward these matches' deadlines, since they have all ended.
+  prove every found in announced {
+    if (old self).is_prompt() { @is_on_time(found) }
+  } by {
+    prove (old self).was_pending(found)
+    deadline_stays(found.template, found.end, @templates, old @removed_at, @removed_at)
+  }
+
   announced
 }
 
@@ -416,6 +442,7 @@ pub fn Spotter.flush(edit self) -> List<Match> {
   }
 
   announced = @resolve()
+  proof flushed_is_uncontested(self, Int.min_value())
   @flushed_at = proof_only(@flushed_at + [@position])
   announced
 }
@@ -423,7 +450,8 @@ pub fn Spotter.flush(edit self) -> List<Match> {
 fn Spotter.step(edit self, sample: F64) -> List<Match> {
   proved require sample.is_finite()
 
-  claim @has_announced(result, old self, [sample]) and @is_within_backlogs() and @is_prompt()
+  claim @has_announced(result, old self, [sample]) and @is_prompt()
+  claim if (old self).is_within_backlogs() { @is_within_backlogs() }
   claim every found in result { @has_marked_rightly(found) }
   claim @flushed_at == old @flushed_at and @removed_at == old @removed_at
   claim if (old self).breaks_only_when_told() { @breaks_only_when_told() }
@@ -446,17 +474,53 @@ fn Spotter.step(edit self, sample: F64) -> List<Match> {
 
 // Drops a removed template's lane, and keeps its waiting matches as leftovers.
 fn Spotter.retire(edit self, place: Int) {
-  proved require 0 <= place < @lanes.size
+  proved require 0 <= place < @lanes.size and @is_prompt()
+  proved require @lanes[place].matcher.undecided_from() == @position
+
+  spec retired = (old @lanes)[place]
+
+  claim @has_announced([], old self, []) and @flushed_at == old @flushed_at and @is_prompt()
+  claim identical(@lanes, (old @lanes).without(place))
+    and identical(@dropped, old @dropped + [retired])
+  claim @removed_at == (old @removed_at).with_item_at(retired.template, some(@position))
+  claim every leftover: Leftover {
+    if (old @leftovers).has(leftover) { @leftovers.has(leftover) }
+  }
+
+  claim if (old self).is_within_backlogs() { @is_within_backlogs() }
+  claim every found: Match {
+    if found.end <= @position and (old self).has_marked_rightly(found) {
+      @has_marked_rightly(found)
+    }
+  }
 
   lane = @lanes.remove(place)
   @removed_at = proof_only(@removed_at.with_item_at(lane.template, some(@position)))
   @dropped = proof_only(@dropped + [lane])
   @leftovers.add(lane.rank(), lane.into_waiting())
+
+  // Its leftovers hold back just what its lane did.
+  prove every stretch in retired.waiting.items() {
+    @leftovers.has(leftover_of(retired.rank(), stretch))
+  }
+
+  prove every end: Int {
+    every priority: Int {
+      if end <= @position {
+        @is_contested(end, priority) == (old self).is_contested(end, priority)
+      }
+    }
+  }
 }
 
 // Goes down the priorities, and returns the matches that no higher one has overlapped or still can.
 // Every lane has a turn, but a removed template only has one if its oldest match may be due.
 fn Spotter.resolve(edit self) -> List<Match> {
+  claim @follows(old self, result) and @is_prompt()
+  claim every lane in @lanes { lane.waiting.count() <= lane.backlog }
+  claim every found in result { @has_marked_rightly(found) and (old self).was_pending(found) }
+  claim @keeps_calm(old self, result)
+
   var announced = List<Match>(), index = 0
 
   // The lanes before index will announce nothing more that starts before this.
@@ -465,45 +529,115 @@ fn Spotter.resolve(edit self) -> List<Match> {
   // Nor will any template above this priority, removed or not, before contested_from.
   var priority = Int.max_value(), contested_from = @position
   loop {
+    invariant 0 <= index <= @lanes.size and @follows(old self, announced)
+    invariant @is_contested_from(contested_from, priority)
+    invariant @has_given_turns(index, priority, undecided_from)
+    invariant @is_prompt_above(priority)
+    invariant every found in announced {
+      priority_of(found, @templates) >= priority and @has_marked_rightly(found)
+    }
+
+    invariant every found in announced {
+      (old self).was_pending(found)
+        and every i in index..@lanes.size { @lanes[i].template != found.template }
+    }
+
+    invariant @keeps_calm(old self, announced)
+
     if @leftovers.first_due(contested_from) is some(due)
         and (index == @lanes.size or due.precedes(@lanes[index].rank())) {
       if due.priority < priority {
         // That lowers the bound, so it may not be due after all.
+        proof none_is_due_above(self, index, priority, undecided_from, contested_from, due.priority)
         priority = due.priority
         contested_from = @leftovers.undecided_from(priority, undecided_from)
       } else {
-        announced.push(@release_leftover(due))
+        proof higher_ones_end_later(self, priority, contested_from)
+        prove due.priority == priority
+        spec before = self
+        found = @release_leftover(due)
+        proof calm_carries_on(old self, before, self, announced, [found])
+        announced.push(found)
       }
 
       continue
     }
 
-    if index == @lanes.size { break }
+    if index == @lanes.size {
+      proof none_is_due_above(
+        self,
+        index,
+        priority,
+        undecided_from,
+        contested_from,
+        Int.min_value() - 1,
+      )
+      break
+    }
+
     if @lanes[index].priority < priority {
+      proof none_is_due_above(
+        self,
+        index,
+        priority,
+        undecided_from,
+        contested_from,
+        @lanes[index].priority,
+      )
       priority = @lanes[index].priority
       contested_from = @leftovers.undecided_from(priority, undecided_from)
     }
 
+    prove @is_contested_from(contested_from, priority)
+    prove @is_prompt_above(priority)
     if @lanes[index].waiting.count() > 0 {
-      announced.append(@release_from_lane(index, contested_from))
+      spec before = self
+      released = @release_from_lane(index, contested_from)
+      proof calm_carries_on(old self, before, self, announced, released)
+      announced.append(released)
     }
 
+    spec before_its_end = self
     @end_turn(index)
+    proof calm_carries_on(old self, before_its_end, self, announced, [])
     undecided_from = min(undecided_from, @lanes[index].cleared_to)
     index += 1
   }
 
+  prove @is_prompt()
   @leftovers.mark_checked(@position)
   announced
 }
 
 fn Spotter.release_from_lane(edit self, index: Int, contested_from: Int) -> List<Match> {
   proved require 0 <= index < @lanes.size
+  proved require @is_contested_from(contested_from, @lanes[index].priority)
+
+  spec before = (old @lanes)[index]
+
+  claim @follows(old self, result) and @only_differs_from(before.rank(), old self)
+  claim @has_nothing_due(@lanes[index])
+  claim every found in result {
+    found.template == before.template
+      and before.earliest_end() <= found.end
+      and @has_marked_rightly(found)
+  }
+
+  claim @keeps_calm(old self, result)
 
   priority = @lanes[index].priority
+  prove not @is_contested(contested_from, priority)
   released = @lanes[index].release(contested_from)
-  for found in released { silence_below(priority, found, edit @lanes, edit @leftovers) }
+  silence_below(priority, released, edit @lanes, edit @leftovers)
   @history = proof_only(@history + released)
+  prove every lane in @lanes {
+    lane.loses_nothing() and is_on_record(lane, @history, @templates)
+  }
+
+  proof record_accounts_for_all(@lanes, @history, @templates)
+  prove if (old self).has_nothing_due(before) { released.is_empty() and identical(self, old self) }
+  prove @only_differs_from(before.rank(), old self)
+  proof turn_keeps_calm(old self, self, before.rank(), released)
   released
 }
 
@@ -511,26 +645,97 @@ fn Spotter.release_from_lane(edit self, index: Int, contested_from: Int) -> List
 fn Spotter.end_turn(edit self, index: Int) {
   proved require 0 <= index < @lanes.size
 
+  claim @follows(old self, []) and @leftovers.has_same_as(old @leftovers)
+  claim @only_differs_from(@lanes[index].rank(), old self)
+  claim @keeps_calm(old self, [])
+  claim identical(@lanes[index].waiting, (old @lanes)[index].waiting)
+  claim @lanes[index].cleared_to == @lanes[index].undecided_from()
+
   before = @lanes[index].cleared_to
   @lanes[index].end_turn()
   if @lanes[index].cleared_to != before { @leftovers.recheck_after(before) }
+  prove if @lanes[index].cleared_to == before { identical(self, old self) }
+  proof turn_keeps_calm(old self, self, @lanes[index].rank(), [])
 }
 
 fn Spotter.release_leftover(edit self, rank: Rank) -> Match {
+  proved require any leftover: Leftover {
+    @leftovers.has(leftover)
+      and leftover.rank() == rank
+      and not @is_contested(leftover.found.end, rank.priority)
+  }
+
+  claim @follows(old self, [result]) and @only_differs_from(rank, old self)
+  claim (old @leftovers).has(Leftover { priority: rank.priority, found: result })
+  claim result.template == rank.template and not @is_contested(result.end, rank.priority)
+  claim @keeps_calm(old self, [result])
+
   found = @leftovers.release(rank)
-  silence_below(rank.priority, found, edit @lanes, edit @leftovers)
+  prove not (old self).is_contested(found.end, rank.priority)
+  silence_below(rank.priority, [found], edit @lanes, edit @leftovers)
   @history = proof_only(@history + [found])
+  prove every lane in @lanes {
+    lane.loses_nothing() and is_on_record(lane, @history, @templates)
+  }
+
+  proof record_accounts_for_all(@lanes, @history, @templates)
+  proof turn_keeps_calm(old self, self, rank, [found])
   found
 }
 
-// Has every template of a lower priority give up the matches that overlap this one.
-fn silence_below(priority: Int, found: Match, edit lanes: List<Lane>, edit leftovers: Leftovers) {
-  for index in reverse 0..lanes.size {
-    if lanes[index].priority >= priority { break }
-    lanes[index].yield_to(found)
+// Has every template of a lower priority give up the matches that overlap these.
+fn silence_below(
+  priority: Int,
+  rivals: [Match],
+  edit lanes: List<Lane>,
+  edit leftovers: Leftovers,
+) {
+  proved require are_ranked(lanes)
+  proved require every lane in lanes {
+    every rival in rivals { rival.start < rival.end <= lane.matcher.position }
   }
 
-  leftovers.yield_to(found, priority)
+  claim lanes.size == old lanes.size and every i in 0..lanes.size {
+    if (old lanes)[i].priority >= priority {
+      identical(lanes[i], (old lanes)[i])
+    } else {
+      has_yielded(lanes[i], (old lanes)[i], rivals)
+    }
+  }
+
+  claim have_yielded(leftovers, old leftovers, priority, rivals)
+  claim if rivals.is_empty() {
+    identical(lanes, old lanes) and identical(leftovers, old leftovers)
+  }
+
+  for at, rival in rivals {
+    invariant lanes.size == old lanes.size and every i in 0..lanes.size {
+      if (old lanes)[i].priority >= priority {
+        identical(lanes[i], (old lanes)[i])
+      } else {
+        has_yielded(lanes[i], (old lanes)[i], rivals[..at])
+      }
+    }
+
+    invariant if at == 0 {
+      identical(lanes, old lanes) and identical(leftovers, old leftovers)
+    }
+
+    invariant have_yielded(leftovers, old leftovers, priority, rivals[..at])
+
+    spec before = lanes
+    for index in reverse 0..lanes.size {
+      invariant every i in 0..index { identical(lanes[i], before[i]) }
+      invariant every i in index..lanes.size {
+        before[i].priority < priority and has_yielded(lanes[i], (old lanes)[i], rivals[..at + 1])
+      }
+
+      if lanes[index].priority >= priority { break }
+      lanes[index].yield_to(rival)
+    }
+
+    leftovers.yield_to(rival, priority)
+  }
 }
 
 fn first_not_finite(numbers: [F64]) -> Int? { numbers.find_where(number => not number.is_finite()) }
@@ -557,14 +762,6 @@ spec fn Spotter.has_announced(self, matches: [Match], before: Spotter, samples: 
 spec fn Spotter.is_within_backlogs(self) -> Bool {
   (every lane in @lanes { lane.waiting.count() <= lane.backlog })
     and every number, template in @templates { @leftovers.count(number) <= template.backlog }
-}
-
-spec fn leftover_of(lane: Lane, stretch: Stretch) -> Leftover {
-  Stretch { start, end, distance } = stretch
-  Leftover {
-    priority: lane.priority,
-    found: Match { template: lane.template, start, end, distance },
-  }
 }
 
 spec fn has_lane(lanes: [Lane], number: Int) -> Bool {

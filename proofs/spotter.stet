@@ -1,13 +1,17 @@
-// The lemmas behind the spotter's claims. All but the first are for the deadline.
+// The lemmas behind the claims on the spotter's public calls. All but the first are for the
+// deadline.
 
 part of spotter
 
-proof fn record_accounts_for_all(lane: Lane, history: [Match], templates: [Template]) {
-  require serves(lane, templates), lane.loses_nothing(), is_on_record(lane, history, templates)
+// With no alignment left, a waiting match could only wait for a higher one, and so on for ever.
+proof fn flushed_is_uncontested(spotter: Spotter, priority: Int) {
+  require spotter.is_prompt(), Int.min_value() <= priority <= Int.max_value()
+  require every lane in spotter.lanes { lane.matcher.undecided_from() == spotter.position }
+  decreases Int.max_value() - priority
 
-  claim every stretch in lane.matcher.settled {
-    has_stretch(lane.waiting.items(), stretch) or is_decided(stretch, lane, history, templates)
-  }
+  claim not spotter.is_contested(spotter.position, priority)
+
+  if priority < Int.max_value() { flushed_is_uncontested(spotter, priority + 1) }
 }
 
 // A candidate is only held by one of its template's alignments, and a settled match only waits for
@@ -17,57 +21,64 @@ proof fn prompt_is_never_overdue(spotter: Spotter) {
 
   if not spotter.is_prompt() { return }
   prove every end in 0..=spotter.position {
-    every lane in spotter.lanes { keeps_up(lane, end, spotter.templates, spotter.removed_at) }
+    every priority: Int { keeps_up(spotter, end, priority) }
   } by {
-    lanes_keep_up(spotter, end, spotter.lanes.size)
+    rivals_keep_up(spotter, end, Int.min_value())
   }
 }
 
 // Each template can lag those above it by one match, and the alignment that holds that match. One
 // that was removed before this end adds no lag, since all that it holds ended sooner still.
-proof fn lanes_keep_up(spotter: Spotter, end: Int, count: Int) {
-  require spotter.is_prompt(), 0 <= count <= spotter.lanes.size
-  decreases count
+proof fn rivals_keep_up(spotter: Spotter, end: Int, lowest: Int) {
+  require spotter.is_prompt(), 0 <= end <= spotter.position
+  require Int.min_value() <= lowest <= Int.max_value()
+  decreases Int.max_value() - lowest
 
-  claim every i in 0..count {
-    keeps_up(spotter.lanes[i], end, spotter.templates, spotter.removed_at)
+  claim every priority: Int {
+    if priority >= lowest { keeps_up(spotter, end, priority) }
   }
 
-  if count == 0 { return }
-  lanes_keep_up(spotter, end, count - 1)
-  lane = spotter.lanes[count - 1]
+  if lowest == Int.max_value() { return }
+  rivals_keep_up(spotter, end, lowest + 1)
   templates = spotter.templates
   removed_at = spotter.removed_at
-  if not are_bounded_above(lane.priority, end, templates, removed_at) { return }
-  prove every i, rival in spotter.lanes {
-    if rival.priority > lane.priority {
-      lag(rival, end) <= 2 * sum_above(lane.priority, end, templates, removed_at)
+  if not are_bounded_above(lowest, end, templates, removed_at) { return }
+  most = 2 * sum_above(lowest, end, templates, removed_at)
+  prove every rival in spotter.lanes {
+    if rival.priority > lowest {
+      spotter.position - max(rival.undecided_from(), end - 1) <= most
     }
   } by {
-    prove i < count - 1 and keeps_up(rival, end, templates, removed_at)
-    sum_grows(lane.priority, rival.template, end, templates, removed_at)
-  }
-
-  prove if lane.waiting.first() is some(oldest) {
-    ends_in_time(lane.template, oldest.end, removed_at)
-  }
-}
-
-spec fn keeps_up(lane: Lane, end: Int, templates: [Template], removed_at: [Int?]) -> Bool {
-  if not are_bounded_above(lane.priority, end, templates, removed_at) { return true }
-  higher = sum_above(lane.priority, end, templates, removed_at)
-  (if not ends_in_time(lane.template, end, removed_at) { lag(lane, end) <= 2 * higher })
-    and if lane.matcher.longest is some(longest) {
-      lag(lane, end) <= 2 * (higher + longest - 1)
-        and if lane.earliest_end() <= end {
-          lane.matcher.position < end + max(longest - 1, 2 * higher)
-        }
+    prove keeps_up(spotter, end, rival.priority)
+    prove are_bounded_above(rival.priority, end, templates, removed_at)
+    sum_grows(lowest, rival.template, end, templates, removed_at)
+    prove if rival.waiting.first() is some(oldest) {
+      spotter.is_contested(max(oldest.end, end), rival.priority)
     }
+  }
+
+  prove every rival: Leftover {
+    if spotter.leftovers.has(rival) and rival.priority > lowest {
+      spotter.position - max(rival.found.start, end - 1) <= most
+    }
+  } by {
+    prove keeps_up(spotter, end, rival.priority)
+    prove are_bounded_above(rival.priority, end, templates, removed_at)
+    sum_grows(lowest, rival.found.template, end, templates, removed_at)
+    prove spotter.is_contested(max(rival.found.end, end), rival.priority)
+  }
 }
 
-// How far back the lane is undecided, as far as it can matter to a match with this end.
-spec fn lag(lane: Lane, end: Int) -> Int {
-  lane.matcher.position - max(lane.undecided_from(), end - 1)
+// The rivals above this priority contest nothing for long, of what ends here or later.
+spec fn keeps_up(spotter: Spotter, end: Int, priority: Int) -> Bool {
+  if are_bounded_above(priority, end, spotter.templates, spotter.removed_at) {
+    every later in end..=spotter.position {
+      if spotter.is_contested(later, priority) {
+        spotter.position - later
+          < 2 * sum_above(priority, end, spotter.templates, spotter.removed_at)
+      }
+    }
+  }
 }
 
 // The templates above a priority include a rival, and all those above that rival.

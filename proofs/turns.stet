@@ -1,0 +1,248 @@
+// The terms and lemmas for `resolve`, which gives each template its turn to announce.
+
+part of spotter
+
+spec fn Spotter.has_nothing_due(self, lane: Lane) -> Bool {
+  @waits_with_cause(lane) and lane.waiting.count() <= lane.backlog
+}
+
+// A match of this priority is contested just if it ends after this position.
+spec fn Spotter.is_contested_from(self, from: Int, priority: Int) -> Bool {
+  0 <= from <= @position and every end: Int {
+    if end <= @position { @is_contested(end, priority) == (from < end) }
+  }
+}
+
+spec fn Spotter.is_prompt_above(self, priority: Int) -> Bool {
+  every leftover: Leftover {
+    if @leftovers.has(leftover) and leftover.priority > priority {
+      @is_contested(leftover.found.end, leftover.priority)
+    }
+  }
+}
+
+// The lanes before index are done, and the earliest that any of them is undecided is from.
+spec fn Spotter.has_given_turns(self, index: Int, priority: Int, from: Int) -> Bool {
+  0 <= index <= @lanes.size
+    and 0 <= from <= @position
+    and (every i in index..@lanes.size { @lanes[i].priority <= priority })
+    and (every i in 0..index {
+      @lanes[i].priority >= priority
+        and @has_nothing_due(@lanes[i])
+        and from <= @lanes[i].cleared_to == @lanes[i].undecided_from()
+    })
+    and (from == @position or any i in 0..index { @lanes[i].undecided_from() == from })
+}
+
+// This is a later state, which has only announced these matches and dropped some others.
+spec fn Spotter.follows(self, before: Spotter, matches: [Match]) -> Bool {
+  @has_announced(matches, before, [])
+    and @flushed_at == before.flushed_at
+    and @removed_at == before.removed_at
+    and identical(@dropped, before.dropped)
+    and @lanes.size == before.lanes.size
+    and (every i in 0..@lanes.size {
+      @lanes[i].rank() == before.lanes[i].rank()
+        and @lanes[i].earliest_end() >= before.lanes[i].earliest_end()
+        and identical(@lanes[i].matcher, before.lanes[i].matcher)
+    })
+    and (every number: Int { @leftovers.count(number) <= before.leftovers.count(number) })
+    and every leftover: Leftover {
+      if @leftovers.has(leftover) { before.leftovers.has(leftover) }
+    }
+}
+
+// Nothing has changed but for this template and those of a lower priority.
+spec fn Spotter.only_differs_from(self, rank: Rank, before: Spotter) -> Bool {
+  @lanes.size == before.lanes.size
+    and (every i in 0..@lanes.size {
+      if before.lanes[i].priority >= rank.priority and before.lanes[i].template != rank.template {
+        identical(@lanes[i], before.lanes[i])
+      }
+    })
+    and (every leftover: Leftover {
+      if leftover.priority >= rank.priority and leftover.found.template != rank.template {
+        @leftovers.has(leftover) == before.leftovers.has(leftover)
+      }
+    })
+    and every priority: Int {
+      every end: Int {
+        if priority >= rank.priority {
+          @is_contested(end, priority) == before.is_contested(end, priority)
+        }
+      }
+    }
+}
+
+// No other template of this lane's priority or above has anything to do in its turn.
+spec fn Spotter.is_calm_around(self, place: Int) -> Bool {
+  0 <= place < @lanes.size
+    and (every i, lane in @lanes {
+      if i != place and lane.priority >= @lanes[place].priority {
+        @has_nothing_due(lane) and lane.cleared_to == lane.undecided_from()
+      }
+    })
+    and every leftover: Leftover {
+      if @leftovers.has(leftover) and leftover.priority >= @lanes[place].priority {
+        @is_contested(leftover.found.end, leftover.priority)
+      }
+    }
+}
+
+// Where that was so before, it still is, and none of them has changed or has one of these matches.
+spec fn Spotter.keeps_calm(self, before: Spotter, matches: [Match]) -> Bool {
+  opaque
+  every place, lane in before.lanes {
+    if before.is_calm_around(place) {
+      @is_calm_around(place)
+        and @only_differs_from(lane.rank(), before)
+        and every found in matches {
+          found.template == lane.template or priority_of(found, @templates) < lane.priority
+        }
+    }
+  }
+}
+
+// The match was waiting or held, or ends after one of its template's that was.
+spec fn Spotter.was_pending(self, found: Match) -> Bool {
+  (any lane in @lanes {
+    lane.template == found.template and lane.earliest_end() <= found.end
+  }) or @leftovers.has(Leftover { priority: priority_of(found, @templates), found })
+}
+
+spec fn has_yielded(lane: Lane, before: Lane, rivals: [Match]) -> Bool {
+  lane.continues(before)
+    and identical(lane.matcher, before.matcher)
+    and lane.cleared_to == before.cleared_to
+    and identical(lane.rivals, before.rivals + rivals)
+    and identical(lane.released, before.released)
+    and (if before.loses_nothing() { lane.loses_nothing() })
+    and every rival in rivals { lane.avoids(rival) }
+}
+
+spec fn have_yielded(
+  leftovers: Leftovers,
+  before: Leftovers,
+  priority: Int,
+  rivals: [Match],
+) -> Bool {
+  leftovers.follows(before) and every leftover: Leftover {
+    leftovers.has(leftover)
+      == (before.has(leftover)
+        and not (leftover.priority < priority
+          and any rival in rivals { leftover.overlaps(rival.start, rival.end) }))
+  }
+}
+
+proof fn record_accounts_for_all(lanes: [Lane], history: [Match], templates: [Template]) {
+  require every lane in lanes {
+    serves(lane, templates) and lane.loses_nothing() and is_on_record(lane, history, templates)
+  }
+
+  claim every lane in lanes {
+    every stretch in lane.matcher.settled {
+      has_stretch(lane.waiting.items(), stretch) or is_decided(stretch, lane, history, templates)
+    }
+  }
+}
+
+// The leftovers that `first_due` passes over are all contested, once their rivals have had a turn.
+proof fn none_is_due_above(
+  spotter: Spotter,
+  index: Int,
+  priority: Int,
+  undecided_from: Int,
+  contested_from: Int,
+  next: Int,
+) {
+  require spotter.has_given_turns(index, priority, undecided_from)
+  require spotter.is_contested_from(contested_from, priority), spotter.is_prompt_above(priority)
+  require every i in index..spotter.lanes.size { spotter.lanes[i].priority <= next }
+  require every leftover: Leftover {
+    if spotter.leftovers.has(leftover)
+        and leftover.priority > next
+        and leftover.found.end <= contested_from {
+      any older: Leftover {
+        spotter.leftovers.has(older)
+          and older.priority == leftover.priority
+          and older.found.end <= min(leftover.found.end, spotter.leftovers.checked_to)
+      }
+    }
+  }
+
+  claim spotter.is_prompt_above(next)
+
+  prove every older: Leftover {
+    if spotter.leftovers.has(older)
+        and older.priority > next
+        and older.found.end <= spotter.leftovers.checked_to {
+      spotter.is_contested(older.found.end, older.priority)
+    }
+  }
+
+  prove every leftover: Leftover {
+    if spotter.leftovers.has(leftover) and leftover.found.end > contested_from {
+      spotter.is_contested(leftover.found.end, priority)
+    }
+  }
+}
+
+// So none of a priority that has been passed is ever due.
+proof fn higher_ones_end_later(spotter: Spotter, priority: Int, contested_from: Int) {
+  require Int.min_value() <= priority <= Int.max_value()
+  require spotter.is_contested_from(contested_from, priority), spotter.is_prompt_above(priority)
+
+  claim every leftover: Leftover {
+    if spotter.leftovers.has(leftover) and leftover.priority > priority {
+      leftover.found.end > contested_from
+    }
+  } by {
+    prove spotter.is_contested(leftover.found.end, leftover.priority)
+    prove spotter.is_contested(leftover.found.end, priority)
+  }
+}
+
+// A turn only changes the lower templates and its own, and that only if it has something to do.
+proof fn turn_keeps_calm(before: Spotter, after: Spotter, rank: Rank, matches: [Match]) {
+  require after.follows(before, matches), after.only_differs_from(rank, before)
+  require every found in matches { found.template == rank.template }
+  require before.templates.get(rank.template) is some(template)
+    and template.priority == rank.priority
+  require (identical(after, before) and matches.size == 0) or every place, lane in before.lanes {
+    if before.is_calm_around(place) { lane.rank() == rank or lane.priority > rank.priority }
+  }
+
+  claim after.keeps_calm(before, matches)
+
+  prove every place, lane in before.lanes {
+    if before.is_calm_around(place) { after.only_differs_from(lane.rank(), before) }
+  }
+
+  prove every place, lane in before.lanes {
+    if before.is_calm_around(place) { after.is_calm_around(place) }
+  } by {
+    prove after.only_differs_from(lane.rank(), before)
+  }
+}
+
+proof fn calm_carries_on(
+  first: Spotter,
+  second: Spotter,
+  third: Spotter,
+  earlier: [Match],
+  later: [Match],
+) {
+  require second.follows(first, earlier), second.keeps_calm(first, earlier)
+  require third.follows(second, later), third.keeps_calm(second, later)
+
+  claim third.keeps_calm(first, earlier + later)
+
+  prove every place, lane in first.lanes {
+    if first.is_calm_around(place) {
+      third.is_calm_around(place) and third.only_differs_from(lane.rank(), first)
+    }
+  } by {
+    prove second.is_calm_around(place) and second.only_differs_from(lane.rank(), first)
+    prove third.only_differs_from(second.lanes[place].rank(), second)
+  }
+}
