@@ -52,7 +52,7 @@ pub fn Leftovers.add(edit self, rank: Rank, take waiting: Queue) {
       }
   }
 
-  claim @checked_to == old @checked_to
+  claim @checked_to == old @checked_to and @size() == (old self).size() + (old waiting).items().size
 
   span = span_of(rank, waiting) else return
   @by_start.add(span)
@@ -107,6 +107,7 @@ pub fn Leftovers.release(edit self, rank: Rank) -> Match {
   spec released = Leftover { priority: rank.priority, found: result }
 
   claim result.template == rank.template and (old self).has(released) and @follows(old self)
+  claim @size() < (old self).size()
   claim every leftover: Leftover {
     @has(leftover) == ((old self).has(leftover) and not identical(leftover, released))
   }
@@ -120,6 +121,7 @@ pub fn Leftovers.release(edit self, rank: Rank) -> Match {
   Stretch { start, end, distance } =
     @by_template[rank.template].waiting.first() else panic("no queue here is empty")
   @drop_overlapping(rank.template, start, end)
+  prove @count(rank.template) < (old self).count(rank.template)
   Match { template: rank.template, start, end, distance }
 }
 
@@ -164,6 +166,15 @@ pub fn Leftovers.mark_checked(edit self, position: Int) {
 // Drops the template's matches that share a sample with start..end.
 fn Leftovers.drop_overlapping(edit self, template: Int, start: Int, end: Int) {
   claim @follows(old self)
+  claim if any leftover: Leftover {
+    (old self).has(leftover)
+      and leftover.found.template == template
+      and leftover.overlaps(start, end)
+  } {
+    @count(template) < (old self).count(template)
+  }
+
+  claim @size() - @count(template) == (old self).size() - (old self).count(template)
   claim every leftover: Leftover {
     @has(leftover)
       == ((old self).has(leftover)
@@ -238,8 +249,18 @@ pub spec fn Leftovers.count(self, template: Int) -> Int {
   if @by_template.get(template) is some(remains) { remains.waiting.items().size } else { 0 }
 }
 
+// And how many there are in all.
+pub spec fn Leftovers.size(self) -> Int {
+  opaque
+
+  claim result >= 0
+
+  @by_template.values().sum(remains => remains.waiting.items().size)
+}
+
 pub spec fn Leftovers.has_same_as(self, other: Leftovers) -> Bool {
-  (every leftover: Leftover { @has(leftover) == other.has(leftover) })
+  @size() == other.size()
+    and (every leftover: Leftover { @has(leftover) == other.has(leftover) })
     and every template: Int { @count(template) == other.count(template) }
 }
 
@@ -247,6 +268,7 @@ pub spec fn Leftovers.has_same_as(self, other: Leftovers) -> Bool {
 // held back by all the priorities that held it back before.
 pub spec fn Leftovers.follows(self, earlier: Leftovers) -> Bool {
   @checked_to <= earlier.checked_to
+    and @size() <= earlier.size()
     and (every template: Int { @count(template) <= earlier.count(template) })
     and every gone: Leftover {
       if earlier.has(gone) and gone.found.start < @checked_to {

@@ -516,6 +516,7 @@ fn Spotter.retire(edit self, place: Int) {
 // Goes down the priorities, and returns the matches that no higher one has overlapped or still can.
 // Every lane has a turn, but a removed template only has one if its oldest match may be due.
 fn Spotter.resolve(edit self) -> List<Match> {
+  claim terminates
   claim @follows(old self, result) and @is_prompt()
   claim every lane in @lanes { lane.waiting.count() <= lane.backlog }
   claim every found in result { @has_marked_rightly(found) and (old self).was_pending(found) }
@@ -543,6 +544,7 @@ fn Spotter.resolve(edit self) -> List<Match> {
     }
 
     invariant @keeps_calm(old self, announced)
+    decreases (@lanes.size - index, priority - Int.min_value(), @leftovers.size())
 
     if @leftovers.first_due(contested_from) is some(due)
         and (index == @lanes.size or due.precedes(@lanes[index].rank())) {
@@ -668,7 +670,7 @@ fn Spotter.release_leftover(edit self, rank: Rank) -> Match {
   claim @follows(old self, [result]) and @only_differs_from(rank, old self)
   claim (old @leftovers).has(Leftover { priority: rank.priority, found: result })
   claim result.template == rank.template and not @is_contested(result.end, rank.priority)
-  claim @keeps_calm(old self, [result])
+  claim @keeps_calm(old self, [result]) and @leftovers.size() < (old @leftovers).size()
 
   found = @leftovers.release(rank)
   prove not (old self).is_contested(found.end, rank.priority)

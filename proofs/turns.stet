@@ -40,6 +40,7 @@ spec fn Spotter.follows(self, before: Spotter, matches: [Match]) -> Bool {
     and @flushed_at == before.flushed_at
     and @removed_at == before.removed_at
     and identical(@dropped, before.dropped)
+    and @leftovers.size() <= before.leftovers.size()
     and @lanes.size == before.lanes.size
     and (every i in 0..@lanes.size {
       @lanes[i].rank() == before.lanes[i].rank()
