@@ -137,7 +137,6 @@ pub fn Leftovers.yield_to(edit self, rival: Match, priority: Int) {
   proof spans_stand_for_leftovers(self)
   spans = @by_end.overlapping_below(priority, rival.start, rival.end)
   for index, span in spans {
-    invariant @follows(old self)
     invariant every leftover: Leftover {
       @has(leftover)
         == ((old self).has(leftover)

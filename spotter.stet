@@ -346,13 +346,12 @@ pub fn Spotter.remove(edit self, number: Int) -> List<Match> fails BadNumber {
 
   // It keeps its lane for one more turn, in case its candidate overflows the backlog.
   @lanes[place].flush()
+
+  // Only the templates below it have lost a reason to wait.
   prove if (old self).is_at_rest() { @is_calm_around(place) }
   announced = @resolve()
   prove every i in 0..@lanes.size { carries_on(@lanes[i], (old @lanes)[i], number) }
   prove every found in announced { found.end <= @position and @has_marked_rightly(found) }
-  prove every i in 0..@lanes.size {
-    if i != place { identical(@lanes[i].matcher, (old @lanes)[i].matcher) }
-  }
 
   @retire(place)
   prove every lane in @lanes {
@@ -546,46 +545,22 @@ fn Spotter.resolve(edit self) -> List<Match> {
     invariant @keeps_calm(old self, announced)
     decreases (@lanes.size - index, priority - Int.min_value(), @leftovers.size())
 
+    proof nothing_due_is_passed_over(self, index, priority, undecided_from, contested_from)
     if @leftovers.first_due(contested_from) is some(due)
         and (index == @lanes.size or due.precedes(@lanes[index].rank())) {
       if due.priority < priority {
-        // That lowers the bound, so it may not be due after all.
-        proof none_is_due_above(self, index, priority, undecided_from, contested_from, due.priority)
+        // Its rivals may lower the bound, so ask again.
         priority = due.priority
         contested_from = @leftovers.undecided_from(priority, undecided_from)
       } else {
-        proof higher_ones_end_later(self, priority, contested_from)
-        prove due.priority == priority
-        spec before = self
-        found = @release_leftover(due)
-        proof calm_carries_on(old self, before, self, announced, [found])
-        announced.push(found)
+        announced.push(@release_leftover(due))
       }
 
       continue
     }
 
-    if index == @lanes.size {
-      proof none_is_due_above(
-        self,
-        index,
-        priority,
-        undecided_from,
-        contested_from,
-        Int.min_value() - 1,
-      )
-      break
-    }
-
+    if index == @lanes.size { break }
     if @lanes[index].priority < priority {
-      proof none_is_due_above(
-        self,
-        index,
-        priority,
-        undecided_from,
-        contested_from,
-        @lanes[index].priority,
-      )
       priority = @lanes[index].priority
       contested_from = @leftovers.undecided_from(priority, undecided_from)
     }
@@ -593,15 +568,10 @@ fn Spotter.resolve(edit self) -> List<Match> {
     prove @is_contested_from(contested_from, priority)
     prove @is_prompt_above(priority)
     if @lanes[index].waiting.count() > 0 {
-      spec before = self
-      released = @release_from_lane(index, contested_from)
-      proof calm_carries_on(old self, before, self, announced, released)
-      announced.append(released)
+      announced.append(@release_from_lane(index, contested_from))
     }
 
-    spec before_its_end = self
     @end_turn(index)
-    proof calm_carries_on(old self, before_its_end, self, announced, [])
     undecided_from = min(undecided_from, @lanes[index].cleared_to)
     index += 1
   }
@@ -639,7 +609,6 @@ fn Spotter.release_from_lane(edit self, index: Int, contested_from: Int) -> List
   proof record_accounts_for_all(@lanes, @history, @templates)
   prove if (old self).has_nothing_due(before) { released.is_empty() and identical(self, old self) }
   prove @only_differs_from(before.rank(), old self)
-  proof turn_keeps_calm(old self, self, before.rank(), released)
   released
 }
 
@@ -657,7 +626,6 @@ fn Spotter.end_turn(edit self, index: Int) {
   @lanes[index].end_turn()
   if @lanes[index].cleared_to != before { @leftovers.recheck_after(before) }
   prove if @lanes[index].cleared_to == before { identical(self, old self) }
-  proof turn_keeps_calm(old self, self, @lanes[index].rank(), [])
 }
 
 fn Spotter.release_leftover(edit self, rank: Rank) -> Match {
@@ -718,12 +686,6 @@ fn silence_below(
         has_yielded(lanes[i], (old lanes)[i], rivals[..at])
       }
     }
-
-    invariant if at == 0 {
-      identical(lanes, old lanes) and identical(leftovers, old leftovers)
-    }
-
-    invariant have_yielded(leftovers, old leftovers, priority, rivals[..at])
 
     spec before = lanes
     for index in reverse 0..lanes.size {

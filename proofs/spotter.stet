@@ -50,7 +50,6 @@ proof fn rivals_keep_up(spotter: Spotter, end: Int, lowest: Int) {
     }
   } by {
     prove keeps_up(spotter, end, rival.priority)
-    prove are_bounded_above(rival.priority, end, templates, removed_at)
     sum_grows(lowest, rival.template, end, templates, removed_at)
     prove if rival.waiting.first() is some(oldest) {
       spotter.is_contested(max(oldest.end, end), rival.priority)
@@ -62,8 +61,6 @@ proof fn rivals_keep_up(spotter: Spotter, end: Int, lowest: Int) {
       spotter.position - max(rival.found.start, end - 1) <= most
     }
   } by {
-    prove keeps_up(spotter, end, rival.priority)
-    prove are_bounded_above(rival.priority, end, templates, removed_at)
     sum_grows(lowest, rival.found.template, end, templates, removed_at)
     prove spotter.is_contested(max(rival.found.end, end), rival.priority)
   }

@@ -147,59 +147,34 @@ proof fn record_accounts_for_all(lanes: [Lane], history: [Match], templates: [Te
   }
 }
 
-// The leftovers that `first_due` passes over are all contested, once their rivals have had a turn.
-proof fn none_is_due_above(
+// `first_due` never goes back to a priority that's done, and the leftovers that it passes over are
+// all contested once their rivals have had a turn.
+proof fn nothing_due_is_passed_over(
   spotter: Spotter,
   index: Int,
   priority: Int,
   undecided_from: Int,
   contested_from: Int,
-  next: Int,
 ) {
   require spotter.has_given_turns(index, priority, undecided_from)
+  require Int.min_value() <= priority <= Int.max_value()
   require spotter.is_contested_from(contested_from, priority), spotter.is_prompt_above(priority)
-  require every i in index..spotter.lanes.size { spotter.lanes[i].priority <= next }
-  require every leftover: Leftover {
+
+  spec due = spotter.leftovers.first_due(contested_from)
+
+  claim if due is some(rank) { rank.priority <= priority }
+  claim every leftover: Leftover {
     if spotter.leftovers.has(leftover)
-        and leftover.priority > next
-        and leftover.found.end <= contested_from {
-      any older: Leftover {
-        spotter.leftovers.has(older)
-          and older.priority == leftover.priority
-          and older.found.end <= min(leftover.found.end, spotter.leftovers.checked_to)
-      }
-    }
-  }
-
-  claim spotter.is_prompt_above(next)
-
-  prove every older: Leftover {
-    if spotter.leftovers.has(older)
-        and older.priority > next
-        and older.found.end <= spotter.leftovers.checked_to {
-      spotter.is_contested(older.found.end, older.priority)
+        and (if due is some(rank) { leftover.priority > rank.priority })
+        and (if spotter.lanes.get(index) is some(lane) { leftover.priority > lane.priority }) {
+      spotter.is_contested(leftover.found.end, leftover.priority)
     }
   }
 
   prove every leftover: Leftover {
-    if spotter.leftovers.has(leftover) and leftover.found.end > contested_from {
-      spotter.is_contested(leftover.found.end, priority)
-    }
-  }
-}
-
-// So none of a priority that has been passed is ever due.
-proof fn higher_ones_end_later(spotter: Spotter, priority: Int, contested_from: Int) {
-  require Int.min_value() <= priority <= Int.max_value()
-  require spotter.is_contested_from(contested_from, priority), spotter.is_prompt_above(priority)
-
-  claim every leftover: Leftover {
     if spotter.leftovers.has(leftover) and leftover.priority > priority {
       leftover.found.end > contested_from
     }
-  } by {
-    prove spotter.is_contested(leftover.found.end, leftover.priority)
-    prove spotter.is_contested(leftover.found.end, priority)
   }
 }
 
@@ -216,10 +191,6 @@ proof fn turn_keeps_calm(before: Spotter, after: Spotter, rank: Rank, matches: [
   claim after.keeps_calm(before, matches)
 
   prove every place, lane in before.lanes {
-    if before.is_calm_around(place) { after.only_differs_from(lane.rank(), before) }
-  }
-
-  prove every place, lane in before.lanes {
     if before.is_calm_around(place) { after.is_calm_around(place) }
   } by {
     prove after.only_differs_from(lane.rank(), before)
@@ -233,6 +204,8 @@ proof fn calm_carries_on(
   earlier: [Match],
   later: [Match],
 ) {
+  about second.keeps_calm(first, earlier), third.keeps_calm(second, later)
+
   require second.follows(first, earlier), second.keeps_calm(first, earlier)
   require third.follows(second, later), third.keeps_calm(second, later)
 
@@ -244,6 +217,5 @@ proof fn calm_carries_on(
     }
   } by {
     prove second.is_calm_around(place) and second.only_differs_from(lane.rank(), first)
-    prove third.only_differs_from(second.lanes[place].rank(), second)
   }
 }
