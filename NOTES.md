@@ -2,7 +2,7 @@
 
 ## Open questions about the spec
 1. **Is a tenth measured in F64 (rule 21)?** The ticket doesn't say, and decimal readings aren't exact. Ten times the run's spread is compared with the step in F64, so rounding can decide a run that's at just a tenth on paper: the start of [0.1, 0, 1] is noisy, and that of [0.07, 0, 0.7] isn't.
-2. **May a call look at a removed template that it comes close to deciding (rule 22)?** There are two such cases, and each takes a lookup for every template concerned. One is a call that announces a higher match between two of the template's waiting ones. Ruling that out would mean going through its matches at its removal, against rule 13. The other is a call in which a rival lets go of its oldest match's samples, while a removed template still holds them.
+2. **May rule 22 have two narrow exceptions?** In each, a call takes one lookup for each removed template concerned, though their matches go on waiting. One is a call that announces a higher match *between* two waiting matches of the same removed template. To avoid that, a removal would have to go through all its matches, against rule 13. The other is the one call in which a rival lets go of a removed template's match, while a higher removed template still holds it back.
 
 ## Rules that must always hold
 1. Two matches for one template never overlap.
@@ -30,7 +30,7 @@
 19. A number never stands for two templates.
 20. Removing a template changes nothing that the others of the same or higher priority announce, or when they do.
 21. A shape is refused as noisy just when its `shortest` is above 1, it has a noisy end as README.md defines that, and there's no other reason to refuse the template.
-22. Removed templates don't slow a call that leaves their matches waiting.
+22. Removed templates don't slow a call that leaves their matches waiting, apart from open question 2.
 23. A removed template's contested matches go on waiting, so a later call may return a match with its number.
 24. A removed template counts toward the deadlines (rule 16) of just the matches that had ended by its removal.
 

@@ -40,7 +40,7 @@ A `Match` has its `template`'s number, a `start`, an `end`, a `distance` and `is
 - **`limit`** is the greatest distance that counts as a match. The distance is the sum of the squared differences between samples and the points that they're aligned with. It isn't normalized, so offset and scale matter, and so does speed. A slow copy adds up the noise of more samples. **A quick copy can cost far more,** since every point has to be aligned with some sample, even a point that the copy skipped. The bump above at twice its speed, 1, 5, 1, costs 8 and is missed, while the slow, noisy one costs 0.25.
 - **To choose a limit,** try a generous one on recordings of both your quickest and your slowest cycles, and put it comfortably above the greatest of their distances. If that lets in things that you don't want, give the quick cycles a template of their own, cut from a quick recording.
 - **`shape`** can stretch or shrink by any amount, within the limit and any lengths that you set, so a flat one matches a single sample. A match leaves out most of a flat lead-in or tail.
-- **If it has a `shortest` or a `longest`, keep exactly one idle point at each end of the shape.** That point makes a match begin and end at rest, so the lengths measure the whole cycle. More would only add noise, which can pad a spike, and may be refused (see below). It's also the way to start with any other template whose cycles have pauses between them.
+- **If it has a `shortest` or a `longest`, keep exactly one idle point at each end of the shape.** That point makes a match begin and end at rest, so the lengths measure the whole cycle. More would only add noise, which can pad a spike, and may be refused (see below). Cut any other shape that way too, if its cycles have pauses between them.
 - **Trim further only for cycles that come back to back, in a template with no lengths.** Take off the idle points and a few more. Otherwise neighboring cycles can want the same samples, and some go unannounced, with no warning. On a noisy sine wave with no pauses, a template of one whole turn misses about half of the turns, and a trimmed one finds them all. If each cycle is closer than the one before, all but the last can be lost.
 - **The risk is that a trimmed shape fits part of something longer,** which the lengths then can't rule out. Trimmed from `[0, 1.5, 2.1, 2, 1.5, 0]` to `[1.5, 2.1, 2, 1.5]`, a kettle with a `longest` of 60 matches parts of a heater run of 500 samples, and those silence a heater of lower priority. A shape that's trimmed until it's flat fits single samples.
 - **A pause doesn't always keep two cycles apart.** If the stream rests at or near a level that's inside the shape, an alignment can stretch across the whole pause. The first cycle is then held for that long, and one of the two can be lost, or both, to a false match that spans the pause. That's a limit of keeping one column. If cutting the shape as above doesn't help, set a `longest` that's shorter than the pauses, or call `flush` when you know that the device is idle.
@@ -77,7 +77,7 @@ So a settled match waits while a template of higher priority is partway through 
 
 **A later call can still return a match with the removed number,** so keep whatever you look up by that number. The template's settled matches compete as usual, and wait while a higher template is partway through their samples. None includes a sample that was fed after the removal, and none comes after the next flush. If the candidate overflows the backlog, the removal pushes out the oldest match as early.
 
-A removed template keeps the memory for its waiting matches until they're decided, but doesn't slow the calls that leave them waiting. A call only looks it up if a rival has let go of its oldest match's samples, or has announced a match among its own. So behind a rival that has stalled, removed templates add up in memory alone, until a `longest` on the rival or a flush clears them. A removed template counts toward the deadlines of the matches that had ended by its removal, and no others.
+A removed template keeps about 600 bytes, and more for a long backlog, until its matches are decided. So behind a rival that has stalled, removed templates add up in memory until the rival finishes, reaches its `longest`, or is flushed or removed. They don't slow the calls that leave their matches waiting, with two narrow exceptions that NOTES.md gives. A removed template counts toward the deadlines of the matches that had ended by its removal, and no others.
 
 ## What's proved
 These hold for any stream, any shapes and any number of templates. A *stretch* is a run of consecutive samples, and an *alignment* pairs them with the shape's points, in order.
@@ -125,15 +125,15 @@ Clear view or not, a candidate is only ever lost to a closer one that overlaps i
 - A shape is refused as noisy just when nothing else is wrong with the template, `shortest` is above 1 and an end has such a run, and the start is named first. The arithmetic that compares a run with a tenth of its step is only tested.
 - No index or count goes out of range, short of 2^63 samples or registrations. A distance can overflow to infinity, and then only an infinite limit accepts it.
 
-The claims about stretches are in spring.stet, in the terms that warping.stet defines. Those in spotter.stet carry them to the public calls.
+The claims about stretches are in spring.stet, in the terms that warping.stet defines. Those in spotter.stet carry them to the public calls, and cover the waiting matches of removed templates too, which leftovers.stet holds.
 
 ## What's only tested
 - **What becomes of a stretch that starts before the previous match was settled** (rules 8 and 9 in NOTES.md), and **which of two equally close stretches wins,** rounding aside. Both are compared with the textbook distance of every stretch of small streams, with and without a `longest`. The steps of SPRING's update are each proved to drop only the alignments that they should. That nothing else drops one of these early alignments is only tested.
 - **The order of one call's matches across templates,** and that the rival which a match waits for really wants one of its samples. Each call's answer is compared with a plain spotter's, with a dozen templates or more, and with shapes of up to 149 points.
 - **That a removal changes nothing that the others of the same or higher priority announce later, or when.** Random runs are compared, call by call, with the same runs without that removal.
-- **That a large backlog stays fast,** with streams of 200,000 samples behind a stalled rival, and **that removed templates slow no call,** with up to 100,000 of them waiting, in any order of priority.
+- **That a large backlog stays fast,** with streams of 200,000 samples behind a stalled rival, and **that removed templates don't slow the calls,** with 100,000 of them waiting at one priority, and 60,000 in any order of priority.
 - **That a run is compared rightly with a tenth of its step,** on every shape of up to five points at seven levels, scaled from the least F64 to near the greatest.
 - **That one idle point at each end tells kettles, spikes and heaters apart,** on drawn recordings with noise in both the shapes and the stream.
 - **What a refusal says,** and that noisy waves are found with a limit that's chosen as above, by examples whose shapes have no noise.
 
-The bytes of memory that it takes were only measured by hand. bench/main.stet times long streams. A sample took about 5 ns for each template point that's partway through a match, and 15 ns for a template that the stream looks nothing like. Each match that's announced also takes a few nanoseconds for every template of lower priority.
+The bytes of memory that it takes were only measured by hand. bench/main.stet times long streams. A sample took about 5 ns for each template point that's partway through a match, and 15 ns for a template that the stream looks nothing like. Each match that's announced also takes a few nanoseconds for every template of lower priority that hasn't been removed. A round of registering a template, feeding it a match that has to wait, and removing it took about 2 microseconds, with up to a million of them waiting.
