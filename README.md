@@ -65,7 +65,7 @@ The lengths have four limits:
 ## What "settled" means
 A template holds its best match so far, its *candidate*, while an alignment that overlaps it is still cheaper. Once none is, the match is settled. Of the stretches that began after the template's previous match was settled, none that had already ended is closer. A closer one that overlaps it may finish then or later, but only if it does as well without this match's samples. So with the shape `[4, 3]`, limit 4 and the samples 4, 4, 3, you get 0..1 at distance 1 and then 1..3 at distance 0, and not 0..3.
 
-A stretch that began before the previous match was settled has a weaker promise. It can be missed, or be reported with more than its best distance. With a `longest`, these promises leave out a stretch that's too long or may be hidden, as above, and a match that's discarded as too short counts as settled. Rules 5, 8, 9 and 17 in NOTES.md have the exact terms.
+A stretch that began before the previous match was settled has a weaker promise. It can be missed, or be reported with more than its best distance. With a `longest`, these promises leave out a stretch that's too long or may be hidden, as above, and a match that's discarded as too short counts as settled. Rules 5, 7, 8 and 9 in NOTES.md have the exact terms.
 
 ## Priorities
 Give a template a `priority`, which is 0 by default. A match is dropped if it shares a sample with an announced match of higher priority. Templates of equal priority don't compete.

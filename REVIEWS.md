@@ -23,7 +23,7 @@ These follow the rules, and README.md or NOTES.md names each gap. But each can h
 3. **A real cycle can lose to a neighbor that shares one sample.** With shape `[0, 10, 0]` and limit 30, the five cycles in 0, 15, 0, 14, 0, 13, 0, 12, 0, 11, 0 give one match. If the neighbor is too short, there's none: shape `[0, 5, 0]`, limit 5 and `shortest` 4, on 0, 4, 4, 4, 1, 5, 0.
 4. **A match can report more than its best distance.** With shape `[3, 2, 2, 3]` and limit 25, the samples 3, 1, 1, 0 give 2..4 at 21, where its best is 15. About 1 in 500 of the small streams' matches did so.
 5. **A match can wait for ever.** Under a higher `[0, 5, 0, 9]` with no `longest`, feed 0, 5 and then only 0s. A lower `[5]`'s match was still waiting after a million samples, since one match never fills the backlog.
-6. **Removed templates pile up behind a stalled rival** (open question 1). Rounds of register, feed and remove took 2.5 s for 10,000, 14 s for 20,000 and over 100 s for 40,000, with about 400 bytes kept for each.
+6. **Removed templates pile up behind a stalled rival**. Rounds of register, feed and remove took 2.5 s for 10,000, 14 s for 20,000 and over 100 s for 40,000, with about 400 bytes kept for each.
 
 ## 2027-01-07, at e2ffc86
 A second review of the same code, looking where the first didn't. I found two small bugs, and the first may only need README.md's words to change. Gap 7 below can do more harm than either.
@@ -56,4 +56,4 @@ As before, these follow the rules and can hurt with no warning. The numbers carr
    - With shapes of 1.5, twenty 2s and 1.5, limit 1, and noise of 0.02 on shape and stream, 1,000 heater runs gave 4,659 kettles and no heater. With limit 0.3, they gave 1,528 kettles and 49 heaters. With limit 1 and one idle point left at each end, they gave no kettle and all 1,000 heaters.
    - Trimming "a few more points" off the kettle in tests/noisy.tests leaves it flat. It then found none of 100 kettles with those lengths, and 1,072 matches without them.
 8. **A pause needn't rest "exactly" at a level,** as README.md has it, to cost both cycles. With noise of 0.02 on gap 1's stream, the false match came in all 200 runs at each of 100, 1,000 and 2,000 idle samples. At 5,000 it never did.
-9. **A too-long stretch can cost another template its match, by making a third one early.** Register `[2]` at priority 2, `[1, 2]` at priority 1 with `backlog` 0, and `[1]` at priority 0, all with limit 0. The samples 0, 1, 2, 1.5, 1.5, 1.5, 9 give the first's 2..3 and the third's 1..2. Now add `[0, 1.5, 9]` at priority 3, with limit 1 and `longest` 5. It announces nothing, but the second's 1..3 comes early and the third's match is lost. Rule 15 only covers silencing directly.
+9. **A too-long stretch can cost another template its match, by making a third one early.** Register `[2]` at priority 2, `[1, 2]` at priority 1 with `backlog` 0, and `[1]` at priority 0, all with limit 0. The samples 0, 1, 2, 1.5, 1.5, 1.5, 9 give the first's 2..3 and the third's 1..2. Now add `[0, 1.5, 9]` at priority 3, with limit 1 and `longest` 5. It announces nothing, but the second's 1..3 comes early and the third's match is lost. Rule 6 only covers silencing directly.

@@ -157,7 +157,7 @@ pub type Spotter {
     every gap in @flushed_at { gap <= lane.undecided_from() }
   }
 
-  // Rule 18 in NOTES.md. No match ends after its template was removed.
+  // Rule 10 in NOTES.md. No match ends after its template was removed.
   claim @removed_at.size == @templates.size
   claim every removal in @removed_at {
     if removal is some(at) { at <= @position }
@@ -165,7 +165,7 @@ pub type Spotter {
   claim every found in @history { ends_in_time(found.template, found.end, @removed_at) }
   claim every lane in @lanes { not was_removed(lane.template, @removed_at) }
 
-  // Rule 19. A number keeps its template, and a removal is final.
+  // Rule 16. A number keeps its template, and a removal is final.
   claim every pub method {
     every number in 0..old @templates.size {
       identical(@templates.get(number), (old @templates).get(number))
@@ -313,7 +313,7 @@ pub fn Spotter.remove(edit self, number: Int) -> List<Match> fails BadNumber {
     }
   }
 
-  // Rule 20 in NOTES.md, as far as this call goes. Its peers and those above it are left alone.
+  // Rule 17 in NOTES.md, as far as this call goes. Its peers and those above it are left alone.
   claim if succeeds and (old self).is_at_rest() {
     (every found in result {
       found.template == number or priority_of(found, @templates) < @templates[number].priority
@@ -379,7 +379,7 @@ pub fn Spotter.feed(edit self, sample: F64) -> List<Match> fails BadSample {
     every found in result { @has_marked_rightly(found) }
   }
 
-  // Rule 16 in NOTES.md. Every spotter is prompt, by the claims on `new` and on the type.
+  // Rule 15 in NOTES.md. Every spotter is prompt, by the claims on `new` and on the type.
   claim if succeeds and (old self).is_prompt() {
     @has_nothing_overdue() and every found in result { @is_on_time(found) }
   }

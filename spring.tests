@@ -90,7 +90,7 @@ fn distances_of(shape: [F64], stream: [F64]) -> Distances {
   }))
 }
 
-// Rule 17 in NOTES.md: it isn't too long, and no too-long stretch with the same end is closer.
+// Rule 7 in NOTES.md: it isn't too long, and no too-long stretch with the same end is closer.
 // These tests' samples are whole numbers, so nothing is rounded.
 fn is_in_view(start: Int, end: Int, distances: Distances, longest: Int?) -> Bool {
   most = longest else return true

@@ -45,7 +45,7 @@ pub spec fn are_finite(numbers: [F64]) -> Bool {
   every number in numbers { number.is_finite() }
 }
 
-// Rule 17 in NOTES.md, for the stretch from start to the stream's end: it isn't too long, and nor
+// Rule 7 in NOTES.md, for the stretch from start to the stream's end: it isn't too long, and nor
 // is any with the same end that's closer.
 pub spec fn is_in_sight(stream: [F64], shape: [F64], start: Int, longest: Int?) -> Bool {
   if longest is some(most) { stream.size - earliest_closer(stream, shape, start) <= most }

@@ -150,7 +150,7 @@ test "the random runs have plenty of announced, dropped and early matches" {
   expect announced.count(found => found.is_early) > 20
 }
 
-// Rules 18 and 20 in NOTES.md. Each removal is compared with a run that lacks just that one.
+// Rules 10 and 17 in NOTES.md. Each removal is compared with a run that lacks just that one.
 test "a removal ends its own matches, and changes none of the same or higher priority" (seed: u32) {
   events =
     with_removals(random_events(seed, backlog: each(1, 64), has_lengths: seed % 2 == 0), seed)

@@ -1,4 +1,4 @@
-// Rules 14 and 16 in NOTES.md, checked from the outside, with no model of how a spotter works.
+// Rules 14 and 15 in NOTES.md, checked from the outside, with no model of how a spotter works.
 
 import random
 import spotter { Match, Spotter, Template }

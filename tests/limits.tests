@@ -1,4 +1,4 @@
-// Examples of the limits that the owner has accepted in NOTES.md, and README.md's ways around them.
+// Examples of the limits of the method, and the ways around them that README.md gives.
 
 import spotter { BadSample, Match, Spotter, Template }
 

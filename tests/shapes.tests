@@ -83,7 +83,7 @@ test "every other refusal comes first" {
   expect refusal([1.0, 0.0, F64.infinity()]) == :point_not_finite(2)
 }
 
-// The rule in NOTES.md, in whole numbers.
+// Rule 18 in NOTES.md, in whole numbers.
 fn is_noisy_from_the_start(points: [Int]) -> Bool {
   for size in 2..points.size {
     sorted = points[..size].sorted()
