@@ -1,3 +1,5 @@
+import ./tests/helpers { match_of }
+
 const high = Rank { priority: 1, template: 1 }
 const low = Rank { priority: 0, template: 0 }
 
@@ -5,10 +7,6 @@ fn queue_of(spans: [(Int, Int)]) -> Queue {
   var queue = Queue.new()
   for (start, end) in spans { queue.push(Stretch { start, end, distance: 0.0 }) }
   queue
-}
-
-fn exact(template: Int, start: Int, end: Int) -> Match {
-  Match { template, start, end, distance: 0.0 }
 }
 
 fn two_templates() -> Leftovers {
@@ -22,7 +20,7 @@ test "of the templates whose oldest match has ended, the first in rank is due" {
   var leftovers = two_templates()
   expect leftovers.first_due(2) is none
   expect leftovers.first_due(5) == low and leftovers.first_due(6) == high
-  expect leftovers.release(low) == exact(0, 1, 3) and leftovers.first_due(5) is none
+  expect leftovers.release(low) == match_of(0, 1, 3) and leftovers.first_due(5) is none
 }
 
 test "none is due again until something that started before its end has gone" {
@@ -42,16 +40,16 @@ test "only a higher priority holds a match back" {
 
 test "a rival's match drops just the lower ones that it overlaps" {
   var leftovers = two_templates()
-  leftovers.yield_to(exact(7, 3, 8), priority: 1)
+  leftovers.yield_to(match_of(7, 3, 8), priority: 1)
   expect [high, low, low].map(rank => leftovers.release(rank))
-    == [exact(1, 4, 6), exact(0, 1, 3), exact(0, 8, 9)]
+    == [match_of(1, 4, 6), match_of(0, 1, 3), match_of(0, 8, 9)]
 }
 
 test "a template with no match left is forgotten" {
   var leftovers = two_templates()
   leftovers.add(Rank { priority: 0, template: 2 }, Queue.new())
   _ = leftovers.release(high)
-  leftovers.yield_to(exact(7, 0, 9), priority: 1)
+  leftovers.yield_to(match_of(7, 0, 9), priority: 1)
   expect leftovers.by_template.is_empty() and leftovers.undecided_from(-1, 9) == 9
   expect leftovers.first_due(9) is none
 }

@@ -1,22 +1,6 @@
+import ./tests/helpers { exactly, feed_singly, five, floats, match_of, staller, steady, watching }
+
 const nan = 0.0 / 0.0
-
-fn watching(templates: [Template]) -> Spotter {
-  var spotter = Spotter.new()
-  for template in templates { _ = spotter.register(template) }
-  spotter
-}
-
-fn exactly(shape: [F64], priority: Int = 0) -> Template { Template { shape, limit: 0.0, priority } }
-
-fn exact_match(template: Int, start: Int, end: Int) -> Match {
-  Match { template, start, end, distance: 0.0 }
-}
-
-fn Spotter.feed_singly(edit self, samples: [F64]) -> List<Match> {
-  var announced = List<Match>()
-  for sample in samples { announced.append(@feed(sample)) }
-  announced
-}
 
 test "each match has its template's number" {
   var spotter = Spotter.new()
@@ -24,29 +8,29 @@ test "each match has its template's number" {
   fall = spotter.register(exactly([3.0, 2.0, 1.0]))
   expect rise == 0 and fall == 1
 
-  found = spotter.feed_singly([1.0, 2.0, 2.0, 3.0, 2.0, 1.0])
-  expect found == [exact_match(rise, 0, 4), exact_match(fall, 3, 6)]
+  found = feed_singly(edit spotter, [1.0, 2.0, 2.0, 3.0, 2.0, 1.0])
+  expect found == [match_of(rise, 0, 4), match_of(fall, 3, 6)]
   expect spotter.position == 6
 }
 
 test "a template that's registered late sees only what follows" {
   var spotter = Spotter.new()
-  expect spotter.feed_singly([1.0, 2.0, 1.0]).is_empty()
+  expect feed_singly(edit spotter, [1.0, 2.0, 1.0]).is_empty()
   rise = spotter.register(exactly([1.0, 2.0]))
-  expect spotter.feed_singly([2.0, 1.0, 2.0]) == [exact_match(rise, 4, 6)]
+  expect feed_singly(edit spotter, [2.0, 1.0, 2.0]) == [match_of(rise, 4, 6)]
 }
 
 test "a flush announces what was held, once" {
   var spotter = watching([Template { shape: [0.0, 2.0], limit: 4.0 }])
   expect spotter.feed(0.0).is_empty()
-  expect spotter.flush() == [Match { template: 0, start: 0, end: 1, distance: 4.0 }]
+  expect spotter.flush() == [match_of(0, 0, 1, distance: 4.0)]
   expect spotter.flush().is_empty()
 }
 
 test "no match spans a flush" {
   var spotter = watching([exactly([1.0, 2.0])])
   expect spotter.feed(1.0).is_empty() and spotter.flush().is_empty()
-  expect spotter.feed_singly([2.0, 1.0, 2.0]) == [exact_match(0, 2, 4)]
+  expect feed_singly(edit spotter, [2.0, 1.0, 2.0]) == [match_of(0, 2, 4)]
 }
 
 test "a bad template is refused, and uses up no number" {
@@ -67,7 +51,7 @@ test "a bad sample is refused, and doesn't disturb a match in progress" {
   var spotter = watching([exactly([1.0, 2.0])])
   expect spotter.feed(1.0).is_empty()
   expect spotter.feed(each(nan, F64.infinity(), -F64.infinity())) fails BadSample { position: 1 }
-  expect spotter.feed(2.0) == [exact_match(0, 0, 2)]
+  expect spotter.feed(2.0) == [match_of(0, 0, 2)]
 }
 
 test "a refusal says what was wrong" {
@@ -82,7 +66,7 @@ test "a batch with a bad sample is refused whole" {
   var spotter = watching([exactly([1.0, 2.0])])
   expect spotter.feed_all([1.0]).is_empty()
   expect spotter.feed_all([2.0, 1.0, nan, nan]) fails BadSample { position: 3 }
-  expect spotter.feed_all([2.0]) == [exact_match(0, 0, 2)]
+  expect spotter.feed_all([2.0]) == [match_of(0, 0, 2)]
 }
 
 const pulse = [1.0, 2.0]
@@ -90,46 +74,44 @@ const cycle = [0.0, 1.0, 2.0, 1.0, 2.0, 3.0]
 
 test "a match of higher priority silences those inside it, though they settle first" {
   var spotter = watching([exactly(pulse), exactly(cycle, priority: 1)])
-  expect spotter.feed_all(cycle) == [exact_match(1, 0, 6)]
-  expect spotter.feed_all(pulse) == [exact_match(0, 6, 8)]
+  expect spotter.feed_all(cycle) == [match_of(1, 0, 6)]
+  expect spotter.feed_all(pulse) == [match_of(0, 6, 8)]
 }
 
 test "a match of higher priority silences one around it" {
   var spotter = watching([exactly(pulse, priority: 1), exactly(cycle)])
-  expect spotter.feed_all(cycle) == [exact_match(0, 1, 3), exact_match(0, 3, 5)]
+  expect spotter.feed_all(cycle) == [match_of(0, 1, 3), match_of(0, 3, 5)]
   expect spotter.flush().is_empty()
 }
 
 test "templates of equal priority don't compete" {
   var spotter = watching([exactly(pulse), exactly(cycle)])
-  expect spotter.feed_all(cycle)
-    == [exact_match(0, 1, 3), exact_match(0, 3, 5), exact_match(1, 0, 6)]
+  expect spotter.feed_all(cycle) == [match_of(0, 1, 3), match_of(0, 3, 5), match_of(1, 0, 6)]
 }
 
 test "one sample's matches of equal priority come in the order of registration" {
   var spotter = watching([exactly([2.0]), exactly([9.0], priority: 1), exactly(pulse)])
-  expect spotter.feed_all(pulse) == [exact_match(0, 1, 2), exact_match(2, 0, 2)]
+  expect spotter.feed_all(pulse) == [match_of(0, 1, 2), match_of(2, 0, 2)]
 }
 
 test "waiting matches are announced as soon as their rival falls through" {
   var spotter = watching([exactly(pulse, Int.min_value()), exactly(cycle, Int.max_value())])
   expect spotter.feed_all(cycle[..5]).is_empty()
   found = if each(true, false) { spotter.feed(9.0) } else { spotter.flush() }
-  expect found == [exact_match(0, 1, 3), exact_match(0, 3, 5)]
+  expect found == [match_of(0, 1, 3), match_of(0, 3, 5)]
 }
 
 test "a match that was dropped silences nothing" {
   var spotter = watching([exactly([1.0, 2.0], 1), exactly([2.0, 3.0], 2), exactly([3.0, 4.0], 3)])
-  expect spotter.feed_all([1.0, 2.0, 3.0, 4.0]) == [exact_match(2, 2, 4), exact_match(0, 0, 2)]
+  expect spotter.feed_all([1.0, 2.0, 3.0, 4.0]) == [match_of(2, 2, 4), match_of(0, 0, 2)]
 }
 
 test "a rival that stalls for a long time costs no memory, and no match is lost" {
-  var spotter = watching([exactly([0.0, 5.0, 9.0], priority: 1), exactly([5.0])])
+  var spotter = watching([staller, five])
   expect spotter.feed(0.0).is_empty()
-  early = spotter.feed_all(List.filled(1000, 5.0))
-  expect early
-    == List.filled_by(1000 - 64, i => Match { ..exact_match(1, i + 1, i + 2), is_early: true })
-  expect spotter.feed(9.0) == [exact_match(0, 0, 1002)]
+  early = spotter.feed_all(steady(1000, 5.0))
+  expect early == List.filled_by(1000 - 64, i => match_of(1, i + 1, i + 2, is_early: true))
+  expect spotter.feed(9.0) == [match_of(0, 0, 1002)]
   expect spotter.flush().is_empty()
 }
 
@@ -146,8 +128,6 @@ type Sketches = List<Sketch> where it.size <= 5
 type Batch = List<Level> where it.size <= 12
 type Batches = List<Batch> where it.size <= 12
 
-fn floats(levels: [Level]) -> List<F64> { levels.map(level => F64(level)) }
-
 fn Sketch.template(self) -> Template {
   Template { shape: floats(@shape), limit: F64(@limit), priority: @priority, backlog: @backlog }
 }
@@ -159,7 +139,7 @@ test "batches give the same announcements as single samples" (
   templates = sketches.map(sketch => sketch.template())
   var batched = watching(templates), single = watching(templates)
   for batch in batches {
-    expect batched.feed_all(floats(batch)) == single.feed_singly(floats(batch))
+    expect batched.feed_all(floats(batch)) == feed_singly(edit single, floats(batch))
     expect batched.position == single.position
   }
 
@@ -185,7 +165,8 @@ test "the same samples taken give the same announcements, whatever was refused i
   var troubled = watching(templates), single = watching(templates)
   for call in calls {
     match call {
-      :batch(batch) => expect troubled.feed_all(floats(batch)) == single.feed_singly(floats(batch))
+      :batch(batch) =>
+        expect troubled.feed_all(floats(batch)) == feed_singly(edit single, floats(batch))
       :bad_batch(before, after) => {
         batch = floats(before) + [nan] + floats(after)
         expect troubled.feed_all(batch) fails BadSample { .. }
@@ -205,7 +186,7 @@ test "the same samples taken give the same announcements, whatever was refused i
 
 test "at any rank, a match waits only for a rival that's partway through its own samples" {
   // The first rival stalls from the 0 on, and the bystanders never match.
-  var spotter = watching([exactly([0.0, 5.0, 9.0], priority: 100)])
+  var spotter = watching([Template { ..staller, priority: 100 }])
   for priority in 1..=each(0, 3, 40) { _ = spotter.register(exactly([77.0], priority)) }
 
   // This is only settled by the 0, which is just past its end.
@@ -215,11 +196,11 @@ test "at any rank, a match waits only for a rival that's partway through its own
 }
 
 test "a match can last for any number of samples, and through a registration" {
-  var spotter = watching([exactly([0.0, 5.0, 9.0])])
-  plateau = List.filled(100_000, 5.0)
+  var spotter = watching([Template { ..staller, priority: 0 }])
+  plateau = steady(100_000, 5.0)
   expect spotter.feed_all([0.0] + plateau).is_empty()
   _ = spotter.register(exactly([77.0], priority: each(-1, 1)))
-  expect spotter.feed_all(plateau + [9.0]) == [exact_match(0, 0, 200_002)]
+  expect spotter.feed_all(plateau + [9.0]) == [match_of(0, 0, 200_002)]
 }
 
 // The first rival stalls from the first sample on, so the other two templates' matches pile up.
@@ -235,12 +216,12 @@ test "a large backlog doesn't make each of a rival's matches slow" {
     [-1e6] + List.filled_by(2 * turns, at => if at % 2 == 0 { 4.0 } else { 6.0 })
   ) + spotter.flush()
   expect found
-    == List.filled_by(turns, turn => exact_match(1, 2 * turn + 1, 2 * turn + 2))
-      + List.filled_by(turns, turn => exact_match(2, 2 * turn + 2, 2 * turn + 3))
+    == List.filled_by(turns, turn => match_of(1, 2 * turn + 1, 2 * turn + 2))
+      + List.filled_by(turns, turn => match_of(2, 2 * turn + 2, 2 * turn + 3))
 }
 
 test "a removed template is forgotten by the very call that decides its last match" {
-  var spotter = watching([exactly([0.0, 5.0, 9.0], priority: 1), exactly([5.0]), exactly([7.0])])
+  var spotter = watching([staller, five, exactly([7.0])])
   expect spotter.feed_all([0.0, 5.0]).is_empty()
   expect spotter.remove(2).is_empty() and spotter.remove(1).is_empty()
   expect spotter.lanes.map(lane => lane.template) == [0]
@@ -255,15 +236,15 @@ test "a removed template is forgotten by the very call that decides its last mat
   expect spotter.lanes.all(lane => lane.template == 0)
   expect spotter.leftovers.undecided_from(-1, 99) == 99
   expect spotter.remove(1) fails :already_removed(1)
-  expect spotter.register(exactly([5.0])) == 3
+  expect spotter.register(five) == 3
 }
 
 // This would pass the limit on a test's steps if a call took time for each removed template.
 test "templates can be replaced for ever, and the old ones don't slow it down" {
   var spotter = watching([exactly([77.0], priority: 1)])
   for turn in 0..100_000 {
-    number = spotter.register(exactly([5.0]))
-    expect spotter.feed(5.0) == [exact_match(turn + 1, turn, turn + 1)]
+    number = spotter.register(five)
+    expect spotter.feed(5.0) == [match_of(turn + 1, turn, turn + 1)]
     expect spotter.remove(number).is_empty()
   }
 }

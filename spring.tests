@@ -1,4 +1,5 @@
 import random
+import ./tests/helpers { floats }
 
 // A match, and the position of the sample that settled it. A flush counts as one more sample.
 data Report { stretch: Stretch, at: Int }
@@ -64,8 +65,6 @@ type Shape = List<Level> where 1 <= it.size <= 5
 type Stream = List<Level> where it.size <= 24
 type Limit = Int where 0 <= it <= 12
 type Longest = Int where 1 <= it <= 8
-
-fn floats(levels: [Level]) -> List<F64> { levels.map(level => F64(level)) }
 
 // The textbook time-warping distance between two whole sequences.
 fn warping_distance(xs: [F64], ys: [F64]) -> F64 {

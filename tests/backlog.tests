@@ -4,11 +4,9 @@
 
 import random
 import spotter { Match, Spotter, Template }
+import ./helpers { patient_staller, watching }
 
 const size = 200_000
-
-// This starts at the first sample, and lasts for as long as the stream stays near 0.
-const staller = Template { shape: [-1e6, 0.0, 1e6], limit: 1e9, priority: 3 }
 
 type Ending = flush | staller_fails | staller_matches
 
@@ -22,9 +20,8 @@ fn random_templates(edit rng: random.Rng) -> List<Template> {
   })
 }
 
-fn run(templates: [Template], stream: [F64], ending: Ending) -> List<Match> {
-  var watcher = Spotter.new()
-  for template in templates + [staller] { _ = watcher.register(copy template) }
+fn run_to_ending(templates: [Template], stream: [F64], ending: Ending) -> List<Match> {
+  var watcher = watching(templates)
   watcher.feed_all(stream) + match ending {
     :flush => watcher.flush()
     :staller_fails => watcher.feed(1e5)
@@ -38,12 +35,13 @@ test "many waiting matches are sorted out quickly, wherever their rivals' fall" 
   var rng = random.new(u32(seed))
   templates = random_templates(edit rng)
   stream = List.filled_by(size, at => if at == 0 { -1e6 } else { F64(rng.below(4)) })
-  announced = run(templates, stream, ending)
+  with_staller = templates + [patient_staller(priority: 3)]
+  announced = run_to_ending(with_staller, stream, ending)
   expect announced.any(found => found.template == templates.size) == (ending is :staller_matches)
 
   // The highest priority that has been announced for each sample.
   var highest = List.filled(size + 1, -1)
-  priorities = (templates + [staller]).map(template => template.priority)
+  priorities = with_staller.map(template => template.priority)
   for found in announced {
     for at in found.start..found.end {
       expect highest[at] <= priorities[found.template]

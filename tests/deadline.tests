@@ -2,6 +2,7 @@
 
 import random
 import spotter { Match, Spotter, Template }
+import ./helpers { match_of, staller }
 
 // This takes 1 off each `longest`, which is the stricter reading.
 fn deadline(template: Template, templates: [Template]) -> Int? {
@@ -93,14 +94,14 @@ test "a match can be undecided for nearly twice its rival's longest" {
     watcher.register(Template { shape: [1.0, 9.0, 20.0, 2.0], limit: 1.0, priority: 1, longest: 4 })
   _ = watcher.register(Template { shape: [1.0], limit: 0.0, longest: 1 })
   expect watcher.feed_all([1.0, 9.0, 20.0, 1.0, 9.0, 9.0]).is_empty()
-  expect watcher.feed(9.0) == [Match { template: high, start: 0, end: 4, distance: 1.0 }]
+  expect watcher.feed(9.0) == [match_of(high, 0, 4, distance: 1.0)]
 }
 
 test "removing a rival with no longest brings the deadline back, for the matches that end later" {
   var watcher = Spotter.new()
-  high = watcher.register(Template { shape: [0.0, 5.0, 9.0], limit: 0.0, priority: 1 })
+  high = watcher.register(staller)
   low = watcher.register(Template { shape: [1.0], limit: 16.0, longest: 1 })
   expect watcher.feed_all([0.0, 5.0, 5.0]).is_empty()
   expect watcher.remove(high).map(found => found.end) == [1, 2, 3]
-  expect watcher.feed(0.0) == [Match { template: low, start: 3, end: 4, distance: 1.0 }]
+  expect watcher.feed(0.0) == [match_of(low, 3, 4, distance: 1.0)]
 }

@@ -1,39 +1,26 @@
 // Examples of the limits of the method, and the ways around them that README.md gives.
 
 import spotter { BadSample, Match, Spotter, Template }
-
-fn watching(templates: [Template]) -> Spotter {
-  var watcher = Spotter.new()
-  for template in templates { _ = watcher.register(copy template) }
-  watcher
-}
+import ./helpers { blip_and_spike, match_of, matches_in, steady, watching }
 
 fn spans(matches: [Match]) -> List<(Int, Int)> { matches.map(found => (found.start, found.end)) }
 
-fn matches_in(stream: [F64], templates: [Template]) -> List<Match> {
-  var watcher = watching(templates)
-  stream.flat_map(sample => watcher.feed(sample)) + watcher.flush()
+fn spans_in(templates: [Template], stream: [F64]) -> List<(Int, Int)> {
+  spans(matches_in(templates, stream))
 }
 
-fn spans_in(stream: [F64], templates: [Template]) -> List<(Int, Int)> {
-  spans(matches_in(stream, templates))
-}
-
-// The shape has a blip before its idle level, and so does the end of the first cycle. An alignment
-// from there sits through the pause at no cost.
-const blip_and_spike = Template { shape: [1.0, 0.0, 50.0, 0.0], limit: 20.0 }
-
-fn cycle_and_pause() -> List<F64> { [0.0, 52.0, 1.0] + List.filled(1000, 0.0) }
+// The cycle ends with a blip, as the shape begins.
+fn cycle_and_pause() -> List<F64> { [0.0, 52.0, 1.0] + steady(1000, 0.0) }
 
 test "two cycles can compete across a pause of any length" {
   expect watching([blip_and_spike]).feed_all(cycle_and_pause()).is_empty()
-  expect spans_in(cycle_and_pause() + [53.0, 0.0], [blip_and_spike]) == [(0, 3)]
-  expect spans_in(cycle_and_pause() + [51.0, 0.0], [blip_and_spike]) == [(2, 1005)]
+  expect spans_in([blip_and_spike], cycle_and_pause() + [53.0, 0.0]) == [(0, 3)]
+  expect spans_in([blip_and_spike], cycle_and_pause() + [51.0, 0.0]) == [(2, 1005)]
 }
 
 test "both are found once the shape is trimmed" {
   trimmed = Template { ..blip_and_spike, shape: [0.0, 50.0, 0.0] }
-  expect spans_in(cycle_and_pause() + [each(51.0, 53.0), 0.0], [trimmed]) == [(0, 3), (1002, 1005)]
+  expect spans_in([trimmed], cycle_and_pause() + [each(51.0, 53.0), 0.0]) == [(0, 3), (1002, 1005)]
 }
 
 test "or if there's a flush during the pause" {
@@ -44,14 +31,14 @@ test "or if there's a flush during the pause" {
 
 test "of cycles that share their ends and keep getting closer, only the last is announced" {
   stream = [0.0, 15.0, 0.0, 14.0, 0.0, 13.0, 0.0, 12.0, 0.0, 11.0, 0.0]
-  expect spans_in(stream, [Template { shape: [0.0, 10.0, 0.0], limit: 30.0 }]) == [(8, 11)]
+  expect spans_in([Template { shape: [0.0, 10.0, 0.0], limit: 30.0 }], stream) == [(8, 11)]
 }
 
 test "a match that's dropped isn't replaced by a shorter one that its rival doesn't overlap" {
   low = Template { shape: [0.0, 5.0, 7.0], limit: 4.0 }
   high = Template { shape: [7.0], limit: 0.0, priority: 1 }
-  expect spans_in([0.0, 5.0, 5.0], [low, high]) == [(0, 2)]
-  expect spans_in([0.0, 5.0, 5.0, 7.0], [low, high]) == [(3, 4)]
+  expect spans_in([low, high], [0.0, 5.0, 5.0]) == [(0, 2)]
+  expect spans_in([low, high], [0.0, 5.0, 5.0, 7.0]) == [(3, 4)]
 }
 
 test "a rival that's sure to be dropped still holds a match back" {
@@ -61,7 +48,7 @@ test "a rival that's sure to be dropped still holds a match back" {
     Template { shape: [2.0, 3.0], limit: 0.0 },
   ])
 
-  expect spans(watcher.feed_all([1.0, 2.0] + List.filled(1000, 3.0))) == [(0, 1)]
+  expect spans(watcher.feed_all([1.0, 2.0] + steady(1000, 3.0))) == [(0, 1)]
   expect spans(watcher.feed(9.0)) == [(1, 3)]
 }
 
@@ -76,26 +63,25 @@ test "a bad sample costs a batch its good ones, until they're fed again" {
 test "a quick copy can cost far more than a slow, noisy one" {
   bump = Template { shape: [1.0, 3.0, 5.0, 3.0, 1.0], limit: 1.0 }
   quick = [0.0, 1.0, 5.0, 1.0, 0.0]
-  expect matches_in([1.0, 3.0, 3.0, 5.0, 5.5, 5.0, 3.0, 3.0, 1.0], [bump])
-    == [Match { template: 0, start: 0, end: 9, distance: 0.25 }]
-  expect matches_in(quick, [bump]).is_empty()
-  expect matches_in(quick, [Template { ..bump, limit: 8.0 }])
-    == [Match { template: 0, start: 1, end: 4, distance: 8.0 }]
+  expect matches_in([bump], [1.0, 3.0, 3.0, 5.0, 5.5, 5.0, 3.0, 3.0, 1.0])
+    == [match_of(0, 0, 9, distance: 0.25)]
+  expect matches_in([bump], quick).is_empty()
+  expect matches_in([Template { ..bump, limit: 8.0 }], quick) == [match_of(0, 1, 4, distance: 8.0)]
 }
 
 // On paper, 0..23 and 20..23 are equally close in both.
 test "rounding can decide a tie, and so whether a match is long enough" {
   tenths = Template { shape: [0.2, 0.1, 2.0, 0.1], limit: 1.0 }
-  expect matches_in([0.3] + List.filled(20, 0.1) + [2.5, 0.1], [tenths])
-    == [Match { template: 0, start: 0, end: 23, distance: 0.26 }]
+  expect matches_in([tenths], [0.3] + steady(20, 0.1) + [2.5, 0.1])
+    == [match_of(0, 0, 23, distance: 0.26)]
 
   whole = Template { shape: [2.0, 1.0, 20.0, 1.0], limit: 100.0 }
-  expect matches_in([3.0] + List.filled(20, 1.0) + [25.0, 1.0], [whole])
-    == [Match { template: 0, start: 20, end: 23, distance: 26.0 }]
+  expect matches_in([whole], [3.0] + steady(20, 1.0) + [25.0, 1.0])
+    == [match_of(0, 20, 23, distance: 26.0)]
 
   // Those two starts are noisy, so a `shortest` needs a smaller rise.
   low_tenths = Template { shape: [0.2, 0.1, 1.0, 0.1], limit: 1.0, shortest: 15 }
   low_whole = Template { shape: [2.0, 1.0, 10.0, 1.0], limit: 100.0, shortest: 15 }
-  expect spans_in([0.3] + List.filled(20, 0.1) + [1.5, 0.1], [low_tenths]) == [(0, 23)]
-  expect spans_in([3.0] + List.filled(20, 1.0) + [15.0, 1.0], [low_whole]).is_empty()
+  expect spans_in([low_tenths], [0.3] + steady(20, 0.1) + [1.5, 0.1]) == [(0, 23)]
+  expect spans_in([low_whole], [3.0] + steady(20, 1.0) + [15.0, 1.0]).is_empty()
 }

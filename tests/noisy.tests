@@ -3,6 +3,7 @@
 import math { tau }
 import random
 import spotter { Match, Spotter, Template }
+import ./helpers { steady, watching }
 
 fn turn(size: Size) -> List<F64> {
   List.filled_by(size, at => (tau * F64(at) / F64(size)).sin())
@@ -14,13 +15,10 @@ fn watch(shape: [F64], pause: Size) -> (List<Match>, List<Int>) {
   for _ in 0..200 {
     size = 15 + rng.below(46)
     middles.push(stream.size + size / 2)
-    for value in turn(size) + List.filled(pause, 0.0) {
-      stream.push(value + (rng.float() - 0.5) * 0.2)
-    }
+    for value in turn(size) + steady(pause, 0.0) { stream.push(value + (rng.float() - 0.5) * 0.2) }
   }
 
-  var watcher = Spotter.new()
-  _ = watcher.register(Template { shape, limit: 1.0 })
+  var watcher = watching([Template { shape, limit: 1.0 }])
   (watcher.feed_all(stream) + watcher.flush(), middles)
 }
 
@@ -42,8 +40,7 @@ test "back-to-back turns are all found once the template's ends are trimmed" {
 
 // The distance of the closest match in a noisy recording of one turn, if there is one.
 fn closest(size: Size, limit: F64, edit rng: random.Rng) -> F64? {
-  var watcher = Spotter.new()
-  _ = watcher.register(Template { shape: turn(100), limit })
+  var watcher = watching([Template { shape: turn(100), limit }])
   recording = turn(size).map(value => value + (rng.float() - 0.5) * 0.07)
   (watcher.feed_all(recording) + watcher.flush()).map(one => one.distance).min()
 }
@@ -65,12 +62,12 @@ test "with lengths, a kettle's template finds every kettle, and no spike or heat
   for index in 0..150 {
     on_for = [14 + rng.below(13), 1 + rng.below(3), 500][index % 3]
     if index % 3 == 0 { kettles.push(stream.size + 40 + on_for / 2) }
-    for value in List.filled(40, 0.0) + List.filled(on_for, 2.0) + List.filled(40, 0.0) {
+    for value in steady(40, 0.0) + steady(on_for, 2.0) + steady(40, 0.0) {
       stream.push(value + (rng.float() - 0.5) * 0.1)
     }
   }
 
-  shape = List.filled(5, 0.0) + List.filled(20, 2.0) + List.filled(5, 0.0)
+  shape = steady(5, 0.0) + steady(20, 2.0) + steady(5, 0.0)
   var watcher = Spotter.new()
   unbounded = watcher.register(Template { shape, limit: 1.0 })
   bounded = watcher.register(Template { shape, limit: 1.0, shortest: 15, longest: 60 })

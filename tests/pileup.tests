@@ -4,16 +4,10 @@
 
 import random
 import spotter { Match, Spotter, Template }
-
-fn found(template: Int, start: Int, end: Int) -> Match {
-  Match { template, start, end, distance: 0.0 }
-}
-
-const five = Template { shape: [5.0], limit: 0.0 }
+import ./helpers { five, match_of, patient_staller, staller, watching }
 
 fn after_rounds(count: Int) -> Spotter {
-  var watcher = Spotter.new()
-  _ = watcher.register(Template { shape: [0.0, 5.0, 9.0], limit: 0.0, priority: 1 })
+  var watcher = watching([staller])
   expect watcher.feed(0.0).is_empty()
   for _ in 0..count {
     number = watcher.register(five)
@@ -26,12 +20,12 @@ fn after_rounds(count: Int) -> Spotter {
 test "removed templates wait through a million samples, and a flush announces them in order" {
   var watcher = after_rounds(100_000)
   for _ in 0..1_000_000 { expect watcher.feed(5.0).is_empty() }
-  expect watcher.flush() == List.filled_by(100_000, at => found(at + 1, at + 1, at + 2))
+  expect watcher.flush() == List.filled_by(100_000, at => match_of(at + 1, at + 1, at + 2))
 }
 
 test "and they're all dropped if their rival matches" {
   var watcher = after_rounds(100_000)
-  expect watcher.feed(9.0) == [found(0, 0, 100_002)]
+  expect watcher.feed(9.0) == [match_of(0, 0, 100_002)]
   expect watcher.flush().is_empty()
 }
 
@@ -57,7 +51,7 @@ test "removed templates slow no call, whatever their priorities and whatever els
   seed = Int(priorities) + beat_priority + 1
   ending = Ending.all[seed % 4]
   var rng = random.new(u32(seed)), watcher = Spotter.new()
-  staller = watcher.register(Template { shape: [-1e6, 0.0, 1e6], limit: 1e9, priority: 2 * rounds })
+  rival = watcher.register(patient_staller(priority: 2 * rounds))
   beat = watcher.register(Template {
     shape: [4.0],
     limit: 0.0,
@@ -69,7 +63,7 @@ test "removed templates slow no call, whatever their priorities and whatever els
   for round in 0..rounds {
     priority = priority_in(priorities, round, edit rng)
     number = watcher.register(Template { ..five, priority })
-    removed.push((priority, found(number, watcher.position, watcher.position + 1)))
+    removed.push((priority, match_of(number, watcher.position, watcher.position + 1)))
     expect watcher.feed(5.0).is_empty() and watcher.remove(number).is_empty()
     beats.append(watcher.feed(4.0))
   }
@@ -82,12 +76,12 @@ test "removed templates slow no call, whatever their priorities and whatever els
     :flush => watcher.flush()
     :staller_fails => watcher.feed(1e5)
     :staller_matches => watcher.feed(1e6)
-    :staller_is_removed => watcher.remove(staller)
+    :staller_is_removed => watcher.remove(rival)
   }
 
   expect last.filter(one => one.template != beat)
     == if ending is :staller_matches and beat_priority < 2 * rounds {
-      [Match { ..found(staller, 0, watcher.position), distance: 57.0 * F64(rounds) }]
+      [match_of(rival, 0, watcher.position, distance: 57.0 * F64(rounds))]
     } else {
       removed.sorted_by(((priority, _)) => -priority).map(((_, one)) => one)
     }
@@ -110,5 +104,5 @@ test "nor do they when each is waiting for the next" {
   for _ in 0..rounds { expect watcher.feed(F64(2 * rounds + 1)).is_empty() }
   expect watcher.flush() == List
     .filled_by(rounds / 2, at => rounds - 1 - 2 * at)
-    .map(at => found(at, 2 * at, 2 * at + 3))
+    .map(at => match_of(at, 2 * at, 2 * at + 3))
 }

@@ -1,25 +1,13 @@
 // Examples of removing a template. Each gives every announcement, and the call that makes it.
 
 import spotter { BadNumber, Match, Spotter, Template }
-
-fn watching(templates: [Template]) -> Spotter {
-  var watcher = Spotter.new()
-  for template in templates { _ = watcher.register(copy template) }
-  watcher
-}
+import ./helpers { five, four, match_of, peak, staller, watching }
 
 fn expect_silence(edit watcher: Spotter, samples: [F64]) {
   for sample in samples { expect watcher.feed(sample).is_empty() }
 }
 
-fn found(template: Int, start: Int, end: Int, distance: F64 = 0.0) -> Match {
-  Match { template, start, end, distance }
-}
-
-const peak = Template { shape: [0.0, 5.0, 0.0], limit: 0.0 }
-const climb = Template { shape: [0.0, 5.0, 9.0], limit: 0.0 }
-const five = Template { shape: [5.0], limit: 0.0 }
-const four = Template { shape: [4.0], limit: 0.0 }
+const climb = Template { ..staller, priority: 0 }
 
 // A loose peak holds these samples as its candidate, at distance 4.
 const loose_peak = Template { ..peak, limit: 5.0 }
@@ -28,7 +16,7 @@ const rough_cycle = [0.0, 4.0, 4.0, 4.0, 1.0]
 test "a removed template looks at no more samples, and the position doesn't move" {
   var watcher = watching([peak])
   expect_silence(edit watcher, [0.0, 5.0])
-  expect watcher.feed(0.0) == [found(0, 0, 3)]
+  expect watcher.feed(0.0) == [match_of(0, 0, 3)]
   expect_silence(edit watcher, [0.0, 5.0])
   expect watcher.remove(0).is_empty() and watcher.position == 5
   expect_silence(edit watcher, [0.0, 0.0, 5.0, 0.0])
@@ -39,7 +27,7 @@ test "its candidate is settled, and is announced unless it's too short" {
   shortest = each(1, 6)
   var watcher = watching([Template { ..loose_peak, shortest }])
   expect_silence(edit watcher, rough_cycle)
-  expect watcher.remove(0) == if shortest == 1 { [found(0, 0, 5, distance: 4.0)] } else { [] }
+  expect watcher.remove(0) == if shortest == 1 { [match_of(0, 0, 5, distance: 4.0)] } else { [] }
   expect_silence(edit watcher, [5.0, 0.0])
   expect watcher.flush().is_empty()
 }
@@ -48,7 +36,7 @@ test "the others keep their alignments and their numbers" {
   var watcher = watching([peak, climb])
   expect_silence(edit watcher, [0.0, 5.0])
   expect watcher.remove(0).is_empty()
-  expect watcher.feed(9.0) == [found(1, 0, 3)]
+  expect watcher.feed(9.0) == [match_of(1, 0, 3)]
   expect watcher.flush().is_empty()
 }
 
@@ -56,14 +44,14 @@ test "the others keep their candidates" {
   var watcher = watching([climb, Template { ..loose_peak, priority: each(-1, 0, 1) }])
   expect_silence(edit watcher, rough_cycle)
   expect watcher.remove(0).is_empty()
-  expect watcher.flush() == [found(1, 0, 5, distance: 4.0)]
+  expect watcher.flush() == [match_of(1, 0, 5, distance: 4.0)]
 }
 
 test "the matches that its alignments held back are released" {
-  var watcher = watching([Template { ..climb, priority: 1 }, five])
+  var watcher = watching([staller, five])
   expect_silence(edit watcher, [0.0, 5.0, 5.0])
-  expect watcher.remove(0) == [found(1, 1, 2), found(1, 2, 3)]
-  expect watcher.feed(5.0) == [found(1, 3, 4)]
+  expect watcher.remove(0) == [match_of(1, 1, 2), match_of(1, 2, 3)]
+  expect watcher.feed(5.0) == [match_of(1, 3, 4)]
   expect_silence(edit watcher, [9.0])
   expect watcher.flush().is_empty()
 }
@@ -71,8 +59,8 @@ test "the matches that its alignments held back are released" {
 test "its last match silences the lower ones that it overlaps" {
   var watcher = watching([Template { ..loose_peak, priority: 1 }, four])
   expect_silence(edit watcher, rough_cycle)
-  expect watcher.remove(0) == [found(0, 0, 5, distance: 4.0)]
-  expect watcher.feed(4.0) == [found(1, 5, 6)]
+  expect watcher.remove(0) == [match_of(0, 0, 5, distance: 4.0)]
+  expect watcher.feed(4.0) == [match_of(1, 5, 6)]
   expect watcher.flush().is_empty()
 }
 
@@ -83,7 +71,7 @@ test "the same shape can be registered again, as a new template with a new numbe
   expect watcher.remove(0).is_empty()
   expect watcher.register(peak) == 2
   expect_silence(edit watcher, [5.0, 0.0, 5.0])
-  expect watcher.feed(0.0) == [found(2, 2, 5)]
+  expect watcher.feed(0.0) == [match_of(2, 2, 5)]
   expect watcher.flush().is_empty()
 }
 
@@ -93,7 +81,7 @@ test "a number that was never given out or is already removed is refused, and ch
   expect watcher.remove(-1) fails :never_given_out(-1)
   expect watcher.remove(1) fails :never_given_out(1)
   expect watcher.remove(each(Int.min_value(), Int.max_value())) fails :never_given_out(_)
-  expect watcher.feed(0.0) == [found(0, 0, 3)]
+  expect watcher.feed(0.0) == [match_of(0, 0, 3)]
   expect watcher.remove(0).is_empty()
   expect watcher.remove(0) fails :already_removed(0)
   expect watcher.flush().is_empty()
@@ -124,38 +112,38 @@ test "its last match waits for a higher template, and holds lower ones back mean
     else => watcher.remove(0)
   }
 
-  expect released == [found(1, 0, 5, distance: 4.0)]
-  expect watcher.feed(4.0) == [found(2, watcher.position - 1, watcher.position)]
+  expect released == [match_of(1, 0, 5, distance: 4.0)]
+  expect watcher.feed(4.0) == [match_of(2, watcher.position - 1, watcher.position)]
   expect watcher.flush().is_empty()
 }
 
 test "and it's dropped if that template matches" {
   var watcher = behind_a_rival()
   expect watcher.remove(1).is_empty()
-  expect watcher.feed(9.0) == [found(0, 0, 6)]
+  expect watcher.feed(9.0) == [match_of(0, 0, 6)]
   expect watcher.flush().is_empty()
 }
 
 test "with no room to wait, its last match is early" {
   var watcher = behind_a_rival(backlog: 0)
-  expect watcher.remove(1) == [Match { ..found(1, 0, 5, distance: 4.0), is_early: true }]
-  expect watcher.feed(9.0) == [found(0, 0, 6)]
+  expect watcher.remove(1) == [match_of(1, 0, 5, distance: 4.0, is_early: true)]
+  expect watcher.feed(9.0) == [match_of(0, 0, 6)]
   expect watcher.flush().is_empty()
 }
 
 test "a template whose matches are still waiting finds no more" {
-  var watcher = watching([Template { ..climb, priority: 1 }, five])
+  var watcher = watching([staller, five])
   expect_silence(edit watcher, [0.0, 5.0, 5.0])
   expect watcher.remove(1).is_empty()
   expect_silence(edit watcher, [5.0, 5.0])
-  expect watcher.flush() == [found(1, 1, 2), found(1, 2, 3)]
+  expect watcher.flush() == [match_of(1, 1, 2), match_of(1, 2, 3)]
 }
 
 test "what it announced still silences a lower match that ends after the removal" {
   var watcher = watching([Template { ..five, priority: 1 }, peak])
   expect_silence(edit watcher, [0.0])
-  expect watcher.feed(5.0) == [found(0, 1, 2)]
+  expect watcher.feed(5.0) == [match_of(0, 1, 2)]
   expect watcher.remove(0).is_empty()
   expect_silence(edit watcher, [0.0, 0.0, 5.0])
-  expect watcher.feed(0.0) == [found(1, 3, 6)]
+  expect watcher.feed(0.0) == [match_of(1, 3, 6)]
 }

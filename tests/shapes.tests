@@ -2,23 +2,7 @@
 
 import random
 import spotter { BadTemplate, Match, Spotter, Template }
-
-// Feeds the samples singly, and then flushes.
-fn finish(take watcher: Spotter, stream: [F64]) -> List<Match> {
-  stream.flat_map(sample => watcher.feed(sample)) + watcher.flush()
-}
-
-fn run(templates: [Template], stream: [F64]) -> List<Match> {
-  var watcher = Spotter.new()
-  for template in templates { _ = watcher.register(copy template) }
-  finish(watcher, stream)
-}
-
-fn found(template: Int, start: Int, end: Int, distance: F64 = 0.0) -> Match {
-  Match { template, start, end, distance }
-}
-
-fn steady(count: Size, level: F64) -> List<F64> { List.filled(count, level) }
+import ./helpers { feed_singly, match_of, matches_in, steady }
 
 const kettle = Template {
   shape: [0.0, 2.0, 0.0],
@@ -29,24 +13,27 @@ const kettle = Template {
 }
 
 const two = Template { shape: [2.0], limit: 0.0 }
-const blip_and_spike = [0.02] + steady(20, 0.0) + [2.0, 0.0]
+
+// A little noise, a long rest and a spike of one sample.
+const idle_then_spike = [0.02] + steady(20, 0.0) + [2.0, 0.0]
 
 test "noise at a shape's start can't pad a spike, since the shape is refused" {
   var watcher = Spotter.new()
   expect watcher.register(Template { ..kettle, shape: [0.02, 0.0, 2.0, 0.0] }) fails :noisy_start
   expect watcher.register(two) == 0
-  expect finish(watcher, blip_and_spike) == [found(0, 21, 22)]
+  expect feed_singly(edit watcher, idle_then_spike) + watcher.flush() == [match_of(0, 21, 22)]
 }
 
 test "with one idle point at its start, that shape leaves the spike alone and finds a kettle" {
-  expect run([kettle, two], blip_and_spike) == [found(1, 21, 22)]
-  expect run([kettle], [0.02] + steady(60, 0.0) + steady(30, 2.0) + [0.0]) == [found(0, 60, 92)]
+  expect matches_in([kettle, two], idle_then_spike) == [match_of(1, 21, 22)]
+  expect matches_in([kettle], [0.02] + steady(60, 0.0) + steady(30, 2.0) + [0.0])
+    == [match_of(0, 60, 92)]
 }
 
 // README.md gives this limit.
 test "a shape with a gentle rise is accepted, and can still pad a spike" {
   gentle = Template { ..kettle, shape: [0.02, 0.0, 0.1, 0.5, 2.0, 0.0] }
-  expect run([gentle], blip_and_spike).map(one => (one.start, one.end)) == [(0, 23)]
+  expect matches_in([gentle], idle_then_spike).map(one => (one.start, one.end)) == [(0, 23)]
 }
 
 fn refusal(shape: [F64], shortest: Int = 2) -> BadTemplate? {
@@ -159,9 +146,10 @@ test "one idle point at each end keeps a kettle out of a heater run, and trimmin
   shape = [0.0, 1.5, 2.1, 2.0, 1.5, 0.0]
   whole = Template { ..kettle, shape, limit: 0.3, longest: 60 }
   stream = [0.0, 1.5] + steady(20, 2.1) + steady(480, 2.0) + [1.5, 0.0]
-  [only] = run([whole, heater], stream) else panic("there should be just one match")
-  expect only == found(1, 0, 504, only.distance) and (only.distance - 0.7).abs() < 1e-12
-  expect run([Template { ..whole, shape: shape[1..5] }, heater], stream) == [found(0, 1, 23, 0.25)]
+  [only] = matches_in([whole, heater], stream) else panic("there should be just one match")
+  expect only == match_of(1, 0, 504, only.distance) and (only.distance - 0.7).abs() < 1e-12
+  expect matches_in([Template { ..whole, shape: shape[1..5] }, heater], stream)
+    == [match_of(0, 1, 23, 0.25)]
 }
 
 // A recording in which the power may take a sample to rise, and one to fall.
