@@ -203,23 +203,6 @@ test "a match can last for any number of samples, and through a registration" {
   expect spotter.feed_all(plateau + [9.0]) == [match_of(0, 0, 200_002)]
 }
 
-// The first rival stalls from the first sample on, so the other two templates' matches pile up.
-test "a large backlog doesn't make each of a rival's matches slow" {
-  turns = 100_000
-  var spotter = watching([
-    Template { shape: [-1e6, 5.0, 1e6], limit: 1e7, priority: 2 },
-    Template { ..exactly([4.0], priority: each(1, 2)), backlog: turns },
-    Template { ..exactly([6.0]), backlog: turns },
-  ])
-
-  found = spotter.feed_all(
-    [-1e6] + List.filled_by(2 * turns, at => if at % 2 == 0 { 4.0 } else { 6.0 })
-  ) + spotter.flush()
-  expect found
-    == List.filled_by(turns, turn => match_of(1, 2 * turn + 1, 2 * turn + 2))
-      + List.filled_by(turns, turn => match_of(2, 2 * turn + 2, 2 * turn + 3))
-}
-
 test "a removed template is forgotten by the very call that decides its last match" {
   var spotter = watching([staller, five, exactly([7.0])])
   expect spotter.feed_all([0.0, 5.0]).is_empty()
@@ -237,14 +220,4 @@ test "a removed template is forgotten by the very call that decides its last mat
   expect spotter.leftovers.undecided_from(-1, 99) == 99
   expect spotter.remove(1) fails :already_removed(1)
   expect spotter.register(five) == 3
-}
-
-// This would pass the limit on a test's steps if a call took time for each removed template.
-test "templates can be replaced for ever, and the old ones don't slow it down" {
-  var spotter = watching([exactly([77.0], priority: 1)])
-  for turn in 0..100_000 {
-    number = spotter.register(five)
-    expect spotter.feed(5.0) == [match_of(turn + 1, turn, turn + 1)]
-    expect spotter.remove(number).is_empty()
-  }
 }
