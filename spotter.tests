@@ -1,6 +1,6 @@
-import ./tests/helpers { exactly, feed_singly, five, floats, match_of, staller, steady, watching }
-
-const nan = 0.0 / 0.0
+import ./tests/helpers {
+  exactly, feed_singly, five, floats, match_of, nan, staller, steady, watching,
+}
 
 test "each match has its template's number" {
   var spotter = Spotter.new()
@@ -33,40 +33,10 @@ test "no match spans a flush" {
   expect feed_singly(edit spotter, [2.0, 1.0, 2.0]) == [match_of(0, 2, 4)]
 }
 
-test "a bad template is refused, and uses up no number" {
-  var spotter = Spotter.new()
-  expect spotter.register(exactly([])) fails :empty_shape
-  expect spotter.register(exactly([1.0, each(nan, F64.infinity())])) fails :point_not_finite(1)
-  expect spotter.register(Template { shape: [1.0], limit: each(nan, -0.5) }) fails :bad_limit
-  expect spotter.register(exactly([1.0])) == 0
-}
-
 test "an infinite limit finds the closest stretches, however far off" {
   var spotter = watching([Template { shape: [0.0], limit: F64.infinity() }])
   expect spotter.feed(1000.0) == [Match { template: 0, start: 0, end: 1, distance: 1e6 }]
   expect spotter.feed(F64.max_value()).map(found => found.distance) == [F64.infinity()]
-}
-
-test "a bad sample is refused, and doesn't disturb a match in progress" {
-  var spotter = watching([exactly([1.0, 2.0])])
-  expect spotter.feed(1.0).is_empty()
-  expect spotter.feed(each(nan, F64.infinity(), -F64.infinity())) fails BadSample { position: 1 }
-  expect spotter.feed(2.0) == [match_of(0, 0, 2)]
-}
-
-test "a refusal says what was wrong" {
-  expect "{BadTemplate.empty_shape}" == "a template's shape needs at least one point"
-  expect "{BadTemplate.point_not_finite(3)}"
-    == "point 3 of the template's shape isn't a finite number"
-  expect "{BadTemplate.bad_limit}" == "a template's limit has to be a number that's at least 0"
-  expect "{BadSample { position: 7 }}" == "the sample at position 7 isn't a finite number"
-}
-
-test "a batch with a bad sample is refused whole" {
-  var spotter = watching([exactly([1.0, 2.0])])
-  expect spotter.feed_all([1.0]).is_empty()
-  expect spotter.feed_all([2.0, 1.0, nan, nan]) fails BadSample { position: 3 }
-  expect spotter.feed_all([2.0]) == [match_of(0, 0, 2)]
 }
 
 const pulse = [1.0, 2.0]

@@ -2,6 +2,8 @@
 
 import spotter { Match, Spotter, Template }
 
+pub const nan = 0.0 / 0.0
+
 pub fn exactly(shape: [F64], priority: Int = 0) -> Template {
   Template { shape, limit: 0.0, priority }
 }

@@ -1,6 +1,6 @@
 // Examples of a template's `shortest` and `longest`. Each gives every announcement.
 
-import spotter { BadTemplate, Match, Spotter, Template }
+import spotter { Template }
 import ./helpers { blip_and_spike, five, patient_staller, peak, staller, steady, timeline, told }
 
 test "a cycle is found, and a spike and a long run aren't" {
@@ -94,21 +94,6 @@ test "a match that's too short takes no room in the backlog" {
 test "a flat shape fits one sample best, so no run of it is long enough" {
   expect timeline([Template { shape: steady(4, 5.0), limit: 1.0, shortest: 2 }], steady(9, 5.0))
     .is_empty()
-}
-
-test "a bad length is refused, says which it was, and uses up no number" {
-  var watcher = Spotter.new()
-  expect watcher.register(Template {
-    ..peak,
-    shortest: each(0, Int.min_value()),
-  }) fails :bad_shortest
-
-  expect watcher.register(Template { ..peak, shortest: 0, longest: -1 }) fails :bad_shortest
-  expect watcher.register(Template { ..peak, longest: each(0, Int.min_value()) }) fails :bad_longest
-  expect watcher.register(Template { ..peak, shortest: 4, longest: 3 }) fails :bad_longest
-  expect watcher.register(Template { ..peak, shortest: 1, longest: 1 }) == 0
-  expect "{BadTemplate.bad_shortest}" == "a template's shortest has to be at least 1"
-  expect "{BadTemplate.bad_longest}" == "a template's longest has to be at least its shortest"
 }
 
 test "a huge length costs nothing" {

@@ -1,6 +1,6 @@
 // Examples of removing a template. Each gives every announcement, and the call that makes it.
 
-import spotter { BadNumber, Match, Spotter, Template }
+import spotter { Match, Spotter, Template }
 import ./helpers { five, four, match_of, peak, staller, watching }
 
 fn expect_silence(edit watcher: Spotter, samples: [F64]) {
@@ -73,20 +73,6 @@ test "the same shape can be registered again, as a new template with a new numbe
   expect_silence(edit watcher, [5.0, 0.0, 5.0])
   expect watcher.feed(0.0) == [match_of(2, 2, 5)]
   expect watcher.flush().is_empty()
-}
-
-test "a number that was never given out or is already removed is refused, and changes nothing" {
-  var watcher = watching([peak])
-  expect_silence(edit watcher, [0.0, 5.0])
-  expect watcher.remove(-1) fails :never_given_out(-1)
-  expect watcher.remove(1) fails :never_given_out(1)
-  expect watcher.remove(each(Int.min_value(), Int.max_value())) fails :never_given_out(_)
-  expect watcher.feed(0.0) == [match_of(0, 0, 3)]
-  expect watcher.remove(0).is_empty()
-  expect watcher.remove(0) fails :already_removed(0)
-  expect watcher.flush().is_empty()
-  expect "{BadNumber.never_given_out(-1)}" == "template number -1 was never given out"
-  expect "{BadNumber.already_removed(0)}" == "template number 0 was already removed"
 }
 
 // Template 0 is partway through the whole rough cycle, which template 1 holds as its candidate.

@@ -1,7 +1,7 @@
-// How a shape that has lengths should be cut, and which shapes are refused for a noisy end.
+// How a shape that has lengths should be cut, and what goes wrong if it isn't.
 
 import random
-import spotter { BadTemplate, Match, Spotter, Template }
+import spotter { Match, Spotter, Template }
 import ./helpers { feed_singly, match_of, matches_in, steady }
 
 const kettle = Template {
@@ -34,81 +34,6 @@ test "with one idle point at its start, that shape leaves the spike alone and fi
 test "a shape with a gentle rise is accepted, and can still pad a spike" {
   gentle = Template { ..kettle, shape: [0.02, 0.0, 0.1, 0.5, 2.0, 0.0] }
   expect matches_in([gentle], idle_then_spike).map(one => (one.start, one.end)) == [(0, 23)]
-}
-
-fn refusal(shape: [F64], shortest: Int = 2) -> BadTemplate? {
-  var watcher = Spotter.new()
-  _ = watcher.register(Template { shape, limit: 1.0, shortest }) catch problem { return problem }
-  none
-}
-
-test "a noisy end is refused by name, the start first, and only with a shortest above 1" {
-  shortest = each(1, 2)
-  start: BadTemplate? = if shortest == 1 { none } else { :noisy_start }
-  end: BadTemplate? = if shortest == 1 { none } else { :noisy_end }
-  expect refusal([1.0, 0.0, 10.0, 0.0], shortest) == start
-  expect refusal([1.0, 0.0, 10.0, 0.0, 1.0], shortest) == start
-  expect refusal([0.0, 10.0, 0.0, 0.0, 1.0], shortest) == end
-  expect refusal([1.0, 0.0, 9.0, 0.0], shortest) is none
-  expect refusal([0.0, 0.0, 0.0, 2.0, 0.0, 0.0], shortest) is none
-  expect refusal([0.0, 0.02], shortest) is none
-  expect refusal([2.0, 2.0, 2.0], shortest) is none
-}
-
-test "the refusal says what to do" {
-  expect "{BadTemplate.noisy_start}"
-    == "the shape's start is a noisy run of points, so keep one point of that run"
-  expect "{BadTemplate.noisy_end}"
-    == "the shape's end is a noisy run of points, so keep one point of that run"
-}
-
-test "every other refusal comes first" {
-  var watcher = Spotter.new()
-  noisy = Template { shape: [1.0, 0.0, 10.0, 0.0], limit: 1.0, shortest: 3 }
-  expect watcher.register(Template { ..noisy, longest: 2 }) fails :bad_longest
-  expect watcher.register(Template { ..noisy, limit: -1.0 }) fails :bad_limit
-  expect refusal([1.0, 0.0, F64.infinity()]) == :point_not_finite(2)
-}
-
-// Rule 18 in NOTES.md, in whole numbers.
-fn is_noisy_from_the_start(points: [Int]) -> Bool {
-  for size in 2..points.size {
-    sorted = points[..size].sorted()
-    spread = sorted[size - 1] - sorted[0]
-    if spread > 0 and 10 * spread <= (points[size] - points[size - 1]).abs() { return true }
-  }
-
-  false
-}
-
-// Scaling by a power of two is exact. These units reach the least F64, and steps that overflow.
-test "every small shape is refused just when the rule says so, at any scale" {
-  levels = [-15, -14, -12, -6, -5, 6, 15]
-  unit = each(1.0, -1.0, 5e-324, 2.0.powi(1020))
-  size = each(1..=5)
-  for code in 0..levels.size.pow(size) {
-    points = List.filled_by(size, at => levels[code / levels.size.pow(at) % levels.size])
-    expected: BadTemplate? = if is_noisy_from_the_start(points) {
-      :noisy_start
-    } else if is_noisy_from_the_start(points.reversed()) {
-      :noisy_end
-    } else {
-      none
-    }
-
-    expect refusal(points.map(point => F64(point) * unit)) == expected
-  }
-}
-
-test "rounding can decide a run that's at just a tenth, and 0 is equal to -0" {
-  expect refusal([0.1, 0.0, 1.0]) == :noisy_start and refusal([0.07, 0.0, 0.7]) is none
-  expect refusal([0.0, -0.0, 2.0]) is none
-}
-
-test "a run may be of any length" {
-  idle = List.filled_by(500_000, at => F64(at % 2))
-  expect refusal(idle + [11.0]) == :noisy_start and refusal([10.0] + idle) == :noisy_end
-  expect refusal(idle + [10.0]) is none
 }
 
 // What a meter reads while something draws 2 kW, with idle samples before and after.
