@@ -45,14 +45,14 @@ test "a held candidate survives rivals' matches that come after it" {
   expect lane.release(4) == [Match { template: 0, start: 0, end: 2, distance: 4.0 }]
 }
 
-test "but not if it then grows over them" {
+test "a held candidate is dropped if it grows over a rival's match" {
   var lane = holding_a_candidate()
   lane.yield_to(match_of(0, 2, 3))
   lane.step(7.0)
   expect lane.release(5).is_empty()
 }
 
-test "and a later rival's match doesn't save one that was overlapped" {
+test "a rival's later match doesn't save a candidate that an earlier one overlapped" {
   var lane = holding_a_candidate()
   lane.yield_to(match_of(0, 1, 2))
   lane.yield_to(match_of(0, 3, 4))

@@ -23,7 +23,7 @@ test "of the templates whose oldest match has ended, the first in rank is due" {
   expect leftovers.release(low) == match_of(0, 1, 3) and leftovers.first_due(5) is none
 }
 
-test "none is due again until something that started before its end has gone" {
+test "a checked match isn't due again until something that started before its end has gone" {
   var leftovers = two_templates()
   leftovers.mark_checked(9)
   leftovers.recheck_after(6)

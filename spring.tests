@@ -50,7 +50,7 @@ test "a match is settled if a closer stretch can do as well without its samples"
 }
 
 // Here 0..3 is closer than 1..3, so the first sample is needed.
-test "but it's held if the closer stretch needs them" {
+test "a match is held if a closer stretch needs its samples" {
   expect reports([4.0, 5.0, 3.0], 4.0, [4.0, 5.0, 3.0]) == [report(0, 3, 0.0, 2)]
 }
 
@@ -159,11 +159,15 @@ fn check_none_passes(found: [Report], limit: F64, distances: Distances, longest:
   }
 }
 
-test "it agrees with the distance of every stretch" (shape: Shape, limit: Limit, stream: Stream) {
+test "a matcher agrees with the distance of every stretch" (
+  shape: Shape,
+  limit: Limit,
+  stream: Stream,
+) {
   check_against_every_stretch(floats(shape), F64(limit), floats(stream))
 }
 
-test "it does so for every stream of six samples at three levels" {
+test "a matcher agrees with the distances in every stream of six samples at three levels" {
   shape = each([0.0, 2.0, 1.0], [1.0, 1.0, 0.0], [0.0, 2.0, 0.0])
   limit = each(0.0, 2.0, 5.0)
   for number in 0..3.pow(6) {
@@ -171,7 +175,7 @@ test "it does so for every stream of six samples at three levels" {
   }
 }
 
-test "with a longest, it agrees for every stretch in sight" (
+test "with a longest, a matcher agrees with the distance of every stretch in sight" (
   shape: Shape,
   limit: Limit,
   stream: Stream,
@@ -180,7 +184,7 @@ test "with a longest, it agrees for every stretch in sight" (
   check_against_every_stretch(floats(shape), F64(limit), floats(stream), longest)
 }
 
-test "and for every stream of six samples at three levels" {
+test "with a longest, a matcher agrees with the distances in every stream of six samples" {
   shape = each([0.0, 2.0, 1.0], [1.0, 1.0, 0.0], [1.0, 0.0, 2.0, 0.0])
   limit = each(0.0, 2.0, 5.0)
   longest = each(1..5)

@@ -96,7 +96,7 @@ fn in_stream_order(matches: [Match]) -> List<Match> {
   matches.sorted_by(found => (found.start, found.template))
 }
 
-test "with room to wait, it announces just what the model does" (seed: u32) {
+test "with room to wait, a spotter announces just what the model does" (seed: u32) {
   var events = random_events(seed, backlog: 1000, has_lengths: each(false, true))
   if each(false, true) { events = with_removals(events, seed) }
   templates = templates_of(events)

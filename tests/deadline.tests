@@ -76,11 +76,11 @@ test "every match is within its lengths, and is announced by its deadline" (seed
   _ = run_against_the_clock(seed)
 }
 
-test "and so it is when templates come and go" (seed: u32) {
+test "every match keeps its lengths and its deadline when templates come and go" (seed: u32) {
   _ = run_against_the_clock(seed, has_removals: true)
 }
 
-test "plenty of those matches come at the last moment" {
+test "plenty of the random runs' matches come right at their deadlines" {
   spare =
     List.filled_by(40, seed => run_against_the_clock(u32(seed))).flat_map(some_more => some_more)
   expect spare.count(samples => samples == 0) > 50

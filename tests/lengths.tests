@@ -3,7 +3,7 @@
 import spotter { Template }
 import ./helpers { blip_and_spike, five, patient_staller, peak, staller, steady, timeline, told }
 
-test "a cycle is found, and a spike and a long run aren't" {
+test "with lengths, a cycle is found, and a spike and a long run aren't" {
   kettle = Template { shape: [0.0, 0.0, 2.0, 2.0, 2.0, 2.0, 0.0, 0.0], limit: 0.5 }
   stream =
     [0.0, 2.0] + steady(6, 0.0) + steady(4, 2.0) + steady(3, 0.0) + steady(10, 2.0) + steady(3, 0.0)
@@ -46,9 +46,9 @@ test "an alignment that's later given up can hide one that would have fitted" {
     == [told(5, 8, after: 8, distance: 1.0)]
 }
 
-test "trimming the shape brings that one back" {
-  trimmed = Template { ..blip_and_spike, shape: [0.0, 50.0, 0.0], longest: 5 }
-  expect timeline([trimmed], [1.0, 0.0, 0.0, 0.0, 50.0, 0.0]) == [told(3, 6, after: 6)]
+test "keeping one idle point at the shape's start finds a match that a longest would hide" {
+  one_idle_point = Template { ..blip_and_spike, shape: [0.0, 50.0, 0.0], longest: 5 }
+  expect timeline([one_idle_point], [1.0, 0.0, 0.0, 0.0, 50.0, 0.0]) == [told(3, 6, after: 6)]
 }
 
 test "a shape may have more points than its longest, or fewer than its shortest" {
@@ -60,7 +60,7 @@ test "a shape may have more points than its longest, or fewer than its shortest"
   ) == [told(0, 100, after: 100)]
 }
 
-test "a spike isn't padded with idle samples until it's long enough" {
+test "a shape with one idle point at each end measures a spike without the rest around it" {
   stream = steady(9, 0.0) + [5.0] + steady(9, 0.0)
   expect timeline([Template { ..peak, shortest: 3 }], stream) == [told(8, 11, after: 11)]
   expect timeline([Template { ..peak, shortest: 4 }], stream).is_empty()

@@ -18,12 +18,13 @@ test "two cycles can compete across a pause of any length" {
   expect spans_in([blip_and_spike], cycle_and_pause() + [51.0, 0.0]) == [(2, 1005)]
 }
 
-test "both are found once the shape is trimmed" {
-  trimmed = Template { ..blip_and_spike, shape: [0.0, 50.0, 0.0] }
-  expect spans_in([trimmed], cycle_and_pause() + [each(51.0, 53.0), 0.0]) == [(0, 3), (1002, 1005)]
+test "the cycles on both sides of a pause are found if the shape keeps one idle point at each end" {
+  one_idle_point = Template { ..blip_and_spike, shape: [0.0, 50.0, 0.0] }
+  expect spans_in([one_idle_point], cycle_and_pause() + [each(51.0, 53.0), 0.0])
+    == [(0, 3), (1002, 1005)]
 }
 
-test "or if there's a flush during the pause" {
+test "the cycles on both sides of a pause are found if there's a flush during it" {
   var watcher = watching([blip_and_spike])
   expect spans(watcher.feed_all(cycle_and_pause()) + watcher.flush()) == [(0, 3)]
   expect spans(watcher.feed_all([0.0, each(51.0, 53.0), 0.0]) + watcher.flush()) == [(1003, 1006)]

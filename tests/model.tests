@@ -203,11 +203,14 @@ test "every call announces just what the plain spotter does" (seed: u32) {
   _ = run_a_crowd(seed, :unset)
 }
 
-test "and so it does when templates say how long their matches may be" (seed: u32) {
+test "every call agrees with the plain spotter when templates have lengths" (seed: u32) {
   _ = run_a_crowd(seed, :mixed)
 }
 
-test "and so it does when templates come and go" (seed: u32, lengths: Lengths) {
+test "every call agrees with the plain spotter when templates come and go" (
+  seed: u32,
+  lengths: Lengths,
+) {
   _ = run_a_crowd(seed, lengths, has_removals: true)
 }
 
@@ -258,14 +261,18 @@ fn run_a_pileup(seed: u32) -> Int {
   most
 }
 
-test "and so it does when many removed templates are waiting" (seed: u32) { _ = run_a_pileup(seed) }
+test "every call agrees with the plain spotter when many removed templates are waiting" (
+  seed: u32,
+) {
+  _ = run_a_pileup(seed)
+}
 
-test "plenty of those runs have ten or more of them waiting at once" {
+test "plenty of the pileups have ten or more removed templates waiting at once" {
   expect List.filled_by(20, seed => run_a_pileup(u32(seed))).count(most => most >= 10) >= 10
 }
 
 // Copies of a few long shapes, each at a speed that wanders, with noise and scraps between them.
-test "and so it does for long templates on a noisy stream" (seed: u32) {
+test "every call agrees with the plain spotter for long templates on a noisy stream" (seed: u32) {
   var rng = random.new(seed), both = Both.new(), shapes = List<List<F64>>()
   for _ in 0..2 {
     var level = 0.0

@@ -23,7 +23,7 @@ test "a removed template looks at no more samples, and the position doesn't move
   expect watcher.flush().is_empty() and watcher.position == 9
 }
 
-test "its candidate is settled, and is announced unless it's too short" {
+test "a removed template's candidate is settled, and is announced unless it's too short" {
   shortest = each(1, 6)
   var watcher = watching([Template { ..loose_peak, shortest }])
   expect_silence(edit watcher, rough_cycle)
@@ -32,7 +32,7 @@ test "its candidate is settled, and is announced unless it's too short" {
   expect watcher.flush().is_empty()
 }
 
-test "the others keep their alignments and their numbers" {
+test "after a removal, the other templates keep their alignments and their numbers" {
   var watcher = watching([peak, climb])
   expect_silence(edit watcher, [0.0, 5.0])
   expect watcher.remove(0).is_empty()
@@ -40,14 +40,14 @@ test "the others keep their alignments and their numbers" {
   expect watcher.flush().is_empty()
 }
 
-test "the others keep their candidates" {
+test "after a removal, the other templates keep their candidates" {
   var watcher = watching([climb, Template { ..loose_peak, priority: each(-1, 0, 1) }])
   expect_silence(edit watcher, rough_cycle)
   expect watcher.remove(0).is_empty()
   expect watcher.flush() == [match_of(1, 0, 5, distance: 4.0)]
 }
 
-test "the matches that its alignments held back are released" {
+test "a removal releases the matches that the template's alignments held back" {
   var watcher = watching([staller, five])
   expect_silence(edit watcher, [0.0, 5.0, 5.0])
   expect watcher.remove(0) == [match_of(1, 1, 2), match_of(1, 2, 3)]
@@ -56,7 +56,7 @@ test "the matches that its alignments held back are released" {
   expect watcher.flush().is_empty()
 }
 
-test "its last match silences the lower ones that it overlaps" {
+test "a removed template's last match silences the lower ones that it overlaps" {
   var watcher = watching([Template { ..loose_peak, priority: 1 }, four])
   expect_silence(edit watcher, rough_cycle)
   expect watcher.remove(0) == [match_of(0, 0, 5, distance: 4.0)]
@@ -64,7 +64,7 @@ test "its last match silences the lower ones that it overlaps" {
   expect watcher.flush().is_empty()
 }
 
-test "the same shape can be registered again, as a new template with a new number" {
+test "a removed shape can be registered again, as a new template with a new number" {
   var watcher = watching([peak, five])
   expect watcher.remove(1).is_empty()
   expect_silence(edit watcher, [0.0])
@@ -87,7 +87,7 @@ fn behind_a_rival(backlog: Size = 64) -> Spotter {
   watcher
 }
 
-test "its last match waits for a higher template, and holds lower ones back meanwhile" {
+test "a removed template's last match waits for a higher one, and holds lower ones back meanwhile" {
   var watcher = behind_a_rival()
   expect watcher.remove(1).is_empty()
   expect watcher.remove(1) fails :already_removed(1)
@@ -103,21 +103,21 @@ test "its last match waits for a higher template, and holds lower ones back mean
   expect watcher.flush().is_empty()
 }
 
-test "and it's dropped if that template matches" {
+test "a removed template's waiting match is dropped if its rival matches" {
   var watcher = behind_a_rival()
   expect watcher.remove(1).is_empty()
   expect watcher.feed(9.0) == [match_of(0, 0, 6)]
   expect watcher.flush().is_empty()
 }
 
-test "with no room to wait, its last match is early" {
+test "with no room to wait, a removed template's last match is early" {
   var watcher = behind_a_rival(backlog: 0)
   expect watcher.remove(1) == [match_of(1, 0, 5, distance: 4.0, is_early: true)]
   expect watcher.feed(9.0) == [match_of(0, 0, 6)]
   expect watcher.flush().is_empty()
 }
 
-test "a template whose matches are still waiting finds no more" {
+test "a removed template whose matches are still waiting finds no more" {
   var watcher = watching([staller, five])
   expect_silence(edit watcher, [0.0, 5.0, 5.0])
   expect watcher.remove(1).is_empty()
@@ -125,7 +125,7 @@ test "a template whose matches are still waiting finds no more" {
   expect watcher.flush() == [match_of(1, 1, 2), match_of(1, 2, 3)]
 }
 
-test "what it announced still silences a lower match that ends after the removal" {
+test "what a removed template announced still silences a lower match that ends later" {
   var watcher = watching([Template { ..five, priority: 1 }, peak])
   expect_silence(edit watcher, [0.0])
   expect watcher.feed(5.0) == [match_of(0, 1, 2)]

@@ -17,14 +17,14 @@ const two = Template { shape: [2.0], limit: 0.0 }
 // A little noise, a long rest and a spike of one sample.
 const idle_then_spike = [0.02] + steady(20, 0.0) + [2.0, 0.0]
 
-test "noise at a shape's start can't pad a spike, since the shape is refused" {
+test "a shape with a noisy start is refused, and the spike that it would pad goes to another" {
   var watcher = Spotter.new()
   expect watcher.register(Template { ..kettle, shape: [0.02, 0.0, 2.0, 0.0] }) fails :noisy_start
   expect watcher.register(two) == 0
   expect feed_singly(edit watcher, idle_then_spike) + watcher.flush() == [match_of(0, 21, 22)]
 }
 
-test "with one idle point at its start, that shape leaves the spike alone and finds a kettle" {
+test "a kettle with one idle point at its start leaves a spike alone, and finds a kettle" {
   expect matches_in([kettle, two], idle_then_spike) == [match_of(1, 21, 22)]
   expect matches_in([kettle], [0.02] + steady(60, 0.0) + steady(30, 2.0) + [0.0])
     == [match_of(0, 60, 92)]

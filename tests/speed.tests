@@ -87,7 +87,7 @@ test "many waiting matches are sorted out quickly, wherever their rivals' fall" 
   }
 }
 
-test "templates can be replaced for ever, and the old ones don't slow it down" {
+test "templates can be replaced for ever, and the old ones slow no call" {
   var spotter = watching([exactly([77.0], priority: 1)])
   for turn in 0..100_000 {
     number = spotter.register(five)
