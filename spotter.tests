@@ -20,6 +20,19 @@ test "a template that's registered late sees only what follows" {
   expect feed_singly(edit spotter, [2.0, 1.0, 2.0]) == [match_of(rise, 4, 6)]
 }
 
+test "every call works with no template, both before the first and after the last" {
+  var spotter = Spotter.new()
+  expect spotter.feed_all([]).is_empty() and spotter.flush().is_empty() and spotter.position == 0
+  expect spotter.feed(5.0).is_empty()
+  expect spotter.feed(nan) fails BadSample { position: 1 }
+  expect spotter.remove(0) fails :never_given_out(0)
+  expect spotter.register(five) == 0
+  expect spotter.feed(5.0) == [match_of(0, 1, 2)]
+  expect spotter.remove(0).is_empty()
+  expect spotter.feed(5.0).is_empty() and spotter.position == 3
+  expect spotter.flush().is_empty()
+}
+
 test "a flush announces what was held, once" {
   var spotter = watching([Template { shape: [0.0, 2.0], limit: 4.0 }])
   expect spotter.feed(0.0).is_empty()

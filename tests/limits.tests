@@ -1,7 +1,9 @@
 // Examples of the limits of the method, and the ways around them that README.md gives.
 
 import spotter { BadSample, Match, Spotter, Template }
-import ./helpers { blip_and_spike, match_of, matches_in, steady, watching }
+import ./helpers {
+  Told, blip_and_spike, exactly, five, match_of, matches_in, steady, timeline, told, watching,
+}
 
 fn spans(matches: [Match]) -> List<(Int, Int)> { matches.map(found => (found.start, found.end)) }
 
@@ -28,6 +30,40 @@ test "the cycles on both sides of a pause are found if there's a flush during it
   var watcher = watching([blip_and_spike])
   expect spans(watcher.feed_all(cycle_and_pause()) + watcher.flush()) == [(0, 3)]
   expect spans(watcher.feed_all([0.0, each(51.0, 53.0), 0.0]) + watcher.flush()) == [(1003, 1006)]
+}
+
+test "a pause can cost both cycles, unless the longest is shorter than the pause" {
+  dip = Template { shape: [5.0, 0.0, 5.0], limit: 2.0 }
+  stream = [6.0, 0.0, 5.0] + steady(1000, 0.0) + [5.0, 0.0, 6.0]
+  expect timeline([dip], stream) == [told(2, 1004, after: 1004)]
+  expect timeline([Template { ..dip, longest: 20 }], stream)
+    == [told(0, 3, after: 22, distance: 1.0), told(1003, 1006, after: 1006, distance: 1.0)]
+}
+
+// The best alignment of 2..4 costs 15, but it was hidden while 0..1 was held.
+test "a match can report more than its best distance" {
+  expect timeline([Template { shape: [3.0, 2.0, 2.0, 3.0], limit: 25.0 }], [3.0, 1.0, 1.0, 0.0])
+    == [told(0, 1, after: 3, distance: 2.0), told(2, 4, after: none, distance: 21.0)]
+}
+
+test "a match waits for as long as its rival stalls, unless the rival has a longest" {
+  rival = exactly([0.0, 5.0, 0.0, 9.0], priority: 1)
+  stream = [0.0, 5.0] + steady(10_000, 0.0)
+  expect timeline([rival, five], stream) == [told(1, 2, after: none, template: 1)]
+  expect timeline([Template { ..rival, longest: 10 }, five], stream)
+    == [told(1, 2, after: 10, template: 1)]
+}
+
+test "a too-long stretch can make another template's match early, which silences a lower one" {
+  high = exactly([2.0], priority: 2)
+  middle = Template { ..exactly([1.0, 2.0], priority: 1), backlog: 0 }
+  low = exactly([1.0])
+  too_long = Template { shape: [0.0, 1.5, 9.0], limit: 1.0, priority: 3, longest: 5 }
+  stream = [0.0, 1.0, 2.0, 1.5, 1.5, 1.5, 9.0]
+  expect timeline([high, middle, low], stream)
+    == [told(2, 3, after: 3), told(1, 2, after: 3, template: 2)]
+  expect timeline([high, middle, low, too_long], stream)
+    == [Told { found: match_of(1, 1, 3, is_early: true), after: 3 }, told(2, 3, after: 5)]
 }
 
 test "of cycles that share their ends and keep getting closer, only the last is announced" {

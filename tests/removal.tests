@@ -1,7 +1,7 @@
 // Examples of removing a template. Each gives every announcement, and the call that makes it.
 
 import spotter { Match, Spotter, Template }
-import ./helpers { five, four, match_of, peak, staller, watching }
+import ./helpers { exactly, five, four, match_of, peak, staller, watching }
 
 fn expect_silence(edit watcher: Spotter, samples: [F64]) {
   for sample in samples { expect watcher.feed(sample).is_empty() }
@@ -132,4 +132,44 @@ test "what a removed template announced still silences a lower match that ends l
   expect watcher.remove(0).is_empty()
   expect_silence(edit watcher, [0.0, 0.0, 5.0])
   expect watcher.feed(0.0) == [match_of(1, 3, 6)]
+}
+
+test "matches of equal priority come in the order of registration, whichever were removed" {
+  var watcher = watching([staller, five, five, five])
+  expect_silence(edit watcher, [0.0, 5.0])
+  expect watcher.remove(3).is_empty() and watcher.remove(1).is_empty()
+  expect watcher.feed(7.0) == [match_of(1, 1, 2), match_of(2, 1, 2), match_of(3, 1, 2)]
+  expect watcher.flush().is_empty()
+}
+
+test "a higher match that falls between two of a removed template's leaves both waiting" {
+  var watcher = watching([
+    Template { ..staller, limit: 2.0, priority: 2 },
+    Template { ..four, priority: 1, backlog: 1 },
+    five,
+  ])
+
+  expect_silence(edit watcher, [0.0, 5.0, 4.0, 5.0])
+  expect watcher.remove(2).is_empty()
+  expect watcher.feed(4.0) == [match_of(1, 2, 3, is_early: true)]
+  expect watcher.flush() == [match_of(1, 4, 5), match_of(2, 1, 2), match_of(2, 3, 4)]
+}
+
+test "a removed template's match waits for a higher removed one, and comes just if that's dropped" {
+  var watcher = watching([
+    exactly([3.0, 4.0, 9.0], priority: 2),
+    exactly([1.0, 2.0, 3.0], priority: 1),
+    exactly([1.0]),
+  ])
+
+  expect_silence(edit watcher, [1.0, 2.0, 3.0])
+  expect watcher.remove(2).is_empty() and watcher.remove(1).is_empty()
+  expect_silence(edit watcher, [4.0])
+  if each(true, false) {
+    expect watcher.feed(0.0) == [match_of(1, 0, 3)]
+  } else {
+    expect watcher.feed(9.0) == [match_of(0, 2, 5), match_of(2, 0, 1)]
+  }
+
+  expect watcher.flush().is_empty()
 }
