@@ -1,5 +1,8 @@
 // Watches an endless stream of numbers for stretched or compressed copies of some templates, and
 // announces each match once it's settled.
+//
+// This file has all that a user can call. turns.stet decides what each call announces, and rules/
+// defines the terms that the claims use, with a file for each subject.
 
 pub module
 
@@ -13,6 +16,7 @@ import ./spring { Matcher, Stretch, fits, is_real }
 import ./warping { are_finite }
 
 part turns
+part rules/accounts, rules/breaks, rules/deadline, rules/matches, rules/templates, rules/waiting
 part proofs/spotter, proofs/turns
 
 pub data Template {
@@ -514,258 +518,3 @@ fn Spotter.retire(edit self, place: Int) {
 }
 
 fn first_not_finite(numbers: [F64]) -> Int? { numbers.find_where(number => not number.is_finite()) }
-
-// The rest of this file defines the terms that the claims use.
-
-spec fn is_usable(template: Template) -> Bool {
-  template.shape.size > 0
-    and template.limit >= 0.0
-    and template.shortest >= 1
-    and (if template.longest is some(longest) { longest >= template.shortest })
-    and every point in template.shape { point.is_finite() }
-}
-
-// Whether a call took these samples, and added just its result to the history.
-spec fn Spotter.has_announced(self, matches: [Match], before: Spotter, samples: [F64]) -> Bool {
-  identical(@history, before.history + matches)
-    and identical(@templates, before.templates)
-    and @registered_at == before.registered_at
-    and @position == before.position + samples.size
-    and identical(@stream, before.stream + samples)
-}
-
-spec fn Spotter.is_within_backlogs(self) -> Bool {
-  (every lane in @lanes { lane.waiting.count() <= lane.backlog })
-    and every number, template in @templates { @leftovers.count(number) <= template.backlog }
-}
-
-spec fn has_lane(lanes: [Lane], number: Int) -> Bool {
-  any lane in lanes { lane.template == number }
-}
-
-spec fn was_removed(number: Int, removed_at: [Int?]) -> Bool {
-  removed_at.get(number) is some(some(_))
-}
-
-// A match with this end has no sample that was fed after the template's removal.
-spec fn ends_in_time(number: Int, end: Int, removed_at: [Int?]) -> Bool {
-  if removed_at.get(number) is some(some(at)) { end <= at }
-}
-
-// No matcher has given up its alignments, except when the caller flushed.
-spec fn Spotter.breaks_only_when_told(self) -> Bool {
-  every lane in @lanes {
-    @registered_at.get(lane.template) == lane.matcher.opened_at
-      or @flushed_at.has(lane.matcher.opened_at)
-  }
-}
-
-// Whether a template of higher priority holds something that starts before this position.
-spec fn Spotter.is_contested(self, end: Int, priority: Int) -> Bool {
-  (any rival in @lanes { rival.priority > priority and rival.undecided_from() < end })
-    or is_held_by_leftover(end, priority, @leftovers)
-}
-
-spec fn is_held_by_leftover(end: Int, priority: Int, leftovers: Leftovers) -> Bool {
-  any rival: Leftover {
-    leftovers.has(rival) and rival.priority > priority and rival.found.start < end
-  }
-}
-
-// Every match that's free to be announced has been.
-spec fn Spotter.is_prompt(self) -> Bool {
-  (every lane in @lanes {
-    @waits_with_cause(lane) and lane.cleared_to == lane.undecided_from()
-  })
-    and every leftover: Leftover {
-      if @leftovers.has(leftover) { @is_contested(leftover.found.end, leftover.priority) }
-    }
-}
-
-spec fn Spotter.waits_with_cause(self, lane: Lane) -> Bool {
-  if lane.waiting.first() is some(oldest) { @is_contested(oldest.end, lane.priority) }
-}
-
-// Every spotter is like this between calls, by the claims on `new` and on the type.
-spec fn Spotter.is_at_rest(self) -> Bool { @is_prompt() and @is_within_backlogs() }
-
-// What removing the template with this number does to a lane's matcher.
-spec fn carries_on(lane: Lane, before: Lane, number: Int) -> Bool {
-  lane.template == before.template
-    and if lane.template != number {
-      identical(lane.matcher, before.matcher)
-    } else if before.matcher.candidate is some(held) {
-      identical(lane.matcher.settled, before.matcher.settled + [held])
-    } else {
-      identical(lane.matcher.settled, before.matcher.settled)
-    }
-}
-
-// How many samples after its end a match may be announced, if it has a deadline.
-spec fn deadline(number: Int, end: Int, templates: [Template], removed_at: [Int?]) -> Int? {
-  template = try templates.get(number)
-  longest = try template.longest
-  if not are_bounded_above(template.priority, end, templates, removed_at) { return none }
-  max(longest - 1, 2 * sum_above(template.priority, end, templates, removed_at))
-}
-
-// This and the next leave out the templates that were removed before the match's end.
-spec fn are_bounded_above(
-  priority: Int,
-  end: Int,
-  templates: [Template],
-  removed_at: [Int?],
-) -> Bool {
-  every number, other in templates {
-    other.priority <= priority
-      or other.longest is not none
-      or not ends_in_time(number, end, removed_at)
-  }
-}
-
-// The sum of the higher templates' `longest`, each less 1.
-spec fn sum_above(priority: Int, end: Int, templates: [Template], removed_at: [Int?]) -> Int {
-  claim if have_positive_longest(templates) { result >= 0 }
-
-  other = templates.last() else return 0
-  number = templates.size - 1
-  rest = sum_above(priority, end, templates[..number], removed_at)
-  if other.priority > priority
-      and ends_in_time(number, end, removed_at)
-      and other.longest is some(most) {
-    rest + most - 1
-  } else {
-    rest
-  }
-}
-
-spec fn have_positive_longest(templates: [Template]) -> Bool {
-  every template in templates {
-    if template.longest is some(longest) { longest >= 1 }
-  }
-}
-
-spec fn Spotter.is_on_time(self, found: Match) -> Bool {
-  if deadline(found.template, found.end, @templates, @removed_at) is some(wait) {
-    @position <= found.end + wait
-  }
-}
-
-// No match that's still held or waiting has reached its deadline.
-spec fn Spotter.has_nothing_overdue(self) -> Bool {
-  (every lane in @lanes {
-    every end in lane.earliest_end()..=@position { @has_time_left(lane.template, end) }
-  })
-    and every leftover: Leftover {
-      if @leftovers.has(leftover) { @has_time_left(leftover.found.template, leftover.found.end) }
-    }
-}
-
-spec fn Spotter.has_time_left(self, number: Int, end: Int) -> Bool {
-  if deadline(number, end, @templates, @removed_at) is some(wait) { @position < end + wait }
-}
-
-// A match is early just if it's still contested, and then only because its backlog is full.
-spec fn Spotter.has_marked_rightly(self, found: Match) -> Bool {
-  found.is_early == @is_contested(found.end, priority_of(found, @templates))
-    and if found.is_early { @has_full_backlog(found.template) }
-}
-
-spec fn Spotter.has_full_backlog(self, number: Int) -> Bool {
-  if was_removed(number, @removed_at) {
-    @templates.get(number) is some(template) and @leftovers.count(number) == template.backlog
-  } else {
-    any lane in @lanes {
-      lane.template == number and lane.waiting.count() == lane.backlog
-    }
-  }
-}
-
-// The match covers some samples that were fed, and is within its template's limit and lengths.
-spec fn is_sound(found: Match, templates: [Template], position: Int) -> Bool {
-  0 <= found.template < templates.size
-    and 0 <= found.start < found.end <= position
-    and found.distance <= templates[found.template].limit
-    and found.end - found.start >= templates[found.template].shortest
-    and fits(found.end - found.start, templates[found.template].longest)
-}
-
-spec fn has_real_distance(found: Match, templates: [Template], stream: [F64]) -> Bool {
-  templates.get(found.template) is some(template)
-    and is_real(found.stretch(), stream, template.shape)
-}
-
-spec fn are_compatible(matches: [Match], templates: [Template]) -> Bool {
-  every i in 0..matches.size {
-    every j in 0..i { may_follow(matches[i], matches[j], templates) }
-  }
-}
-
-// One template's matches come in order. Those of different priorities don't overlap, unless the
-// lower one came first and was marked as early.
-spec fn may_follow(later: Match, earlier: Match, templates: [Template]) -> Bool {
-  if later.template == earlier.template { return earlier.end <= later.start }
-  if earlier.end <= later.start or later.end <= earlier.start { return true }
-  priority_of(later, templates) == priority_of(earlier, templates)
-    or (priority_of(later, templates) > priority_of(earlier, templates) and earlier.is_early)
-}
-
-spec fn priority_of(found: Match, templates: [Template]) -> Int {
-  if templates.get(found.template) is some(template) { template.priority } else { 0 }
-}
-
-// Whatever the lane releases from now on may follow this match.
-spec fn honors(lane: Lane, found: Match, templates: [Template]) -> Bool {
-  priority = priority_of(found, templates)
-  (if priority > lane.priority { lane.avoids(found) })
-    and if found.template == lane.template or (priority < lane.priority and not found.is_early) {
-      found.end <= lane.undecided_from()
-    }
-}
-
-// The settled match is too short, has been announced, or overlaps an announced one that's higher.
-spec fn is_decided(stretch: Stretch, lane: Lane, history: [Match], templates: [Template]) -> Bool {
-  stretch.end - stretch.start < lane.shortest or any found in history {
-    if found.template == lane.template {
-      identical(found.stretch(), stretch)
-    } else {
-      priority_of(found, templates) > lane.priority
-        and max(stretch.start, found.start) < min(stretch.end, found.end)
-    }
-  }
-}
-
-// The lane's own lists agree with what was announced.
-spec fn is_on_record(lane: Lane, history: [Match], templates: [Template]) -> Bool {
-  (every rival in lane.rivals {
-    has_match(history, rival) and priority_of(rival, templates) > lane.priority
-  })
-    and (every found in lane.released {
-      has_match(history, found) and found.template == lane.template
-    })
-    and every found in history {
-      if found.template == lane.template { has_match(lane.released, found) }
-    }
-}
-
-spec fn has_match(matches: [Match], found: Match) -> Bool {
-  any other in matches { identical(other, found) }
-}
-
-spec fn serves(lane: Lane, templates: [Template]) -> Bool {
-  templates.get(lane.template) is some(template)
-    and lane.priority == template.priority
-    and lane.backlog == template.backlog
-    and lane.shortest == template.shortest
-    and lane.matcher.longest == template.longest
-    and identical(lane.matcher.limit, template.limit)
-    and identical(lane.matcher.shape, template.shape)
-}
-
-spec fn are_ranked(lanes: [Lane]) -> Bool {
-  every i in 0..lanes.size {
-    every j in 0..i {
-      lanes[j].priority >= lanes[i].priority and lanes[j].template != lanes[i].template
-    }
-  }
-}
