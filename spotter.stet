@@ -103,138 +103,38 @@ pub type Spotter {
   history: ProofOnly<List<Match>> = proof_only([]),
   dropped: ProofOnly<List<Lane>> = proof_only([]),
 }
-  claim @position >= 0 and @next_number == @templates.size
-  claim every lane in @lanes {
-    serves(lane, @templates) and lane.matcher.position == @position
-  }
-  claim have_positive_longest(@templates)
-  claim are_ranked(@lanes)
-  claim every pub method {
-    if (old self).is_within_backlogs() { @is_within_backlogs() }
-  }
-  claim every pub method {
-    if (old self).is_prompt() { @is_prompt() }
-  }
+  // Its lanes and leftovers stand for its templates, which have all seen the same stream.
+  claim @stands_for_its_templates()
+
+  // Rules 5 and 14 in NOTES.md. Each match is real, and within its template's limit and lengths.
+  claim @has_sound_matches()
+
+  // Rule 1. No match overlaps one of its own template's, or of a higher priority unless it's early.
+  claim @keeps_matches_apart()
+
+  // Rule 6. What's announced for a template is just what its matcher has settled, less what's too
+  // short, what's still waiting and what overlaps an announced match of higher priority.
+  claim @accounts_for_every_match()
+
+  // Rule 10. No match spans a registration, a flush or a removal, and there's no other break.
+  claim @respects_every_break()
   claim every pub method {
     if (old self).breaks_only_when_told() { @breaks_only_when_told() }
   }
-  claim every found in @history { is_sound(found, @templates, @position) }
-  claim are_compatible(@history, @templates)
-  claim every lane in @lanes {
-    every found in @history { honors(lane, found, @templates) }
+
+  // Rule 4. No more matches wait than the backlogs allow.
+  claim every pub method {
+    if (old self).is_within_backlogs() { @is_within_backlogs() }
   }
 
-  // Every template has seen the same stream, and a match's distance is the cost of aligning its
-  // part of that stream with the template's shape.
-  claim @stream.size == @position and are_finite(@stream)
-  claim every lane in @lanes { identical(lane.matcher.stream, @stream) }
-  claim every found in @history { has_real_distance(found, @templates, @stream) }
-
-  // What's announced for a template is just what its matcher has settled, less what's too short,
-  // what's still waiting and what overlaps an announced match of higher priority.
-  claim every lane in @lanes {
-    lane.loses_nothing() and is_on_record(lane, @history, @templates)
+  // Rule 11. A match only waits while it's contested, even one that a call doesn't look at.
+  claim @has_checked_rightly()
+  claim every pub method {
+    if (old self).is_prompt() { @is_prompt() }
   }
-  claim every lane in @lanes {
-    every stretch in lane.matcher.settled {
-      has_stretch(lane.waiting.items(), stretch) or is_decided(stretch, lane, @history, @templates)
-    }
-  }
-  claim every lane in @lanes {
-    every found in @history {
-      if found.template == lane.template { has_stretch(lane.matcher.settled, found.stretch()) }
-    }
-  }
-
-  // No match starts before its template was registered, or spans a flush.
-  claim @registered_at.size == @templates.size
-  claim every found in @history {
-    @registered_at.get(found.template) is some(since) and since <= found.start
-  }
-  claim every found in @history {
-    every gap in @flushed_at { found.end <= gap or gap <= found.start }
-  }
-  claim every gap in @flushed_at { gap <= @position }
-  claim every lane in @lanes {
-    @registered_at.get(lane.template) is some(since) and since <= lane.undecided_from()
-  }
-  claim every lane in @lanes {
-    every gap in @flushed_at { gap <= lane.undecided_from() }
-  }
-
-  // Rule 10 in NOTES.md. No match ends after its template was removed.
-  claim @removed_at.size == @templates.size
-  claim every removal in @removed_at {
-    if removal is some(at) { at <= @position }
-  }
-  claim every found in @history { ends_in_time(found.template, found.end, @removed_at) }
-  claim every lane in @lanes { not was_removed(lane.template, @removed_at) }
 
   // Rule 16. A number keeps its template, and a removal is final.
-  claim every pub method {
-    every number in 0..old @templates.size {
-      identical(@templates.get(number), (old @templates).get(number))
-        and if was_removed(number, old @removed_at) {
-          @removed_at.get(number) == (old @removed_at).get(number)
-        }
-    }
-  }
-
-  // A lane is only dropped when its template is removed, and each of its matches is accounted for.
-  claim every number in 0..@templates.size {
-    has_lane(@lanes, number) or has_lane(@dropped, number)
-  }
-  claim every lane in @dropped {
-    serves(lane, @templates)
-      and lane.matcher.undecided_from() == lane.matcher.position
-      and was_removed(lane.template, @removed_at)
-  }
-  claim every lane in @dropped {
-    every stretch in lane.matcher.settled {
-      @leftovers.has(leftover_of(lane.rank(), stretch))
-        or is_decided(stretch, lane, @history, @templates)
-    }
-  }
-  claim every lane in @dropped {
-    every found in @history {
-      if found.template == lane.template { has_stretch(lane.matcher.settled, found.stretch()) }
-    }
-  }
-
-  // A leftover is a settled match of a removed template, and keeps all the rules above if it's
-  // announced now.
-  claim every leftover: Leftover {
-    if @leftovers.has(leftover) {
-      is_sound(leftover.found, @templates, @position)
-        and has_real_distance(leftover.found, @templates, @stream)
-        and leftover.priority == priority_of(leftover.found, @templates)
-        and was_removed(leftover.found.template, @removed_at)
-        and ends_in_time(leftover.found.template, leftover.found.end, @removed_at)
-        and (@registered_at.get(leftover.found.template) is some(since)
-          and since <= leftover.found.start)
-        and (every gap in @flushed_at { gap <= leftover.found.start })
-        and (every found in @history { may_follow(leftover.found, found, @templates) })
-        and every lane in @dropped {
-          if lane.template == leftover.found.template {
-            has_stretch(lane.matcher.settled, leftover.found.stretch())
-          }
-        }
-    }
-  }
-
-  claim every number: Int {
-    @leftovers.count(number) == 0 or was_removed(number, @removed_at)
-  }
-
-  // A leftover that `first_due` passes over had a reason to wait at its rivals' last turns.
-  claim every leftover: Leftover {
-    if @leftovers.has(leftover) and leftover.found.end <= @leftovers.checked_to {
-      is_held_by_leftover(leftover.found.end, leftover.priority, @leftovers)
-        or any rival in @lanes {
-          rival.priority > leftover.priority and rival.cleared_to < leftover.found.end
-        }
-    }
-  }
+  claim every pub method { @keeps_numbers_of(old self) }
 
 pub fn Spotter.new() -> Spotter {
   claim result.position == 0 and result.templates.size == 0 and result.history.size == 0
@@ -319,21 +219,7 @@ pub fn Spotter.remove(edit self, number: Int) -> List<Match> fails BadNumber {
   }
 
   // Rule 17 in NOTES.md, as far as this call goes. Its peers and those above it are left alone.
-  claim if succeeds and (old self).is_at_rest() {
-    (every found in result {
-      found.template == number or priority_of(found, @templates) < @templates[number].priority
-    })
-      and every before in old @lanes {
-        if before.template != number and before.priority >= @templates[number].priority {
-          any lane in @lanes { identical(lane, before) }
-        }
-      }
-      and every leftover: Leftover {
-        if (old @leftovers).has(leftover) and leftover.priority >= @templates[number].priority {
-          @leftovers.has(leftover)
-        }
-      }
-  }
+  claim if succeeds and (old self).is_at_rest() { @leaves_peers_alone(number, old self, result) }
 
   claim if succeeds {
     every found in result { @has_marked_rightly(found) }

@@ -11,6 +11,20 @@ spec fn Spotter.has_announced(self, matches: [Match], before: Spotter, samples: 
     and identical(@stream, before.stream + samples)
 }
 
+// Whether a rule holds of each match that's been announced, and of each that a removed template has
+// left waiting. Those that wait in a lane are covered by the claims on `Lane`.
+spec fn Spotter.every_match(self, rule: fn(Match) -> Bool) -> Bool {
+  (every found in @history { rule(found) }) and every leftover: Leftover {
+    if @leftovers.has(leftover) { rule(leftover.found) }
+  }
+}
+
+spec fn Spotter.has_sound_matches(self) -> Bool {
+  @every_match(found => {
+    is_sound(found, @templates, @position) and has_real_distance(found, @templates, @stream)
+  })
+}
+
 // The match covers some samples that were fed, and is within its template's limit and lengths.
 spec fn is_sound(found: Match, templates: [Template], position: Int) -> Bool {
   0 <= found.template < templates.size
@@ -23,6 +37,19 @@ spec fn is_sound(found: Match, templates: [Template], position: Int) -> Bool {
 spec fn has_real_distance(found: Match, templates: [Template], stream: [F64]) -> Bool {
   templates.get(found.template) is some(template)
     and is_real(found.stretch(), stream, template.shape)
+}
+
+// Each match that's been announced could follow those before it, and so could any that's to come.
+spec fn Spotter.keeps_matches_apart(self) -> Bool {
+  are_compatible(@history, @templates)
+    and (every lane in @lanes {
+      every found in @history { honors(lane, found, @templates) }
+    })
+    and every leftover: Leftover {
+      if @leftovers.has(leftover) {
+        every found in @history { may_follow(leftover.found, found, @templates) }
+      }
+    }
 }
 
 spec fn are_compatible(matches: [Match], templates: [Template]) -> Bool {

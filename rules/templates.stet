@@ -10,6 +10,55 @@ spec fn is_usable(template: Template) -> Bool {
     and every point in template.shape { point.is_finite() }
 }
 
+spec fn Spotter.stands_for_its_templates(self) -> Bool {
+  @position >= 0
+    and @stream.size == @position
+    and are_finite(@stream)
+    and @next_number == @templates.size == @registered_at.size == @removed_at.size
+    and have_positive_longest(@templates)
+    and (every number in 0..@templates.size {
+      has_lane(@lanes, number) or has_lane(@dropped, number)
+    })
+    and @has_lanes_for_the_present()
+    and @has_remains_of_the_removed()
+}
+
+spec fn Spotter.has_lanes_for_the_present(self) -> Bool {
+  are_ranked(@lanes) and every lane in @lanes {
+    serves(lane, @templates)
+      and not was_removed(lane.template, @removed_at)
+      and lane.matcher.position == @position
+      and identical(lane.matcher.stream, @stream)
+  }
+}
+
+// Only a removed template has a dropped lane, which holds no alignment or candidate, or leftovers.
+spec fn Spotter.has_remains_of_the_removed(self) -> Bool {
+  (every lane in @dropped {
+    serves(lane, @templates)
+      and was_removed(lane.template, @removed_at)
+      and lane.matcher.undecided_from() == lane.matcher.position
+  })
+    and (every leftover: Leftover {
+      if @leftovers.has(leftover) {
+        was_removed(leftover.found.template, @removed_at)
+          and leftover.priority == priority_of(leftover.found, @templates)
+      }
+    })
+    and every number: Int {
+      @leftovers.count(number) == 0 or was_removed(number, @removed_at)
+    }
+}
+
+spec fn Spotter.keeps_numbers_of(self, before: Spotter) -> Bool {
+  every number in 0..before.templates.size {
+    identical(@templates.get(number), before.templates.get(number))
+      and if was_removed(number, before.removed_at) {
+        @removed_at.get(number) == before.removed_at.get(number)
+      }
+  }
+}
+
 spec fn serves(lane: Lane, templates: [Template]) -> Bool {
   templates.get(lane.template) is some(template)
     and lane.priority == template.priority

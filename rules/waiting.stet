@@ -24,6 +24,18 @@ spec fn Spotter.waits_with_cause(self, lane: Lane) -> Bool {
   if lane.waiting.first() is some(oldest) { @is_contested(oldest.end, lane.priority) }
 }
 
+// A leftover that `first_due` passes over had a reason to wait at its rivals' last turns.
+spec fn Spotter.has_checked_rightly(self) -> Bool {
+  every leftover: Leftover {
+    if @leftovers.has(leftover) and leftover.found.end <= @leftovers.checked_to {
+      is_held_by_leftover(leftover.found.end, leftover.priority, @leftovers)
+        or any rival in @lanes {
+          rival.priority > leftover.priority and rival.cleared_to < leftover.found.end
+        }
+    }
+  }
+}
+
 // Whether a template of higher priority holds something that starts before this position.
 spec fn Spotter.is_contested(self, end: Int, priority: Int) -> Bool {
   (any rival in @lanes { rival.priority > priority and rival.undecided_from() < end })
