@@ -74,20 +74,16 @@ pub fn Leftovers.undecided_from(self, priority: Int, bound: Int) -> Int {
   @by_start.earliest_above(priority, bound)
 }
 
-// The first template in rank whose oldest match may have lost its reason to wait, and ends by
-// contested_from.
-pub fn Leftovers.first_due(self, contested_from: Int) -> Rank? {
-  claim if result is some(rank) {
-    any leftover: Leftover {
-      @has(leftover) and leftover.rank() == rank and leftover.found.end <= contested_from
-    }
-  }
+// The span of the first template in rank whose oldest match may have lost its reason to wait, and
+// ends by contested_from.
+pub fn Leftovers.first_due(self, contested_from: Int) -> Span? {
+  claim if result is some(due) { @has_oldest_of(due) and due.end <= contested_from }
 
   // It only passes over a match that has ended by then if that one or an older one is checked.
   claim every leftover: Leftover {
     if @has(leftover)
         and leftover.found.end <= contested_from
-        and (if result is some(rank) { leftover.rank().precedes(rank) }) {
+        and (if result is some(due) { leftover.rank().precedes(due.rank) }) {
       any older: Leftover {
         @has(older)
           and older.priority == leftover.priority
@@ -97,7 +93,7 @@ pub fn Leftovers.first_due(self, contested_from: Int) -> Rank? {
   }
 
   proof spans_stand_for_leftovers(self)
-  @by_end.first_ending_in(@checked_to, contested_from)?.rank
+  @by_end.first_ending_in(@checked_to, contested_from)
 }
 
 // Removes the template's oldest match, and returns it.
@@ -237,6 +233,13 @@ pub spec fn Leftovers.has(self, leftover: Leftover) -> Bool {
 
   @by_template.get(leftover.found.template) is some(remains)
     and is_among(leftover, remains.span.rank, remains.waiting.items())
+}
+
+// The span's template has a match here that ends where the span says that its oldest does.
+pub spec fn Leftovers.has_oldest_of(self, span: Span) -> Bool {
+  any leftover: Leftover {
+    @has(leftover) and leftover.rank() == span.rank and leftover.found.end == span.end
+  }
 }
 
 // How many of a template's matches are here.

@@ -19,7 +19,7 @@ fn two_templates() -> Leftovers {
 test "of the templates whose oldest match has ended, the first in rank is due" {
   var leftovers = two_templates()
   expect leftovers.first_due(2) is none
-  expect leftovers.first_due(5) == low and leftovers.first_due(6) == high
+  expect leftovers.first_due(5)?.rank == low and leftovers.first_due(6)?.rank == high
   expect leftovers.release(low) == match_of(0, 1, 3) and leftovers.first_due(5) is none
 }
 
@@ -29,7 +29,7 @@ test "a checked match isn't due again until something that started before its en
   leftovers.recheck_after(6)
   expect leftovers.first_due(9) is none
   leftovers.recheck_after(5)
-  expect leftovers.first_due(9) == high
+  expect leftovers.first_due(9)?.rank == high
 }
 
 test "only a higher priority holds a match back" {

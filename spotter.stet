@@ -11,7 +11,7 @@ must only panic explicitly
 import ./lane { Lane, has_stretch }
 import ./leftovers { Leftover, Leftovers, leftover_of }
 import ./noise { has_noisy_start, starts_with_noise }
-import ./spans { Rank }
+import ./spans { Rank, Span }
 import ./spring { Matcher, Stretch, fits, is_real }
 import ./warping { are_finite }
 

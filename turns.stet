@@ -1,9 +1,39 @@
-// Decides which settled matches a call announces, by giving the templates their turns.
+// Decides which settled matches a call announces.
+//
+// A template's rivals are those of a higher priority. Its settled match is *contested* while a
+// rival holds something that starts before the match's end, whether that's an alignment, a
+// candidate or a waiting match. The match waits for as long as that's so.
+//
+// Each sample, flush or removal ends with a round of *turns*, in order of rank. In its turn, a
+// template announces the matches that aren't contested or don't fit in its backlog, and the lower
+// templates drop whatever overlaps those. So when a template's turn comes, its rivals are done.
+//
+// Every lane has one turn in each round. There may be very many removed templates, so one of those
+// only has a turn when its oldest leftover is *due*, which means that it may have lost its reason
+// to wait since the last round. Four positions in the stream tell the round what to do:
+// - A template's `undecided_from` is the earliest start of all that it holds.
+// - A priority's `contested_from` is the least `undecided_from` of its rivals. So a match is
+//   contested just if it ends after that.
+// - A lane's `cleared_to` is what its `undecided_from` was at its last turn. If that has moved, the
+//   lane may have let go of the leftovers that end after `cleared_to`.
+// - The leftovers' `checked_to` is how far they're known to be still contested. A round ends by
+//   raising it to the present. It falls back to a lane's `cleared_to` when that lane moves on, and
+//   to a leftover's start when that one goes. So a leftover is due if it ends after `checked_to`,
+//   and no later than `contested_from`.
 
 part of spotter
 
-// Goes down the priorities, and returns the matches that no higher one has overlapped or still can.
-// Every lane has a turn, but a removed template only has one if its oldest match may be due.
+// How far a round has got.
+type Round {
+  // The lanes before this one have had their turns, and this is their least `undecided_from`.
+  next_lane: Int = 0,
+  undecided_from: Int,
+  // The priority that's having its turns, and the position from which its matches are contested.
+  priority: Int = Int.max_value(),
+  contested_from: Int,
+}
+
+// Plays one round, and returns the matches that it announces.
 fn Spotter.resolve(edit self) -> List<Match> {
   claim terminates
   claim @follows(old self, result) and @is_prompt()
@@ -11,59 +41,32 @@ fn Spotter.resolve(edit self) -> List<Match> {
   claim every found in result { @has_marked_rightly(found) and (old self).was_pending(found) }
   claim @keeps_calm(old self, result)
 
-  var announced = List<Match>(), index = 0
-
-  // The lanes before index will announce nothing more that starts before this.
-  var undecided_from = @position
-
-  // Nor will any template above this priority, removed or not, before contested_from.
-  var priority = Int.max_value(), contested_from = @position
+  var announced = List<Match>()
+  var round = Round { undecided_from: @position, contested_from: @position }
   loop {
-    invariant 0 <= index <= @lanes.size and @follows(old self, announced)
-    invariant @is_contested_from(contested_from, priority)
-    invariant @has_given_turns(index, priority, undecided_from)
-    invariant @is_prompt_above(priority)
-    invariant every found in announced {
-      priority_of(found, @templates) >= priority and @has_marked_rightly(found)
-    }
-
-    invariant every found in announced {
-      (old self).was_pending(found)
-        and every i in index..@lanes.size { @lanes[i].template != found.template }
-    }
-
+    invariant @has_reached(round) and @follows(old self, announced)
+    invariant @has_announced_rightly(announced, round, old self)
     invariant @keeps_calm(old self, announced)
-    decreases (@lanes.size - index, priority - Int.min_value(), @leftovers.size())
+    decreases (@lanes.size - round.next_lane, round.priority - Int.min_value(), @leftovers.size())
 
-    proof nothing_due_is_passed_over(self, index, priority, undecided_from, contested_from)
-    if @leftovers.first_due(contested_from) is some(due)
-        and (index == @lanes.size or due.precedes(@lanes[index].rank())) {
-      if due.priority < priority {
-        // Its rivals may lower the bound, so ask again.
-        priority = due.priority
-        contested_from = @leftovers.undecided_from(priority, undecided_from)
-      } else {
-        announced.push(@release_leftover(due))
+    proof nothing_due_is_passed_over(self, round)
+    due = @due_before_next_lane(round)
+    priority = due?.rank.priority else @lanes.get(round.next_lane)?.priority else break
+    round.come_down_to(priority, @leftovers)
+    prove @has_reached(round)
+
+    if due is some(oldest) {
+      // If the priority has just fallen, this has more rivals, which may still contest it.
+      if oldest.end <= round.contested_from { announced.push(@release_leftover(oldest.rank)) }
+    } else {
+      index = round.next_lane
+      if @lanes[index].waiting.count() > 0 {
+        announced.append(@release_from_lane(index, round.contested_from))
       }
 
-      continue
+      @end_turn(index)
+      round.pass(@lanes[index])
     }
-
-    if index == @lanes.size { break }
-    if @lanes[index].priority < priority {
-      priority = @lanes[index].priority
-      contested_from = @leftovers.undecided_from(priority, undecided_from)
-    }
-
-    prove @is_contested_from(contested_from, priority)
-    prove @is_prompt_above(priority)
-    if @lanes[index].waiting.count() > 0 {
-      announced.append(@release_from_lane(index, contested_from))
-    }
-
-    @end_turn(index)
-    undecided_from = min(undecided_from, @lanes[index].cleared_to)
-    index += 1
   }
 
   prove @is_prompt()
@@ -71,6 +74,30 @@ fn Spotter.resolve(edit self) -> List<Match> {
   announced
 }
 
+// The removed template whose turn is next, unless the next turn is a lane's or there's none.
+inline fn Spotter.due_before_next_lane(self, round: Round) -> Span? {
+  due = try @leftovers.first_due(round.contested_from)
+  if @lanes.get(round.next_lane) is some(lane) and not due.rank.precedes(lane.rank()) {
+    return none
+  }
+
+  due
+}
+
+// At a lower priority, all the templates that have had their turns become rivals.
+inline fn Round.come_down_to(edit self, priority: Int, leftovers: Leftovers) {
+  if priority >= @priority { return }
+  @priority = priority
+  @contested_from = leftovers.undecided_from(priority, @undecided_from)
+}
+
+// Moves on from a lane that has had its turn.
+inline fn Round.pass(edit self, lane: Lane) {
+  @undecided_from = min(@undecided_from, lane.cleared_to)
+  @next_lane += 1
+}
+
+// Announces the lane's matches that aren't contested, or don't fit in its backlog.
 fn Spotter.release_from_lane(edit self, index: Int, contested_from: Int) -> List<Match> {
   proved require 0 <= index < @lanes.size
   proved require @is_contested_from(contested_from, @lanes[index].priority)
@@ -118,12 +145,9 @@ fn Spotter.end_turn(edit self, index: Int) {
   prove if @lanes[index].cleared_to == before { identical(self, old self) }
 }
 
+// Announces a removed template's oldest match, which isn't contested.
 fn Spotter.release_leftover(edit self, rank: Rank) -> Match {
-  proved require any leftover: Leftover {
-    @leftovers.has(leftover)
-      and leftover.rank() == rank
-      and not @is_contested(leftover.found.end, rank.priority)
-  }
+  proved require @has_free_leftover(rank)
 
   claim @follows(old self, [result]) and @only_differs_from(rank, old self)
   claim (old @leftovers).has(Leftover { priority: rank.priority, found: result })

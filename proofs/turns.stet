@@ -21,6 +21,13 @@ spec fn Spotter.is_prompt_above(self, priority: Int) -> Bool {
   }
 }
 
+// The round's positions are right, and nothing is left to do above its priority.
+spec fn Spotter.has_reached(self, round: Round) -> Bool {
+  @has_given_turns(round.next_lane, round.priority, round.undecided_from)
+    and @is_contested_from(round.contested_from, round.priority)
+    and @is_prompt_above(round.priority)
+}
+
 // The lanes before index are done, and the earliest that any of them is undecided is from.
 spec fn Spotter.has_given_turns(self, index: Int, priority: Int, from: Int) -> Bool {
   0 <= index <= @lanes.size
@@ -32,6 +39,30 @@ spec fn Spotter.has_given_turns(self, index: Int, priority: Int, from: Int) -> B
         and from <= @lanes[i].cleared_to == @lanes[i].undecided_from()
     })
     and (from == @position or any i in 0..index { @lanes[i].undecided_from() == from })
+}
+
+spec fn Spotter.has_free_leftover(self, rank: Rank) -> Bool {
+  any leftover: Leftover {
+    @leftovers.has(leftover)
+      and leftover.rank() == rank
+      and not @is_contested(leftover.found.end, rank.priority)
+  }
+}
+
+// These matches were pending before the round, and are rightly marked. The turns that are still to
+// come can't change that, since they're for no higher priority, and not for these matches' lanes.
+spec fn Spotter.has_announced_rightly(
+  self,
+  matches: [Match],
+  round: Round,
+  before: Spotter,
+) -> Bool {
+  0 <= round.next_lane and every found in matches {
+    before.was_pending(found)
+      and @has_marked_rightly(found)
+      and priority_of(found, @templates) >= round.priority
+      and every i in round.next_lane..@lanes.size { @lanes[i].template != found.template }
+  }
 }
 
 // This is a later state, which has only announced these matches and dropped some others.
@@ -149,31 +180,25 @@ proof fn record_accounts_for_all(lanes: [Lane], history: [Match], templates: [Te
 
 // `first_due` never goes back to a priority that's done, and the leftovers that it passes over are
 // all contested once their rivals have had a turn.
-proof fn nothing_due_is_passed_over(
-  spotter: Spotter,
-  index: Int,
-  priority: Int,
-  undecided_from: Int,
-  contested_from: Int,
-) {
-  require spotter.has_given_turns(index, priority, undecided_from)
-  require Int.min_value() <= priority <= Int.max_value()
-  require spotter.is_contested_from(contested_from, priority), spotter.is_prompt_above(priority)
+proof fn nothing_due_is_passed_over(spotter: Spotter, round: Round) {
+  require spotter.has_reached(round)
 
-  spec due = spotter.leftovers.first_due(contested_from)
+  spec due = spotter.leftovers.first_due(round.contested_from)
 
-  claim if due is some(rank) { rank.priority <= priority }
+  claim if due is some(span) { span.rank.priority <= round.priority }
   claim every leftover: Leftover {
     if spotter.leftovers.has(leftover)
-        and (if due is some(rank) { leftover.priority > rank.priority })
-        and (if spotter.lanes.get(index) is some(lane) { leftover.priority > lane.priority }) {
+        and (if due is some(span) { leftover.priority > span.rank.priority })
+        and (if spotter.lanes.get(round.next_lane) is some(lane) {
+          leftover.priority > lane.priority
+        }) {
       spotter.is_contested(leftover.found.end, leftover.priority)
     }
   }
 
   prove every leftover: Leftover {
-    if spotter.leftovers.has(leftover) and leftover.priority > priority {
-      leftover.found.end > contested_from
+    if spotter.leftovers.has(leftover) and leftover.priority > round.priority {
+      leftover.found.end > round.contested_from
     }
   }
 }
