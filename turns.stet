@@ -117,16 +117,26 @@ fn Spotter.release_from_lane(edit self, index: Int, contested_from: Int) -> List
   priority = @lanes[index].priority
   prove not @is_contested(contested_from, priority)
   released = @lanes[index].release(contested_from)
-  silence_below(priority, released, edit @lanes, edit @leftovers)
-  @history = proof_only(@history + released)
-  prove every lane in @lanes {
-    lane.loses_nothing() and is_on_record(lane, @history, @templates)
-  }
-
-  proof record_accounts_for_all(@lanes, @history, @templates)
+  announce(released, priority, edit @lanes, edit @leftovers, edit @history, @templates)
   prove if (old self).has_nothing_due(before) { released.is_empty() and identical(self, old self) }
   prove @only_differs_from(before.rank(), old self)
   released
+}
+
+// Announces a removed template's oldest match, which isn't contested.
+fn Spotter.release_leftover(edit self, rank: Rank) -> Match {
+  proved require @has_free_leftover(rank)
+
+  claim @follows(old self, [result]) and @only_differs_from(rank, old self)
+  claim (old @leftovers).has(Leftover { priority: rank.priority, found: result })
+  claim result.template == rank.template and not @is_contested(result.end, rank.priority)
+  claim @keeps_calm(old self, [result]) and @leftovers.size() < (old @leftovers).size()
+
+  found = @leftovers.release(rank)
+  prove not (old self).is_contested(found.end, rank.priority)
+  announce([found], rank.priority, edit @lanes, edit @leftovers, edit @history, @templates)
+  proof turn_keeps_calm(old self, self, rank, [found])
+  found
 }
 
 // If the lane has moved on since its last turn, the leftovers that it held back may now be due.
@@ -145,59 +155,52 @@ fn Spotter.end_turn(edit self, index: Int) {
   prove if @lanes[index].cleared_to == before { identical(self, old self) }
 }
 
-// Announces a removed template's oldest match, which isn't contested.
-fn Spotter.release_leftover(edit self, rank: Rank) -> Match {
-  proved require @has_free_leftover(rank)
-
-  claim @follows(old self, [result]) and @only_differs_from(rank, old self)
-  claim (old @leftovers).has(Leftover { priority: rank.priority, found: result })
-  claim result.template == rank.template and not @is_contested(result.end, rank.priority)
-  claim @keeps_calm(old self, [result]) and @leftovers.size() < (old @leftovers).size()
-
-  found = @leftovers.release(rank)
-  prove not (old self).is_contested(found.end, rank.priority)
-  silence_below(rank.priority, [found], edit @lanes, edit @leftovers)
-  @history = proof_only(@history + [found])
-  prove every lane in @lanes {
-    lane.loses_nothing() and is_on_record(lane, @history, @templates)
-  }
-
-  proof record_accounts_for_all(@lanes, @history, @templates)
-  proof turn_keeps_calm(old self, self, rank, [found])
-  found
-}
-
-// Has every template of a lower priority give up the matches that overlap these.
-fn silence_below(
+// Records the matches that a template of this priority has just released, and has the lower
+// templates drop whatever overlaps them. It takes a spotter's fields, because the spotter's claims
+// don't hold again until it's done.
+fn announce(
+  matches: [Match],
   priority: Int,
-  rivals: [Match],
   edit lanes: List<Lane>,
   edit leftovers: Leftovers,
+  edit history: ProofOnly<List<Match>>,
+  templates: ProofOnly<List<Template>>,
 ) {
   proved require are_ranked(lanes)
   proved require every lane in lanes {
-    every rival in rivals { rival.start < rival.end <= lane.matcher.position }
+    every rival in matches { rival.start < rival.end <= lane.matcher.position }
+  }
+
+  proved require every rival in matches { priority_of(rival, templates) == priority }
+  proved require are_on_record(lanes, history + matches, templates)
+
+  claim identical(history, old history + matches) and are_on_record(lanes, history, templates)
+  claim every lane in lanes {
+    every stretch in lane.matcher.settled {
+      has_stretch(lane.waiting.items(), stretch) or is_decided(stretch, lane, history, templates)
+    }
   }
 
   claim lanes.size == old lanes.size and every i in 0..lanes.size {
     if (old lanes)[i].priority >= priority {
       identical(lanes[i], (old lanes)[i])
     } else {
-      has_yielded(lanes[i], (old lanes)[i], rivals)
+      has_yielded(lanes[i], (old lanes)[i], matches)
     }
   }
 
-  claim have_yielded(leftovers, old leftovers, priority, rivals)
-  claim if rivals.is_empty() {
+  claim have_yielded(leftovers, old leftovers, priority, matches)
+  claim if matches.is_empty() {
     identical(lanes, old lanes) and identical(leftovers, old leftovers)
   }
 
-  for at, rival in rivals {
+  history = proof_only(history + matches)
+  for at, rival in matches {
     invariant lanes.size == old lanes.size and every i in 0..lanes.size {
       if (old lanes)[i].priority >= priority {
         identical(lanes[i], (old lanes)[i])
       } else {
-        has_yielded(lanes[i], (old lanes)[i], rivals[..at])
+        has_yielded(lanes[i], (old lanes)[i], matches[..at])
       }
     }
 
@@ -205,7 +208,7 @@ fn silence_below(
     for index in reverse 0..lanes.size {
       invariant every i in 0..index { identical(lanes[i], before[i]) }
       invariant every i in index..lanes.size {
-        before[i].priority < priority and has_yielded(lanes[i], (old lanes)[i], rivals[..at + 1])
+        before[i].priority < priority and has_yielded(lanes[i], (old lanes)[i], matches[..at + 1])
       }
 
       if lanes[index].priority >= priority { break }

@@ -142,6 +142,12 @@ spec fn Spotter.was_pending(self, found: Match) -> Bool {
   }) or @leftovers.has(Leftover { priority: priority_of(found, @templates), found })
 }
 
+spec fn are_on_record(lanes: [Lane], history: [Match], templates: [Template]) -> Bool {
+  every lane in lanes {
+    serves(lane, templates) and lane.loses_nothing() and is_on_record(lane, history, templates)
+  }
+}
+
 spec fn has_yielded(lane: Lane, before: Lane, rivals: [Match]) -> Bool {
   lane.continues(before)
     and identical(lane.matcher, before.matcher)
@@ -163,18 +169,6 @@ spec fn have_yielded(
       == (before.has(leftover)
         and not (leftover.priority < priority
           and any rival in rivals { leftover.overlaps(rival.start, rival.end) }))
-  }
-}
-
-proof fn record_accounts_for_all(lanes: [Lane], history: [Match], templates: [Template]) {
-  require every lane in lanes {
-    serves(lane, templates) and lane.loses_nothing() and is_on_record(lane, history, templates)
-  }
-
-  claim every lane in lanes {
-    every stretch in lane.matcher.settled {
-      has_stretch(lane.waiting.items(), stretch) or is_decided(stretch, lane, history, templates)
-    }
   }
 }
 
