@@ -25,7 +25,7 @@ pub type Lane {
   pub readonly matcher: Matcher,
   // Settled matches that are long enough, and that no rival has overlapped yet, oldest first.
   pub readonly waiting: Queue = Queue.new(),
-  // What `undecided_from` was at the end of the lane's last turn.
+  // What `undecided_from` was at the end of the lane's last turn. See the top of turns.stet.
   pub readonly cleared_to: Int,
   // These two stand in for the list of the rivals' matches, which would grow with the stream. A
   // match that ends later than all of those overlaps one just if it starts before rivals_end. Only

@@ -11,7 +11,8 @@ pub type Leftovers {
   by_template: Map<Int, Remains> = Map(),
   by_start: Spans = Spans.new(:by_start),
   by_end: Spans = Spans.new(:by_end),
-  // A match that ends by this position still has the reason to wait that it last had.
+  // A match that ends by this position still has the reason to wait that it last had. The top of
+  // turns.stet says how a round uses this.
   pub readonly checked_to: Int = 0,
 }
   claim every template, remains in @by_template {
@@ -116,6 +117,9 @@ pub fn Leftovers.release(edit self, rank: Rank) -> Match {
 
   Stretch { start, end, distance } =
     @by_template[rank.template].waiting.first() else panic("no queue here is empty")
+
+  // A template's matches never overlap each other, so this drops just the oldest. Going that way
+  // leaves one function to update the indexes and `checked_to` whenever a match goes.
   @drop_overlapping(rank.template, start, end)
   prove @count(rank.template) < (old self).count(rank.template)
   Match { template: rank.template, start, end, distance }
@@ -131,6 +135,8 @@ pub fn Leftovers.yield_to(edit self, rival: Match, priority: Int) {
   }
 
   proof spans_stand_for_leftovers(self)
+
+  // Either index would do, since both have every span and this search favors neither order.
   spans = @by_end.overlapping_below(priority, rival.start, rival.end)
   for index, span in spans {
     invariant every leftover: Leftover {
@@ -158,7 +164,8 @@ pub fn Leftovers.mark_checked(edit self, position: Int) {
   @checked_to = position
 }
 
-// Drops the template's matches that share a sample with start..end.
+// Drops the template's matches that share a sample with start..end. If that changes its span, the
+// lower matches that it held back may now be due.
 fn Leftovers.drop_overlapping(edit self, template: Int, start: Int, end: Int) {
   claim @follows(old self)
   claim if any leftover: Leftover {
