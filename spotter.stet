@@ -93,15 +93,15 @@ pub type Spotter {
   // The position of the next sample, which is also how many have been taken.
   pub readonly position: Int,
   // Every sample that was taken, every template and the positions at which it was registered and
-  // removed, the position of every flush, every match that was returned, and every lane that was
-  // dropped. These exist only in proofs, and take no memory.
+  // removed, the position of every flush, every match that was returned, and every removed
+  // template's lane as it last was. These exist only in proofs, and take no memory.
   stream: ProofOnly<List<F64>> = proof_only([]),
   templates: ProofOnly<List<Template>> = proof_only([]),
   registered_at: ProofOnly<List<Int>> = proof_only([]),
   removed_at: ProofOnly<List<Int?>> = proof_only([]),
   flushed_at: ProofOnly<List<Int>> = proof_only([]),
   history: ProofOnly<List<Match>> = proof_only([]),
-  dropped: ProofOnly<List<Lane>> = proof_only([]),
+  retired_lanes: ProofOnly<List<Lane>> = proof_only([]),
 }
   // Its lanes and leftovers stand for its templates, which have all seen the same stream.
   claim @stands_for_its_templates()
@@ -147,7 +147,7 @@ pub fn Spotter.new() -> Spotter {
 // Starts watching for a template, from the next sample on. Returns the number that its matches will
 // have, which counts up from 0 and is never given out again.
 pub fn Spotter.register(edit self, take template: Template) -> Int fails BadTemplate {
-  claim if not is_usable(old template) {
+  claim if not is_well_formed(old template) {
     fails and not (fails :noisy_start) and not (fails :noisy_end)
   } else if old template.shortest > 1 and has_noisy_start(old template.shape) {
     fails :noisy_start
@@ -214,7 +214,7 @@ pub fn Spotter.remove(edit self, number: Int) -> List<Match> fails BadNumber {
   // Its candidate is settled, and the others keep their alignments and their candidates.
   claim if succeeds {
     every before in old @lanes {
-      any lane in @lanes + @dropped { carries_on(lane, before, number) }
+      any lane in @lanes + @retired_lanes { carries_on(lane, before, number) }
     }
   }
 
@@ -362,7 +362,7 @@ fn Spotter.step(edit self, sample: F64) -> List<Match> {
   @resolve()
 }
 
-// Drops a removed template's lane, and keeps its waiting matches as leftovers.
+// Takes a removed template's lane out of use, and keeps its waiting matches as leftovers.
 fn Spotter.retire(edit self, place: Int) {
   proved require 0 <= place < @lanes.size and @is_prompt()
   proved require @lanes[place].matcher.undecided_from() == @position
@@ -371,7 +371,7 @@ fn Spotter.retire(edit self, place: Int) {
 
   claim @has_announced([], old self, []) and @flushed_at == old @flushed_at and @is_prompt()
   claim identical(@lanes, (old @lanes).without(place))
-    and identical(@dropped, old @dropped + [retired])
+    and identical(@retired_lanes, old @retired_lanes + [retired])
   claim @removed_at == (old @removed_at).with_item_at(retired.template, some(@position))
   claim every leftover: Leftover {
     if (old @leftovers).has(leftover) { @leftovers.has(leftover) }
@@ -386,7 +386,7 @@ fn Spotter.retire(edit self, place: Int) {
 
   lane = @lanes.remove(place)
   @removed_at = proof_only(@removed_at.with_item_at(lane.template, some(@position)))
-  @dropped = proof_only(@dropped + [lane])
+  @retired_lanes = proof_only(@retired_lanes + [lane])
   @leftovers.add(lane.rank(), lane.into_waiting())
 
   // Its leftovers hold back just what its lane did.

@@ -80,28 +80,34 @@ fn warping_distance(xs: [F64], ys: [F64]) -> F64 {
   costs[xs.size][ys.size]
 }
 
-// The distance of each stretch, by its start and then its end. An empty one is infinitely far.
-type Distances = List<List<F64>>
+// What a matcher is checked against.
+data Textbook {
+  // The distance of each stretch, by its start and then its end. An empty one is infinitely far.
+  distances: List<List<F64>>,
+  longest: Int?,
+}
 
-fn distances_of(shape: [F64], stream: [F64]) -> Distances {
-  List.filled_by(stream.size, start => List.filled_by(stream.size + 1, end => {
+fn Textbook.new(shape: [F64], stream: [F64], longest: Int?) -> Textbook {
+  distances = List.filled_by(stream.size, start => List.filled_by(stream.size + 1, end => {
     if start < end { warping_distance(stream[start..end], shape) } else { F64.infinity() }
   }))
+
+  Textbook { distances, longest }
 }
 
 // Rule 7 in NOTES.md: it isn't too long, and no too-long stretch with the same end is closer.
 // These tests' samples are whole numbers, so nothing is rounded.
-fn is_in_view(start: Int, end: Int, distances: Distances, longest: Int?) -> Bool {
-  most = longest else return true
+fn Textbook.is_in_sight(self, start: Int, end: Int) -> Bool {
+  most = @longest else return true
   end - start <= most
-    and distances[..max(end - most, 0)].all(too_long => too_long[end] >= distances[start][end])
+    and @distances[..max(end - most, 0)].all(too_long => too_long[end] >= @distances[start][end])
 }
 
 fn check_against_every_stretch(shape: [F64], limit: F64, stream: [F64], longest: Int? = none) {
   found = reports(shape, limit, stream, longest)
-  distances = distances_of(shape, stream)
+  textbook = Textbook.new(shape, stream, longest)
   for index, Report { stretch, at } in found {
-    exact = distances[stretch.start][stretch.end]
+    exact = textbook.distances[stretch.start][stretch.end]
     expect exact <= stretch.distance <= limit and stretch.end <= at + 1
     if index > 0 { expect found[index - 1].stretch.end <= stretch.start }
     if longest is some(most) {
@@ -111,14 +117,14 @@ fn check_against_every_stretch(shape: [F64], limit: F64, stream: [F64], longest:
     // Unless it began while the match before it was held, only a too-long stretch can have hidden a
     // better one.
     clear_from = if index == 0 { 0 } else { found[index - 1].at + 1 }
-    if stretch.start >= clear_from and is_in_view(stretch.start, stretch.end, distances, longest) {
+    if stretch.start >= clear_from and textbook.is_in_sight(stretch.start, stretch.end) {
       expect stretch.distance == exact
     }
 
     for end in clear_from + 1..=stretch.end {
       for start in clear_from..end {
-        if not is_in_view(start, end, distances, longest) { continue }
-        distance = distances[start][end]
+        if not textbook.is_in_sight(start, end) { continue }
+        distance = textbook.distances[start][end]
         expect distance >= stretch.distance
 
         // A tie goes to the earliest end, and then to the latest start.
@@ -126,20 +132,20 @@ fn check_against_every_stretch(shape: [F64], limit: F64, stream: [F64], longest:
       }
     }
 
-    check_settled(found[index], clear_from, distances, longest)
+    check_settled(found[index], clear_from, textbook)
   }
 
-  check_none_passes(found, limit, distances, longest)
+  check_none_passes(found, limit, textbook)
 }
 
 // Rule 5 in NOTES.md. A closer stretch was still unfinished when the match was settled, and loses
 // nothing by starting after the match.
-fn check_settled(found: Report, clear_from: Int, distances: Distances, longest: Int?) {
-  for start in clear_from..distances.size {
-    for end, distance in distances[start] {
-      if distance < found.stretch.distance and is_in_view(start, end, distances, longest) {
+fn check_settled(found: Report, clear_from: Int, textbook: Textbook) {
+  for start in clear_from..textbook.distances.size {
+    for end, distance in textbook.distances[start] {
+      if distance < found.stretch.distance and textbook.is_in_sight(start, end) {
         expect end > found.at
-        expect distances[found.stretch.end..].any(later => later[end] <= distance)
+        expect textbook.distances[found.stretch.end..].any(later => later[end] <= distance)
       }
     }
   }
@@ -147,10 +153,10 @@ fn check_settled(found: Report, clear_from: Int, distances: Distances, longest: 
 
 // Rule 8. For each stretch within the limit, a match that's at least as close is settled by one of
 // its samples, or else is the very next to be settled.
-fn check_none_passes(found: [Report], limit: F64, distances: Distances, longest: Int?) {
-  for start, by_end in distances {
+fn check_none_passes(found: [Report], limit: F64, textbook: Textbook) {
+  for start, by_end in textbook.distances {
     for end, distance in by_end {
-      if distance <= limit and is_in_view(start, end, distances, longest) {
+      if distance <= limit and textbook.is_in_sight(start, end) {
         nearby = found[found.count(other => other.at < start)..]
         during = nearby.count(other => other.at < end)
         expect nearby.first_items(during + 1).any(other => other.stretch.distance <= distance)
@@ -200,17 +206,17 @@ test "with a longest, a matcher agrees with the distances in every stream of six
 
 // Rule 9 in NOTES.md, which is about the alignments that start after a candidate's end.
 fn check_later_stretches(shape: [F64], limit: F64, stream: [F64], longest: Int?) {
-  distances = distances_of(shape, stream)
+  textbook = Textbook.new(shape, stream, longest)
   var matcher = Matcher.new(shape, limit, longest, 0, proof_only([])), latest: Stretch? = none
   for at, sample in stream {
     fence = latest?.end else 0
     if matcher.step(sample).last() is some(settled) { latest = settled }
     if matcher.candidate is some(held) { latest = held }
 
-    ending_here = distances.map(by_end => by_end[at + 1])
+    ending_here = textbook.distances.map(by_end => by_end[at + 1])
     closest = ending_here[fence..].min() else panic("a stretch starts at this sample")
     is_seen = List.filled_by(at + 1, start => start).any(start => {
-      ending_here[start] == closest and is_in_view(start, at + 1, distances, longest)
+      ending_here[start] == closest and textbook.is_in_sight(start, at + 1)
     })
 
     if is_seen and closest <= limit and ending_here[..fence].all(distance => closest < distance) {

@@ -70,7 +70,7 @@ spec fn Spotter.follows(self, before: Spotter, matches: [Match]) -> Bool {
   @has_announced(matches, before, [])
     and @flushed_at == before.flushed_at
     and @removed_at == before.removed_at
-    and identical(@dropped, before.dropped)
+    and identical(@retired_lanes, before.retired_lanes)
     and @leftovers.size() <= before.leftovers.size()
     and @lanes.size == before.lanes.size
     and (every i in 0..@lanes.size {

@@ -5,7 +5,7 @@ part of spotter
 spec fn Spotter.accounts_for_every_match(self) -> Bool {
   (every lane in @lanes {
     lane.loses_nothing() and is_on_record(lane, @history, @templates) and @accounts_for(lane)
-  }) and every lane in @dropped { @accounts_for(lane) }
+  }) and every lane in @retired_lanes { @accounts_for(lane) }
 }
 
 // Each match that the lane's matcher has settled is waiting or decided, and its template has no

@@ -2,7 +2,8 @@
 
 part of spotter
 
-spec fn is_usable(template: Template) -> Bool {
+// Such a template is taken, unless it has a `shortest` above 1 and its shape has a noisy end.
+spec fn is_well_formed(template: Template) -> Bool {
   template.shape.size > 0
     and template.limit >= 0.0
     and template.shortest >= 1
@@ -17,7 +18,7 @@ spec fn Spotter.stands_for_its_templates(self) -> Bool {
     and @next_number == @templates.size == @registered_at.size == @removed_at.size
     and have_positive_longest(@templates)
     and (every number in 0..@templates.size {
-      has_lane(@lanes, number) or has_lane(@dropped, number)
+      has_lane(@lanes, number) or has_lane(@retired_lanes, number)
     })
     and @has_lanes_for_the_present()
     and @has_remains_of_the_removed()
@@ -32,9 +33,9 @@ spec fn Spotter.has_lanes_for_the_present(self) -> Bool {
   }
 }
 
-// Only a removed template has a dropped lane, which holds no alignment or candidate, or leftovers.
+// Only a removed template has a retired lane, which holds no alignment or candidate, or leftovers.
 spec fn Spotter.has_remains_of_the_removed(self) -> Bool {
-  (every lane in @dropped {
+  (every lane in @retired_lanes {
     serves(lane, @templates)
       and was_removed(lane.template, @removed_at)
       and lane.matcher.undecided_from() == lane.matcher.position
