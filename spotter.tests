@@ -134,7 +134,11 @@ test "a removed template is forgotten by the very call that decides its last mat
   expect spotter.feed_all([0.0, 5.0]).is_empty()
   expect spotter.remove(2).is_empty() and spotter.remove(1).is_empty()
   expect spotter.lanes.map(lane => lane.template) == [0]
-  expect spotter.leftovers.undecided_from(-1, 99) == 1
+
+  // These lines are claims because they use the claims' terms. A test runs them like `expect`.
+  claim spotter.leftovers.has(Leftover { priority: 0, found: match_of(1, 1, 2) })
+  claim spotter.leftovers.size() == 1
+
   _ = match each(0..4) {
     0 => spotter.feed(9.0)
     1 => spotter.feed_all([99.0])
@@ -143,7 +147,7 @@ test "a removed template is forgotten by the very call that decides its last mat
   }
 
   expect spotter.lanes.all(lane => lane.template == 0)
-  expect spotter.leftovers.undecided_from(-1, 99) == 99
+  claim spotter.leftovers.size() == 0
   expect spotter.remove(1) fails :already_removed(1)
   expect spotter.register(five) == 3
 }
