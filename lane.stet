@@ -2,7 +2,7 @@
 // higher priority, wants the same samples.
 
 import ./queue { Queue }
-import ./spans { Rank }
+import ./rank { Rank }
 import ./spring { Matcher, Stretch, are_in_order, fits, is_real }
 
 // The samples from start up to but not including end. The stream's first sample is at 0.
@@ -18,8 +18,7 @@ pub data Match {
 }
 
 pub type Lane {
-  pub readonly template: Int,
-  pub readonly priority: Int,
+  pub readonly rank: Rank,
   pub readonly backlog: Size,
   pub readonly shortest: Int,
   pub readonly matcher: Matcher,
@@ -55,23 +54,17 @@ pub type Lane {
     if (old self).loses_nothing() { @loses_nothing() }
   }
 
-pub fn Lane.new(
-  template: Int,
-  priority: Int,
-  backlog: Size,
-  shortest: Int,
-  take matcher: Matcher,
-) -> Lane {
+pub fn Lane.new(rank: Rank, backlog: Size, shortest: Int, take matcher: Matcher) -> Lane {
   proved require matcher.is_between_samples()
 
-  claim result.template == template and result.priority == priority and result.backlog == backlog
+  claim result.rank == rank and result.backlog == backlog
   claim result.shortest == shortest
     and identical(result.matcher, old matcher)
     and result.waiting.count() == 0
   claim result.rivals.size == 0 and result.released.size == 0
   claim result.cleared_to == result.undecided_from()
 
-  Lane { template, priority, backlog, shortest, cleared_to: matcher.undecided_from(), matcher }
+  Lane { rank, backlog, shortest, cleared_to: matcher.undecided_from(), matcher }
 }
 
 pub fn Lane.step(edit self, sample: F64) {
@@ -156,7 +149,7 @@ pub fn Lane.release(edit self, contested_from: Int) -> List<Match> {
   }
 
   claim every found in result {
-    found.template == @template
+    found.template == @rank.template
       and found.distance <= @matcher.limit
       and found.end - found.start >= @shortest
       and fits(found.end - found.start, @matcher.longest)
@@ -181,7 +174,7 @@ pub fn Lane.release(edit self, contested_from: Int) -> List<Match> {
   while @waiting.first() is some(Stretch { start, end, distance }) {
     invariant identical(@waiting.items(), (old @waiting).items()[released.size..])
     invariant every i, found in released {
-      found.template == @template
+      found.template == @rank.template
         and identical(found.stretch(), (old @waiting).items()[i])
         and found.is_early == (found.end > contested_from)
         and if found.is_early { @waiting.count() >= @backlog }
@@ -191,7 +184,7 @@ pub fn Lane.release(edit self, contested_from: Int) -> List<Match> {
 
     is_early = end > contested_from
     if is_early and @waiting.count() <= @backlog { break }
-    released.push(Match { template: @template, start, end, distance, is_early })
+    released.push(Match { template: @rank.template, start, end, distance, is_early })
     @waiting.drop_first()
   }
 
@@ -213,8 +206,6 @@ pub fn Lane.undecided_from(self) -> Int {
 
   if @waiting.first() is some(oldest) { oldest.start } else { @matcher.undecided_from() }
 }
-
-pub fn Lane.rank(self) -> Rank { Rank { priority: @priority, template: @template } }
 
 // Whether a match that has just been settled joins the queue.
 fn Lane.keeps(self, stretch: Stretch) -> Bool {
@@ -282,8 +273,7 @@ pub spec fn Lane.avoids(self, rival: Match) -> Bool {
 
 // Whether this is a later state of the same lane, which keeps all that the earlier one promised.
 pub spec fn Lane.continues(self, earlier: Lane) -> Bool {
-  @template == earlier.template
-    and @priority == earlier.priority
+  @rank == earlier.rank
     and @backlog == earlier.backlog
     and @shortest == earlier.shortest
     and @matcher.seeks_same_as(earlier.matcher)

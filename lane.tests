@@ -1,7 +1,8 @@
 import ./tests/helpers { match_of }
 
 fn lane_for(shape: [F64], limit: F64, backlog: Size = 9) -> Lane {
-  Lane.new(0, 0, backlog, 1, Matcher.new(shape, limit, none, 0, proof_only([])))
+  matcher = Matcher.new(shape, limit, none, 0, proof_only([]))
+  Lane.new(Rank { priority: 0, template: 0 }, backlog, 1, matcher)
 }
 
 fn Lane.step_all(edit self, samples: [F64]) {

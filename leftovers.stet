@@ -3,7 +3,8 @@
 
 import ./lane { Match, has_stretch }
 import ./queue { Queue }
-import ./spans { Rank, Span, Spans }
+import ./rank { Rank }
+import ./spans { Span, Spans }
 import ./spring { Stretch }
 
 pub type Leftovers {

@@ -2,13 +2,7 @@
 // visiting the others. It's a treap, in which each node has bounds on all the spans under it.
 
 import splitmix
-
-// A template's place in the order of announcements.
-pub data Rank { priority: Int, template: Int }
-
-pub fn Rank.precedes(self, other: Rank) -> Bool {
-  @priority > other.priority or (@priority == other.priority and @template < other.template)
-}
+import ./rank { Rank }
 
 // One template's waiting matches. The oldest is start..end, and the newest ends at last_end.
 pub data Span { rank: Rank, start: Int, end: Int, last_end: Int }

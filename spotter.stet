@@ -11,7 +11,8 @@ must only panic explicitly
 import ./lane { Lane, has_stretch }
 import ./leftovers { Leftover, Leftovers, leftover_of }
 import ./noise { has_noisy_start, starts_with_noise }
-import ./spans { Rank, Span }
+import ./rank { Rank }
+import ./spans { Span }
 import ./spring { Matcher, Stretch, fits, is_real }
 import ./warping { are_finite }
 
@@ -84,7 +85,7 @@ BadNumber is Shown {
 }
 
 pub type Spotter {
-  // Highest priority first, and otherwise in the order that they were registered.
+  // In order of rank.
   lanes: List<Lane>,
   // A removed template has no lane, but any of its matches that are still waiting are here.
   leftovers: Leftovers = Leftovers.new(),
@@ -184,9 +185,9 @@ pub fn Spotter.register(edit self, take template: Template) -> Int fails BadTemp
   Template { shape, limit, priority, backlog, shortest, longest } = take template
   number = @next_number
   @next_number += 1
-  place = @lanes.find_where(other => other.priority < priority) else @lanes.size
+  place = @lanes.find_where(other => other.rank.priority < priority) else @lanes.size
   matcher = Matcher.new(shape, limit, longest, @position, @stream)
-  @lanes.insert(place, Lane.new(number, priority, backlog, shortest, matcher))
+  @lanes.insert(place, Lane.new(Rank { priority, template: number }, backlog, shortest, matcher))
   number
 }
 
@@ -233,7 +234,7 @@ pub fn Spotter.remove(edit self, number: Int) -> List<Match> fails BadNumber {
 
   proof prompt_is_never_overdue(self)
   if not (0 <= number < @next_number) { fail :never_given_out(number) }
-  place = @lanes.find_where(lane => lane.template == number) else fail :already_removed(number)
+  place = @lanes.find_where(lane => lane.rank.template == number) else fail :already_removed(number)
 
   // It keeps its lane for one more turn, in case its candidate overflows the backlog.
   @lanes[place].flush()
@@ -247,7 +248,7 @@ pub fn Spotter.remove(edit self, number: Int) -> List<Match> fails BadNumber {
   @retire(place)
   prove every lane in @lanes {
     any before in old @lanes {
-      before.template == lane.template and identical(before.matcher, lane.matcher)
+      before.rank.template == lane.rank.template and identical(before.matcher, lane.matcher)
     }
   }
 
@@ -355,7 +356,7 @@ fn Spotter.step(edit self, sample: F64) -> List<Match> {
   @stream = proof_only(@stream + [sample])
   prove every lane in @lanes {
     any before in old @lanes {
-      before.template == lane.template and before.earliest_end() <= lane.earliest_end()
+      before.rank.template == lane.rank.template and before.earliest_end() <= lane.earliest_end()
     }
   }
 
@@ -372,7 +373,7 @@ fn Spotter.retire(edit self, place: Int) {
   claim @has_announced([], old self, []) and @flushed_at == old @flushed_at and @is_prompt()
   claim identical(@lanes, (old @lanes).without(place))
     and identical(@retired_lanes, old @retired_lanes + [retired])
-  claim @removed_at == (old @removed_at).with_item_at(retired.template, some(@position))
+  claim @removed_at == (old @removed_at).with_item_at(retired.rank.template, some(@position))
   claim every leftover: Leftover {
     if (old @leftovers).has(leftover) { @leftovers.has(leftover) }
   }
@@ -385,13 +386,13 @@ fn Spotter.retire(edit self, place: Int) {
   }
 
   lane = @lanes.remove(place)
-  @removed_at = proof_only(@removed_at.with_item_at(lane.template, some(@position)))
+  @removed_at = proof_only(@removed_at.with_item_at(lane.rank.template, some(@position)))
   @retired_lanes = proof_only(@retired_lanes + [lane])
-  @leftovers.add(lane.rank(), lane.into_waiting())
+  @leftovers.add(lane.rank, lane.into_waiting())
 
   // Its leftovers hold back just what its lane did.
   prove every stretch in retired.waiting.items() {
-    @leftovers.has(leftover_of(retired.rank(), stretch))
+    @leftovers.has(leftover_of(retired.rank, stretch))
   }
 
   prove every end: Int {

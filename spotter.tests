@@ -133,7 +133,7 @@ test "a removed template is forgotten by the very call that decides its last mat
   var spotter = watching([staller, five, exactly([7.0])])
   expect spotter.feed_all([0.0, 5.0]).is_empty()
   expect spotter.remove(2).is_empty() and spotter.remove(1).is_empty()
-  expect spotter.lanes.map(lane => lane.template) == [0]
+  expect spotter.lanes.map(lane => lane.rank.template) == [0]
 
   // These lines are claims because they use the claims' terms. A test runs them like `expect`.
   claim spotter.leftovers.has(Leftover { priority: 0, found: match_of(1, 1, 2) })
@@ -146,7 +146,7 @@ test "a removed template is forgotten by the very call that decides its last mat
     else => spotter.remove(0)
   }
 
-  expect spotter.lanes.all(lane => lane.template == 0)
+  expect spotter.lanes.all(lane => lane.rank.template == 0)
   claim spotter.leftovers.size() == 0
   expect spotter.remove(1) fails :already_removed(1)
   expect spotter.register(five) == 3

@@ -51,7 +51,7 @@ fn Spotter.resolve(edit self) -> List<Match> {
 
     proof nothing_due_is_passed_over(self, round)
     due = @due_before_next_lane(round)
-    priority = due?.rank.priority else @lanes.get(round.next_lane)?.priority else break
+    priority = due?.rank.priority else @lanes.get(round.next_lane)?.rank.priority else break
     round.come_down_to(priority, @leftovers)
     prove @has_reached(round)
 
@@ -77,9 +77,7 @@ fn Spotter.resolve(edit self) -> List<Match> {
 // The removed template whose turn is next, unless the next turn is a lane's or there's none.
 inline fn Spotter.due_before_next_lane(self, round: Round) -> Span? {
   due = try @leftovers.first_due(round.contested_from)
-  if @lanes.get(round.next_lane) is some(lane) and not due.rank.precedes(lane.rank()) {
-    return none
-  }
+  if @lanes.get(round.next_lane) is some(lane) and not due.rank.precedes(lane.rank) { return none }
 
   due
 }
@@ -100,26 +98,26 @@ inline fn Round.pass(edit self, lane: Lane) {
 // Announces the lane's matches that aren't contested, or don't fit in its backlog.
 fn Spotter.release_from_lane(edit self, index: Int, contested_from: Int) -> List<Match> {
   proved require 0 <= index < @lanes.size
-  proved require @is_contested_from(contested_from, @lanes[index].priority)
+  proved require @is_contested_from(contested_from, @lanes[index].rank.priority)
 
   spec before = (old @lanes)[index]
 
-  claim @follows(old self, result) and @only_differs_from(before.rank(), old self)
+  claim @follows(old self, result) and @only_differs_from(before.rank, old self)
   claim @has_nothing_due(@lanes[index])
   claim every found in result {
-    found.template == before.template
+    found.template == before.rank.template
       and before.earliest_end() <= found.end
       and @has_marked_rightly(found)
   }
 
   claim @keeps_calm(old self, result)
 
-  priority = @lanes[index].priority
+  priority = @lanes[index].rank.priority
   prove not @is_contested(contested_from, priority)
   released = @lanes[index].release(contested_from)
   announce(released, priority, edit @lanes, edit @leftovers, edit @history, @templates)
   prove if (old self).has_nothing_due(before) { released.is_empty() and identical(self, old self) }
-  prove @only_differs_from(before.rank(), old self)
+  prove @only_differs_from(before.rank, old self)
   released
 }
 
@@ -144,7 +142,7 @@ fn Spotter.end_turn(edit self, index: Int) {
   proved require 0 <= index < @lanes.size
 
   claim @follows(old self, []) and @leftovers.has_same_as(old @leftovers)
-  claim @only_differs_from(@lanes[index].rank(), old self)
+  claim @only_differs_from(@lanes[index].rank, old self)
   claim @keeps_calm(old self, [])
   claim identical(@lanes[index].waiting, (old @lanes)[index].waiting)
   claim @lanes[index].cleared_to == @lanes[index].undecided_from()
@@ -182,7 +180,7 @@ fn announce(
   }
 
   claim lanes.size == old lanes.size and every i in 0..lanes.size {
-    if (old lanes)[i].priority >= priority {
+    if (old lanes)[i].rank.priority >= priority {
       identical(lanes[i], (old lanes)[i])
     } else {
       has_yielded(lanes[i], (old lanes)[i], matches)
@@ -197,7 +195,7 @@ fn announce(
   history = proof_only(history + matches)
   for at, rival in matches {
     invariant lanes.size == old lanes.size and every i in 0..lanes.size {
-      if (old lanes)[i].priority >= priority {
+      if (old lanes)[i].rank.priority >= priority {
         identical(lanes[i], (old lanes)[i])
       } else {
         has_yielded(lanes[i], (old lanes)[i], matches[..at])
@@ -208,10 +206,11 @@ fn announce(
     for index in reverse 0..lanes.size {
       invariant every i in 0..index { identical(lanes[i], before[i]) }
       invariant every i in index..lanes.size {
-        before[i].priority < priority and has_yielded(lanes[i], (old lanes)[i], matches[..at + 1])
+        before[i].rank.priority < priority
+          and has_yielded(lanes[i], (old lanes)[i], matches[..at + 1])
       }
 
-      if lanes[index].priority >= priority { break }
+      if lanes[index].rank.priority >= priority { break }
       lanes[index].yield_to(rival)
     }
 

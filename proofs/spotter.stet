@@ -45,14 +45,14 @@ proof fn rivals_keep_up(spotter: Spotter, end: Int, lowest: Int) {
   if not are_bounded_above(lowest, end, templates, removed_at) { return }
   most = 2 * sum_above(lowest, end, templates, removed_at)
   prove every rival in spotter.lanes {
-    if rival.priority > lowest {
+    if rival.rank.priority > lowest {
       spotter.position - max(rival.undecided_from(), end - 1) <= most
     }
   } by {
-    prove keeps_up(spotter, end, rival.priority)
-    sum_grows(lowest, rival.template, end, templates, removed_at)
+    prove keeps_up(spotter, end, rival.rank.priority)
+    sum_grows(lowest, rival.rank.template, end, templates, removed_at)
     prove if rival.waiting.first() is some(oldest) {
-      spotter.is_contested(max(oldest.end, end), rival.priority)
+      spotter.is_contested(max(oldest.end, end), rival.rank.priority)
     }
   }
 

@@ -2,6 +2,8 @@
 
 part of spotter
 
+import ../rank
+
 spec fn Spotter.has_nothing_due(self, lane: Lane) -> Bool {
   @waits_with_cause(lane) and lane.waiting.count() <= lane.backlog
 }
@@ -32,9 +34,9 @@ spec fn Spotter.has_reached(self, round: Round) -> Bool {
 spec fn Spotter.has_given_turns(self, index: Int, priority: Int, from: Int) -> Bool {
   0 <= index <= @lanes.size
     and 0 <= from <= @position
-    and (every i in index..@lanes.size { @lanes[i].priority <= priority })
+    and (every i in index..@lanes.size { @lanes[i].rank.priority <= priority })
     and (every i in 0..index {
-      @lanes[i].priority >= priority
+      @lanes[i].rank.priority >= priority
         and @has_nothing_due(@lanes[i])
         and from <= @lanes[i].cleared_to == @lanes[i].undecided_from()
     })
@@ -61,7 +63,7 @@ spec fn Spotter.has_announced_rightly(
     before.was_pending(found)
       and @has_marked_rightly(found)
       and priority_of(found, @templates) >= round.priority
-      and every i in round.next_lane..@lanes.size { @lanes[i].template != found.template }
+      and every i in round.next_lane..@lanes.size { @lanes[i].rank.template != found.template }
   }
 }
 
@@ -74,7 +76,7 @@ spec fn Spotter.follows(self, before: Spotter, matches: [Match]) -> Bool {
     and @leftovers.size() <= before.leftovers.size()
     and @lanes.size == before.lanes.size
     and (every i in 0..@lanes.size {
-      @lanes[i].rank() == before.lanes[i].rank()
+      @lanes[i].rank == before.lanes[i].rank
         and @lanes[i].earliest_end() >= before.lanes[i].earliest_end()
         and identical(@lanes[i].matcher, before.lanes[i].matcher)
     })
@@ -88,7 +90,8 @@ spec fn Spotter.follows(self, before: Spotter, matches: [Match]) -> Bool {
 spec fn Spotter.only_differs_from(self, rank: Rank, before: Spotter) -> Bool {
   @lanes.size == before.lanes.size
     and (every i in 0..@lanes.size {
-      if before.lanes[i].priority >= rank.priority and before.lanes[i].template != rank.template {
+      if before.lanes[i].rank.priority >= rank.priority
+          and before.lanes[i].rank.template != rank.template {
         identical(@lanes[i], before.lanes[i])
       }
     })
@@ -110,12 +113,12 @@ spec fn Spotter.only_differs_from(self, rank: Rank, before: Spotter) -> Bool {
 spec fn Spotter.is_calm_around(self, place: Int) -> Bool {
   0 <= place < @lanes.size
     and (every i, lane in @lanes {
-      if i != place and lane.priority >= @lanes[place].priority {
+      if i != place and lane.rank.priority >= @lanes[place].rank.priority {
         @has_nothing_due(lane) and lane.cleared_to == lane.undecided_from()
       }
     })
     and every leftover: Leftover {
-      if @leftovers.has(leftover) and leftover.priority >= @lanes[place].priority {
+      if @leftovers.has(leftover) and leftover.priority >= @lanes[place].rank.priority {
         @is_contested(leftover.found.end, leftover.priority)
       }
     }
@@ -126,11 +129,9 @@ spec fn Spotter.keeps_calm(self, before: Spotter, matches: [Match]) -> Bool {
   opaque
   every place, lane in before.lanes {
     if before.is_calm_around(place) {
-      @is_calm_around(place)
-        and @only_differs_from(lane.rank(), before)
-        and every found in matches {
-          found.template == lane.template or priority_of(found, @templates) < lane.priority
-        }
+      @is_calm_around(place) and @only_differs_from(lane.rank, before) and every found in matches {
+        found.template == lane.rank.template or priority_of(found, @templates) < lane.rank.priority
+      }
     }
   }
 }
@@ -138,7 +139,7 @@ spec fn Spotter.keeps_calm(self, before: Spotter, matches: [Match]) -> Bool {
 // The match was waiting or held, or ends after one of its template's that was.
 spec fn Spotter.was_pending(self, found: Match) -> Bool {
   (any lane in @lanes {
-    lane.template == found.template and lane.earliest_end() <= found.end
+    lane.rank.template == found.template and lane.earliest_end() <= found.end
   }) or @leftovers.has(Leftover { priority: priority_of(found, @templates), found })
 }
 
@@ -184,7 +185,7 @@ proof fn nothing_due_is_passed_over(spotter: Spotter, round: Round) {
     if spotter.leftovers.has(leftover)
         and (if due is some(span) { leftover.priority > span.rank.priority })
         and (if spotter.lanes.get(round.next_lane) is some(lane) {
-          leftover.priority > lane.priority
+          leftover.priority > lane.rank.priority
         }) {
       spotter.is_contested(leftover.found.end, leftover.priority)
     }
@@ -204,7 +205,7 @@ proof fn turn_keeps_calm(before: Spotter, after: Spotter, rank: Rank, matches: [
   require before.templates.get(rank.template) is some(template)
     and template.priority == rank.priority
   require (identical(after, before) and matches.size == 0) or every place, lane in before.lanes {
-    if before.is_calm_around(place) { lane.rank() == rank or lane.priority > rank.priority }
+    if before.is_calm_around(place) { lane.rank == rank or lane.rank.priority > rank.priority }
   }
 
   claim after.keeps_calm(before, matches)
@@ -212,7 +213,7 @@ proof fn turn_keeps_calm(before: Spotter, after: Spotter, rank: Rank, matches: [
   prove every place, lane in before.lanes {
     if before.is_calm_around(place) { after.is_calm_around(place) }
   } by {
-    prove after.only_differs_from(lane.rank(), before)
+    prove after.only_differs_from(lane.rank, before)
   }
 }
 
@@ -232,9 +233,9 @@ proof fn calm_carries_on(
 
   prove every place, lane in first.lanes {
     if first.is_calm_around(place) {
-      third.is_calm_around(place) and third.only_differs_from(lane.rank(), first)
+      third.is_calm_around(place) and third.only_differs_from(lane.rank, first)
     }
   } by {
-    prove second.is_calm_around(place) and second.only_differs_from(lane.rank(), first)
+    prove second.is_calm_around(place) and second.only_differs_from(lane.rank, first)
   }
 }

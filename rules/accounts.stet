@@ -15,13 +15,13 @@ spec fn Spotter.accounts_for(self, lane: Lane) -> Bool {
     @is_waiting(stretch, lane) or is_decided(stretch, lane, @history, @templates)
   })
     and @every_match(found => {
-      if found.template == lane.template { has_stretch(lane.matcher.settled, found.stretch()) }
+      if found.template == lane.rank.template { has_stretch(lane.matcher.settled, found.stretch()) }
     })
 }
 
 spec fn Spotter.is_waiting(self, stretch: Stretch, lane: Lane) -> Bool {
-  if was_removed(lane.template, @removed_at) {
-    @leftovers.has(leftover_of(lane.rank(), stretch))
+  if was_removed(lane.rank.template, @removed_at) {
+    @leftovers.has(leftover_of(lane.rank, stretch))
   } else {
     has_stretch(lane.waiting.items(), stretch)
   }
@@ -30,10 +30,10 @@ spec fn Spotter.is_waiting(self, stretch: Stretch, lane: Lane) -> Bool {
 // The settled match is too short, has been announced, or overlaps an announced one that's higher.
 spec fn is_decided(stretch: Stretch, lane: Lane, history: [Match], templates: [Template]) -> Bool {
   stretch.end - stretch.start < lane.shortest or any found in history {
-    if found.template == lane.template {
+    if found.template == lane.rank.template {
       identical(found.stretch(), stretch)
     } else {
-      priority_of(found, templates) > lane.priority
+      priority_of(found, templates) > lane.rank.priority
         and max(stretch.start, found.start) < min(stretch.end, found.end)
     }
   }
@@ -42,13 +42,13 @@ spec fn is_decided(stretch: Stretch, lane: Lane, history: [Match], templates: [T
 // The lane's own lists agree with what was announced.
 spec fn is_on_record(lane: Lane, history: [Match], templates: [Template]) -> Bool {
   (every rival in lane.rivals {
-    has_match(history, rival) and priority_of(rival, templates) > lane.priority
+    has_match(history, rival) and priority_of(rival, templates) > lane.rank.priority
   })
     and (every found in lane.released {
-      has_match(history, found) and found.template == lane.template
+      has_match(history, found) and found.template == lane.rank.template
     })
     and every found in history {
-      if found.template == lane.template { has_match(lane.released, found) }
+      if found.template == lane.rank.template { has_match(lane.released, found) }
     }
 }
 

@@ -9,7 +9,7 @@ spec fn Spotter.respects_every_break(self) -> Bool {
     })
     and @every_match(found => @spans_no_break(found))
     // Whatever is still to be announced starts after the last break.
-    and (every lane in @lanes { @is_past_breaks(lane.template, lane.undecided_from()) })
+    and (every lane in @lanes { @is_past_breaks(lane.rank.template, lane.undecided_from()) })
     and every leftover: Leftover {
       if @leftovers.has(leftover) {
         @is_past_breaks(leftover.found.template, leftover.found.start)
@@ -44,15 +44,15 @@ spec fn ends_in_time(number: Int, end: Int, removed_at: [Int?]) -> Bool {
 // No matcher has given up its alignments, except when the caller flushed.
 spec fn Spotter.breaks_only_when_told(self) -> Bool {
   every lane in @lanes {
-    @registered_at.get(lane.template) == lane.matcher.opened_at
+    @registered_at.get(lane.rank.template) == lane.matcher.opened_at
       or @flushed_at.has(lane.matcher.opened_at)
   }
 }
 
 // What removing the template with this number does to a lane's matcher.
 spec fn carries_on(lane: Lane, before: Lane, number: Int) -> Bool {
-  lane.template == before.template
-    and if lane.template != number {
+  lane.rank.template == before.rank.template
+    and if lane.rank.template != number {
       identical(lane.matcher, before.matcher)
     } else if before.matcher.candidate is some(held) {
       identical(lane.matcher.settled, before.matcher.settled + [held])
@@ -69,7 +69,7 @@ spec fn Spotter.leaves_peers_alone(self, number: Int, before: Spotter, matches: 
     found.template == number or priority_of(found, @templates) < priority
   })
     and (every kept in before.lanes {
-      if kept.template != number and kept.priority >= priority {
+      if kept.rank.template != number and kept.rank.priority >= priority {
         any lane in @lanes { identical(lane, kept) }
       }
     })

@@ -49,7 +49,7 @@ spec fn Spotter.is_on_time(self, found: Match) -> Bool {
 // No match that's still held or waiting has reached its deadline.
 spec fn Spotter.has_nothing_overdue(self) -> Bool {
   (every lane in @lanes {
-    every end in lane.earliest_end()..=@position { @has_time_left(lane.template, end) }
+    every end in lane.earliest_end()..=@position { @has_time_left(lane.rank.template, end) }
   })
     and every leftover: Leftover {
       if @leftovers.has(leftover) { @has_time_left(leftover.found.template, leftover.found.end) }

@@ -70,8 +70,9 @@ spec fn may_follow(later: Match, earlier: Match, templates: [Template]) -> Bool 
 // Whatever the lane releases from now on may follow this match.
 spec fn honors(lane: Lane, found: Match, templates: [Template]) -> Bool {
   priority = priority_of(found, templates)
-  (if priority > lane.priority { lane.avoids(found) })
-    and if found.template == lane.template or (priority < lane.priority and not found.is_early) {
-      found.end <= lane.undecided_from()
-    }
+  (if priority > lane.rank.priority { lane.avoids(found) })
+    and if found.template == lane.rank.template
+        or (priority < lane.rank.priority and not found.is_early) {
+          found.end <= lane.undecided_from()
+        }
 }

@@ -27,7 +27,7 @@ spec fn Spotter.stands_for_its_templates(self) -> Bool {
 spec fn Spotter.has_lanes_for_the_present(self) -> Bool {
   are_ranked(@lanes) and every lane in @lanes {
     serves(lane, @templates)
-      and not was_removed(lane.template, @removed_at)
+      and not was_removed(lane.rank.template, @removed_at)
       and lane.matcher.position == @position
       and identical(lane.matcher.stream, @stream)
   }
@@ -37,7 +37,7 @@ spec fn Spotter.has_lanes_for_the_present(self) -> Bool {
 spec fn Spotter.has_remains_of_the_removed(self) -> Bool {
   (every lane in @retired_lanes {
     serves(lane, @templates)
-      and was_removed(lane.template, @removed_at)
+      and was_removed(lane.rank.template, @removed_at)
       and lane.matcher.undecided_from() == lane.matcher.position
   })
     and (every leftover: Leftover {
@@ -61,8 +61,8 @@ spec fn Spotter.keeps_numbers_of(self, before: Spotter) -> Bool {
 }
 
 spec fn serves(lane: Lane, templates: [Template]) -> Bool {
-  templates.get(lane.template) is some(template)
-    and lane.priority == template.priority
+  templates.get(lane.rank.template) is some(template)
+    and lane.rank.priority == template.priority
     and lane.backlog == template.backlog
     and lane.shortest == template.shortest
     and lane.matcher.longest == template.longest
@@ -73,13 +73,14 @@ spec fn serves(lane: Lane, templates: [Template]) -> Bool {
 spec fn are_ranked(lanes: [Lane]) -> Bool {
   every i in 0..lanes.size {
     every j in 0..i {
-      lanes[j].priority >= lanes[i].priority and lanes[j].template != lanes[i].template
+      lanes[j].rank.priority >= lanes[i].rank.priority
+        and lanes[j].rank.template != lanes[i].rank.template
     }
   }
 }
 
 spec fn has_lane(lanes: [Lane], number: Int) -> Bool {
-  any lane in lanes { lane.template == number }
+  any lane in lanes { lane.rank.template == number }
 }
 
 spec fn have_positive_longest(templates: [Template]) -> Bool {

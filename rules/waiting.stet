@@ -21,7 +21,7 @@ spec fn Spotter.is_prompt(self) -> Bool {
 }
 
 spec fn Spotter.waits_with_cause(self, lane: Lane) -> Bool {
-  if lane.waiting.first() is some(oldest) { @is_contested(oldest.end, lane.priority) }
+  if lane.waiting.first() is some(oldest) { @is_contested(oldest.end, lane.rank.priority) }
 }
 
 // A leftover that `first_due` passes over had a reason to wait at its rivals' last turns.
@@ -30,7 +30,7 @@ spec fn Spotter.has_checked_rightly(self) -> Bool {
     if @leftovers.has(leftover) and leftover.found.end <= @leftovers.checked_to {
       is_held_by_leftover(leftover.found.end, leftover.priority, @leftovers)
         or any rival in @lanes {
-          rival.priority > leftover.priority and rival.cleared_to < leftover.found.end
+          rival.rank.priority > leftover.priority and rival.cleared_to < leftover.found.end
         }
     }
   }
@@ -38,8 +38,9 @@ spec fn Spotter.has_checked_rightly(self) -> Bool {
 
 // Whether a template of higher priority holds something that starts before this position.
 spec fn Spotter.is_contested(self, end: Int, priority: Int) -> Bool {
-  (any rival in @lanes { rival.priority > priority and rival.undecided_from() < end })
-    or is_held_by_leftover(end, priority, @leftovers)
+  (any rival in @lanes {
+    rival.rank.priority > priority and rival.undecided_from() < end
+  }) or is_held_by_leftover(end, priority, @leftovers)
 }
 
 spec fn is_held_by_leftover(end: Int, priority: Int, leftovers: Leftovers) -> Bool {
@@ -59,7 +60,7 @@ spec fn Spotter.has_full_backlog(self, number: Int) -> Bool {
     @templates.get(number) is some(template) and @leftovers.count(number) == template.backlog
   } else {
     any lane in @lanes {
-      lane.template == number and lane.waiting.count() == lane.backlog
+      lane.rank.template == number and lane.waiting.count() == lane.backlog
     }
   }
 }
