@@ -43,7 +43,7 @@ pub type Lane {
   claim @matcher.is_between_samples()
 
   // The stand-ins never blame a rival's match that doesn't exist.
-  claim @rivals_end <= @matcher.position
+  claim @rivals_end <= @matcher.position and every rival in @rivals { rival.start < rival.end }
   claim @rivals_end == 0 or any rival in @rivals { rival.start < rival.end == @rivals_end }
   claim if @matcher.candidate is some(held)
       and held.start < @rivals_end
@@ -166,7 +166,9 @@ pub fn Lane.release(edit self, contested_from: Int) -> List<Match> {
 
   claim every found in result {
     every rival: Match {
-      if (old self).avoids(rival) { found.end <= rival.start or rival.end <= found.start }
+      if (old self).avoids(rival) {
+        not found.stretch().shares_a_sample_with(rival.start, rival.end)
+      }
     }
   }
 
@@ -248,9 +250,7 @@ pub spec fn has_stretch(stretches: [Stretch], stretch: Stretch) -> Bool {
 }
 
 spec fn is_beaten(stretch: Stretch, rivals: [Match]) -> Bool {
-  any rival in rivals {
-    max(stretch.start, rival.start) < min(stretch.end, rival.end)
-  }
+  any rival in rivals { stretch.shares_a_sample_with(rival.start, rival.end) }
 }
 
 // The end of the oldest match that's waiting or held, or else of one that the next sample
@@ -265,10 +265,11 @@ pub spec fn Lane.earliest_end(self) -> Int {
 
 // Whether the lane is sure never to release a match that overlaps this one.
 pub spec fn Lane.avoids(self, rival: Match) -> Bool {
-  is_remembered =
-    rival.end <= @rivals_end and not (@spared is some(spared) and overlaps(spared, rival))
-  (is_remembered or rival.end <= @matcher.undecided_from())
-    and every stretch in @waiting.items() { not overlaps(stretch, rival) }
+  is_remembered = rival.end <= @rivals_end
+    and not (@spared is some(spared) and spared.shares_a_sample_with(rival.start, rival.end))
+  (is_remembered or rival.end <= @matcher.undecided_from()) and every stretch in @waiting.items() {
+    not stretch.shares_a_sample_with(rival.start, rival.end)
+  }
 }
 
 // Whether this is a later state of the same lane, which keeps all that the earlier one promised.

@@ -215,7 +215,7 @@ pub data Leftover { priority: Int, found: Match }
 pub spec fn Leftover.rank(self) -> Rank { Rank { priority: @priority, template: @found.template } }
 
 pub spec fn Leftover.overlaps(self, start: Int, end: Int) -> Bool {
-  @found.start < end and start < @found.end
+  @found.stretch().shares_a_sample_with(start, end)
 }
 
 pub spec fn leftover_of(rank: Rank, stretch: Stretch) -> Leftover {

@@ -71,7 +71,7 @@ fn Queue.first_to_end_after(self, position: Int) -> Stretch? {
 }
 
 spec fn apart_from(stretches: [Stretch], start: Int, end: Int) -> List<Stretch> {
-  stretches.filter(stretch => stretch.end <= start or end <= stretch.start)
+  stretches.filter(stretch => not stretch.shares_a_sample_with(start, end))
 }
 
 pub spec fn Queue.items(self) -> List<Stretch> { @by_end.entries().map(entry => entry.value) }

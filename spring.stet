@@ -55,7 +55,7 @@ pub type Matcher {
     0 <= held.start < held.end <= @position and held.distance <= @limit
   }
 
-  claim every stretch in @settled { stretch.end <= @position }
+  claim every stretch in @settled { stretch.start < stretch.end <= @position }
 
   // Nothing that it holds is too long.
   claim every slot in @column {
@@ -461,8 +461,14 @@ pub spec fn is_real(stretch: Stretch, stream: [F64], shape: [F64]) -> Bool {
     and is_cost(stretch.distance, stream[stretch.start..stretch.end], shape)
 }
 
+// For a stretch and a start..end that aren't empty. The claims share this term, but the code
+// doesn't use it, so that one slip can't change both.
+pub spec fn Stretch.shares_a_sample_with(self, start: Int, end: Int) -> Bool {
+  @start < end and start < @end
+}
+
 spec fn beats(winner: Stretch, loser: Stretch) -> Bool {
-  winner.distance < loser.distance and max(winner.start, loser.start) < min(winner.end, loser.end)
+  winner.distance < loser.distance and winner.shares_a_sample_with(loser.start, loser.end)
 }
 
 // A match may have this many samples.

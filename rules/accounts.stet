@@ -34,7 +34,7 @@ spec fn is_decided(stretch: Stretch, lane: Lane, history: [Match], templates: [T
       identical(found.stretch(), stretch)
     } else {
       priority_of(found, templates) > lane.rank.priority
-        and max(stretch.start, found.start) < min(stretch.end, found.end)
+        and stretch.shares_a_sample_with(found.start, found.end)
     }
   }
 }

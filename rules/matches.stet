@@ -62,7 +62,7 @@ spec fn are_compatible(matches: [Match], templates: [Template]) -> Bool {
 // lower one came first and was marked as early.
 spec fn may_follow(later: Match, earlier: Match, templates: [Template]) -> Bool {
   if later.template == earlier.template { return earlier.end <= later.start }
-  if earlier.end <= later.start or later.end <= earlier.start { return true }
+  if not later.stretch().shares_a_sample_with(earlier.start, earlier.end) { return true }
   priority_of(later, templates) == priority_of(earlier, templates)
     or (priority_of(later, templates) > priority_of(earlier, templates) and earlier.is_early)
 }
