@@ -114,13 +114,7 @@ inline fn earliest_above(tree: Tree, priority: Int, bound: Int) -> Int {
 }
 
 fn Node.earliest_above(self, priority: Int, bound: Int) -> Int {
-  claim result <= bound and every entry: Entry {
-    if @has(entry) and entry.span.rank.priority > priority { result <= entry.span.start }
-  }
-
-  claim result == bound or any entry: Entry {
-    @has(entry) and entry.span.rank.priority > priority and entry.span.start == result
-  }
+  claim is_earliest_above(result, Box.of(self), priority, bound)
 
   var earliest = earliest_above(@left, priority, bound)
   if @entry.span.rank.priority > priority { earliest = min(earliest, @entry.span.start) }
@@ -128,12 +122,7 @@ fn Node.earliest_above(self, priority: Int, bound: Int) -> Int {
 }
 
 inline fn first_ending_in(tree: Tree, after: Int, by: Int) -> Entry? {
-  claim if result is some(first) { has(tree, first) and after < first.span.end <= by }
-  claim every entry: Entry {
-    if has(tree, entry) and after < entry.span.end <= by {
-      result is some(first) and not entry.precedes(first)
-    }
-  }
+  claim is_first_ending_in(result, tree, after, by)
 
   node = tree else return none
   if node.bounds.latest_end <= after or node.bounds.earliest_end > by { return none }
@@ -141,12 +130,7 @@ inline fn first_ending_in(tree: Tree, after: Int, by: Int) -> Entry? {
 }
 
 fn Node.first_ending_in(self, after: Int, by: Int) -> Entry? {
-  claim if result is some(first) { @has(first) and after < first.span.end <= by }
-  claim every entry: Entry {
-    if @has(entry) and after < entry.span.end <= by {
-      result is some(first) and not entry.precedes(first)
-    }
-  }
+  claim is_first_ending_in(result, Box.of(self), after, by)
 
   if after < @bounds.first.span.end <= by { return @bounds.first }
   own: Entry? = if after < @entry.span.end <= by { @entry } else { none }
@@ -320,10 +304,6 @@ spec fn size_of(tree: Tree) -> Int {
   size_of(node.left) + 1 + size_of(node.right)
 }
 
-spec fn Node.has(self, entry: Entry) -> Bool {
-  @entry == entry or has(@left, entry) or has(@right, entry)
-}
-
 spec fn is_earliest_above(start: Int, tree: Tree, priority: Int, bound: Int) -> Bool {
   start <= bound
     and (every entry: Entry {
@@ -332,6 +312,15 @@ spec fn is_earliest_above(start: Int, tree: Tree, priority: Int, bound: Int) -> 
     and (start == bound or any entry: Entry {
       has(tree, entry) and entry.span.rank.priority > priority and entry.span.start == start
     })
+}
+
+spec fn is_first_ending_in(found: Entry?, tree: Tree, after: Int, by: Int) -> Bool {
+  (if found is some(first) { has(tree, first) and after < first.span.end <= by })
+    and every entry: Entry {
+      if has(tree, entry) and after < entry.span.end <= by {
+        found is some(first) and not entry.precedes(first)
+      }
+    }
 }
 
 spec fn Bounds.covers(self, span: Span) -> Bool {
