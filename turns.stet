@@ -50,22 +50,26 @@ fn Spotter.resolve(edit self) -> List<Match> {
     decreases (@lanes.size - round.next_lane, round.priority - Int.min_value(), @leftovers.size())
 
     proof nothing_due_is_passed_over(self, round)
-    due = @due_before_next_lane(round)
-    priority = due?.rank.priority else @lanes.get(round.next_lane)?.rank.priority else break
-    round.come_down_to(priority, @leftovers)
-    prove @has_reached(round)
+    if @due_before_next_lane(round) is some(due) {
+      round.come_down_to(due.rank.priority, @leftovers)
+      prove @has_reached(round)
 
-    if due is some(oldest) {
       // If the priority has just fallen, this has more rivals, which may still contest it.
-      if oldest.end <= round.contested_from { announced.push(@release_leftover(oldest.rank)) }
+      if due.end <= round.contested_from { announced.push(@release_leftover(due.rank)) }
+      prove @has_reached(round)
     } else {
       index = round.next_lane
+      if index == @lanes.size { break }
+      round.come_down_to(@lanes[index].rank.priority, @leftovers)
+      prove @has_reached(round)
+
       if @lanes[index].waiting.count() > 0 {
         announced.append(@release_from_lane(index, round.contested_from))
       }
 
       @end_turn(index)
       round.pass(@lanes[index])
+      prove @has_reached(round)
     }
   }
 
@@ -75,22 +79,21 @@ fn Spotter.resolve(edit self) -> List<Match> {
 }
 
 // The removed template whose turn is next, unless the next turn is a lane's or there's none.
-inline fn Spotter.due_before_next_lane(self, round: Round) -> Span? {
+fn Spotter.due_before_next_lane(self, round: Round) -> Span? {
   due = try @leftovers.first_due(round.contested_from)
   if @lanes.get(round.next_lane) is some(lane) and not due.rank.precedes(lane.rank) { return none }
-
   due
 }
 
-// At a lower priority, all the templates that have had their turns become rivals.
-inline fn Round.come_down_to(edit self, priority: Int, leftovers: Leftovers) {
+// Every turn begins with this. At a lower priority, all the templates before it become rivals.
+fn Round.come_down_to(edit self, priority: Int, leftovers: Leftovers) {
   if priority >= @priority { return }
   @priority = priority
   @contested_from = leftovers.undecided_from(priority, @undecided_from)
 }
 
 // Moves on from a lane that has had its turn.
-inline fn Round.pass(edit self, lane: Lane) {
+fn Round.pass(edit self, lane: Lane) {
   @undecided_from = min(@undecided_from, lane.cleared_to)
   @next_lane += 1
 }

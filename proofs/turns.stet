@@ -52,18 +52,23 @@ spec fn Spotter.has_free_leftover(self, rank: Rank) -> Bool {
 }
 
 // These matches were pending before the round, and are rightly marked. The turns that are still to
-// come can't change that, since they're for no higher priority, and not for these matches' lanes.
+// come can't change that, since they're for no higher priority, and an early match's lane is done.
 spec fn Spotter.has_announced_rightly(
   self,
   matches: [Match],
   round: Round,
   before: Spotter,
 ) -> Bool {
-  0 <= round.next_lane and every found in matches {
+  0 <= round.next_lane <= @lanes.size and every found in matches {
     before.was_pending(found)
-      and @has_marked_rightly(found)
       and priority_of(found, @templates) >= round.priority
-      and every i in round.next_lane..@lanes.size { @lanes[i].rank.template != found.template }
+      and found.is_early == @is_contested(found.end, priority_of(found, @templates))
+      and if found.is_early {
+        any i in 0..round.next_lane {
+          @lanes[i].rank.template == found.template
+            and @lanes[i].waiting.count() == @lanes[i].backlog
+        }
+      }
   }
 }
 
