@@ -256,7 +256,6 @@ pub fn Spotter.remove(edit self, number: Int) -> List<Match> fails BadNumber {
   prove every found in announced {
     if (old self).is_prompt() { @is_on_time(found) }
   } by {
-    prove (old self).was_pending(found)
     deadline_stays(found.template, found.end, @templates, old @removed_at, @removed_at)
   }
 

@@ -49,7 +49,6 @@ proof fn rivals_keep_up(spotter: Spotter, end: Int, lowest: Int) {
       spotter.position - max(rival.undecided_from(), end - 1) <= most
     }
   } by {
-    prove keeps_up(spotter, end, rival.rank.priority)
     sum_grows(lowest, rival.rank.template, end, templates, removed_at)
     prove if rival.waiting.first() is some(oldest) {
       spotter.is_contested(max(oldest.end, end), rival.rank.priority)
