@@ -30,12 +30,14 @@
 On which match is found:
 - If two overlapping stretches are equally close, the one that ends first wins. Of those that end together, the one that starts last wins. Rounding can decide a tie either way, even if both distances come out the same in F64.
 - A match is announced by the very sample that settles it, which may be its own last sample. The paper waits for at least one more.
-- The sample that gives up an alignment as too long is the last at which it can hide another. From that very sample it holds nothing back, in its own template or a lower one.
+- An alignment is given up at the sample that brings it to `longest` samples, unless that sample completes it. From that very sample it holds nothing back, in its own template or a lower one, though that sample is the last at which it can hide another. It isn't cut down to fit, but a shorter stretch among its samples may match on its own.
+- A stretch that's too short competes within its template like any other. It can become the candidate, replace a dearer one, and hold lower priorities back while it's held. Once it's settled it's discarded, and takes no room in the backlog.
 
 On priorities:
 - A match that's dropped has nothing in its place, not even a shorter one that the winner doesn't overlap.
 - A rival that's sure to be dropped still holds others back, even if a still higher match already overlaps it.
 - An early match silences lower ones like any other, and so does one whose template has since been removed.
+- Unlike a flush, a removal can announce a match early, if the candidate overflows the backlog.
 - Matches that one sample, flush or removal releases come highest priority first, then in the order that their templates were registered. So across templates they needn't be in stream order.
 
 On what's refused:

@@ -52,6 +52,8 @@ test "a match waits for as long as its rival stalls, unless the rival has a long
   expect timeline([rival, five], stream) == [told(1, 2, after: none, template: 1)]
   expect timeline([Template { ..rival, longest: 10 }, five], stream)
     == [told(1, 2, after: 10, template: 1)]
+  expect timeline([rival, Template { ..five, backlog: 0 }], stream)
+    == [Told { found: match_of(1, 1, 2, is_early: true), after: 2 }]
 }
 
 test "a too-long stretch can make another template's match early, which silences a lower one" {
@@ -64,6 +66,10 @@ test "a too-long stretch can make another template's match early, which silences
     == [told(2, 3, after: 3), told(1, 2, after: 3, template: 2)]
   expect timeline([high, middle, low, too_long], stream)
     == [Told { found: match_of(1, 1, 3, is_early: true), after: 3 }, told(2, 3, after: 5)]
+
+  // With room to wait, the same matches come as without that stretch, only later.
+  expect timeline([high, Template { ..middle, backlog: 1 }, low, too_long], stream)
+    == [told(2, 3, after: 5), told(1, 2, after: 5, template: 2)]
 }
 
 test "of cycles that share their ends and keep getting closer, only the last is announced" {
