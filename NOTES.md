@@ -1,5 +1,8 @@
 # Notes
 
+## Open question about the spec
+**May rule 13's first exception cover a *lower* match too?** It names a higher match that's announced between two waiting matches of a removed template. An early lower one there also takes time for each such template, if still lower removed templates have matches waiting among theirs. With 2,000 templates of each kind, such a call took about 20 microseconds, against 0.3 without the still lower ones. Its answers are right.
+
 ## Rules that must always hold
 1. Two matches for one template never overlap.
 2. A match that I've been told about is never withdrawn, changed or repeated.
