@@ -31,6 +31,9 @@ type Round {
   // The priority that's having its turns, and the position from which its matches are contested.
   priority: Int = Int.max_value(),
   contested_from: Int,
+  announced: List<Match> = [],
+  // The spotter as the round found it. This exists only in proofs.
+  began: ProofOnly<Spotter>,
 }
 
 // Plays one round, and returns the matches that it announces.
@@ -41,41 +44,29 @@ fn Spotter.resolve(edit self) -> List<Match> {
   claim every found in result { @has_marked_rightly(found) and (old self).was_pending(found) }
   claim @keeps_calm(old self, result)
 
-  var announced = List<Match>()
-  var round = Round { undecided_from: @position, contested_from: @position }
+  var round = Round {
+    undecided_from: @position,
+    contested_from: @position,
+    began: proof_only(self),
+  }
+
   loop {
-    invariant @has_reached(round) and @follows(old self, announced)
-    invariant @has_announced_rightly(announced, round, old self)
-    invariant @keeps_calm(old self, announced)
+    invariant @is_partway_through(round) and identical(round.began, old self)
     decreases (@lanes.size - round.next_lane, round.priority - Int.min_value(), @leftovers.size())
 
     proof nothing_due_is_passed_over(self, round)
     if @due_before_next_lane(round) is some(due) {
-      round.come_down_to(due.rank.priority, @leftovers)
-      prove @has_reached(round)
-
-      // If the priority has just fallen, this has more rivals, which may still contest it.
-      if due.end <= round.contested_from { announced.push(@release_leftover(due.rank)) }
-      prove @has_reached(round)
+      @take_leftover_turn(due, edit round)
+    } else if round.next_lane < @lanes.size {
+      @take_lane_turn(edit round)
     } else {
-      index = round.next_lane
-      if index == @lanes.size { break }
-      round.come_down_to(@lanes[index].rank.priority, @leftovers)
-      prove @has_reached(round)
-
-      if @lanes[index].waiting.count() > 0 {
-        announced.append(@release_from_lane(index, round.contested_from))
-      }
-
-      @end_turn(index)
-      round.pass(@lanes[index])
-      prove @has_reached(round)
+      break
     }
   }
 
   prove @is_prompt()
   @leftovers.mark_checked(@position)
-  announced
+  take round.announced
 }
 
 // The removed template whose turn is next, unless the next turn is a lane's or there's none.
@@ -85,17 +76,51 @@ fn Spotter.due_before_next_lane(self, round: Round) -> Span? {
   due
 }
 
+fn Spotter.take_leftover_turn(edit self, due: Span, edit round: Round) {
+  proved require @is_partway_through(round) and @can_take_turn(due.rank.priority, round)
+  proved require @leftovers.has_oldest_of(due) and due.end <= round.contested_from
+
+  claim terminates
+  claim @is_partway_through(round) and identical(round.began, old round.began)
+  claim round.next_lane == old round.next_lane and round.priority == due.rank.priority
+  claim round.priority < old round.priority or @leftovers.size() < (old @leftovers).size()
+
+  round.come_down_to(due.rank.priority, @leftovers)
+  prove @has_reached(round)
+
+  // If the priority has just fallen, this has more rivals, which may still contest it.
+  if due.end <= round.contested_from { round.announced.push(@release_leftover(due.rank)) }
+}
+
+fn Spotter.take_lane_turn(edit self, edit round: Round) {
+  proved require @is_partway_through(round) and round.next_lane < @lanes.size
+  proved require @can_take_turn(@lanes[round.next_lane].rank.priority, round)
+
+  claim terminates
+  claim @is_partway_through(round) and identical(round.began, old round.began)
+  claim round.next_lane == old round.next_lane + 1
+
+  index = round.next_lane
+  round.come_down_to(@lanes[index].rank.priority, @leftovers)
+  prove @has_reached(round)
+  if @lanes[index].waiting.count() > 0 {
+    released = @release_from_lane(index, round.contested_from)
+    prove @are_rightly_announced(round.announced, round, index + 1)
+    prove @are_rightly_announced(released, round, index + 1)
+    round.announced.append(released)
+  }
+
+  prove @are_rightly_announced(round.announced, round, index + 1)
+  @end_turn(index)
+  round.undecided_from = min(round.undecided_from, @lanes[index].cleared_to)
+  round.next_lane += 1
+}
+
 // Every turn begins with this. At a lower priority, all the templates before it become rivals.
 fn Round.come_down_to(edit self, priority: Int, leftovers: Leftovers) {
   if priority >= @priority { return }
   @priority = priority
   @contested_from = leftovers.undecided_from(priority, @undecided_from)
-}
-
-// Moves on from a lane that has had its turn.
-fn Round.pass(edit self, lane: Lane) {
-  @undecided_from = min(@undecided_from, lane.cleared_to)
-  @next_lane += 1
 }
 
 // Announces the lane's matches that aren't contested, or don't fit in its backlog.

@@ -23,6 +23,21 @@ spec fn Spotter.is_prompt_above(self, priority: Int) -> Bool {
   }
 }
 
+// What's true between any two turns.
+spec fn Spotter.is_partway_through(self, round: Round) -> Bool {
+  @has_reached(round)
+    and @follows(round.began, round.announced)
+    and @are_rightly_announced(round.announced, round, round.next_lane)
+    and @keeps_calm(round.began, round.announced)
+}
+
+// The round can go on to this priority without passing over anything.
+spec fn Spotter.can_take_turn(self, priority: Int, round: Round) -> Bool {
+  priority <= round.priority
+    and @is_prompt_above(priority)
+    and if @lanes.get(round.next_lane) is some(lane) { lane.rank.priority <= priority }
+}
+
 // The round's positions are right, and nothing is left to do above its priority.
 spec fn Spotter.has_reached(self, round: Round) -> Bool {
   @has_given_turns(round.next_lane, round.priority, round.undecided_from)
@@ -53,18 +68,18 @@ spec fn Spotter.has_free_leftover(self, rank: Rank) -> Bool {
 
 // These matches were pending before the round, and are rightly marked. The turns that are still to
 // come can't change that, since they're for no higher priority, and an early match's lane is done.
-spec fn Spotter.has_announced_rightly(
+spec fn Spotter.are_rightly_announced(
   self,
   matches: [Match],
   round: Round,
-  before: Spotter,
+  lanes_done: Int,
 ) -> Bool {
-  0 <= round.next_lane <= @lanes.size and every found in matches {
-    before.was_pending(found)
+  0 <= lanes_done <= @lanes.size and every found in matches {
+    round.began.was_pending(found)
       and priority_of(found, @templates) >= round.priority
       and found.is_early == @is_contested(found.end, priority_of(found, @templates))
       and if found.is_early {
-        any i in 0..round.next_lane {
+        any i in 0..lanes_done {
           @lanes[i].rank.template == found.template
             and @lanes[i].waiting.count() == @lanes[i].backlog
         }
